@@ -1,0 +1,16 @@
+# Notes
+
+## Open questions about the spec
+- "Any items the user can order" is taken to mean any type that has `<`. There's no way to pass a
+  comparison function, so an item with some other order has to be given by a key, such as its name.
+
+## Rules that must always hold
+1. A group's size is exactly the number of elements that I'd get by listing them, however large.
+2. A permutation is called a member exactly when I can make it from the generators.
+3. A stabiliser has just the elements that leave each of my chosen items alone, and a group's size
+   is an item's orbit length times the size of its stabiliser.
+4. If my random numbers are uniform, every element is equally likely, and nothing else is ever drawn.
+5. A permutation never loses or duplicates an item. Composing does one and then the other, an
+   inverse undoes it, and its cycles give the same permutation back.
+6. Building a group takes polynomial time in its items and generators, and a membership test is
+   cheap afterward. Neither lists the elements.

@@ -1,0 +1,3 @@
+// Permutation groups over any items that can be ordered.
+
+pub module
