@@ -3,5 +3,8 @@
 pub module
 
 import ./src/natural
+import ./src/permutation
 
 pub type Natural = natural.Natural
+pub type Permutation<T: Ordered + Key + Copy + Owned> = permutation.Permutation<T>
+pub type NotAPermutation<T: Ordered + Key + Copy + Owned> = permutation.NotAPermutation<T>

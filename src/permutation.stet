@@ -1,0 +1,153 @@
+// Permutations of any ordered items. A permutation lists only the items that it moves, and leaves
+// every other value of their type alone, so any two of one type can be composed.
+
+type Move<T: Ordered + Key + Copy + Owned> { item: T, image: T }
+
+Move is Ordered
+
+// The moves are in order of their items, so each permutation has only one form.
+pub type Permutation<T: Ordered + Key + Copy + Owned> { moves: List<Move<T>> }
+  claim is_in_order(@moves) and is_bijection(@moves)
+  claim every move in @moves { move.item != move.image }
+
+Permutation is Ordered
+
+// Why some items don't describe a permutation.
+pub type NotAPermutation<T: Ordered + Key + Copy + Owned> =
+  | repeated(T)
+  | unknown_image(T)
+  | different_sizes
+
+pub NotAPermutation<T: Ordered + Key + Copy + Owned + Shown> is Shown {
+  fn text(self) -> Text {
+    match self {
+      :repeated(item) => "{item} is listed more than once"
+      :unknown_image(image) => "{image} is an image, but isn't one of the items"
+      :different_sizes => "there aren't as many images as items"
+    }
+  }
+}
+
+pub fn Permutation.identity() -> Permutation<T> {
+  claim every item: T { result.apply(item) == item }
+
+  Permutation { moves: [] }
+}
+
+// Returns the permutation that sends each item to the image at the same position.
+pub fn Permutation.from_images(items: [T], images: [T]) -> Permutation<T> fails NotAPermutation<T> {
+  claim succeeds
+    == (items.size == images.size
+      and has_no_repeats(items)
+      and has_no_repeats(images)
+      and every image in images { items.has(image) })
+  claim if succeeds {
+    every at in 0..items.size { result.apply(items[at]) == images[at] }
+  }
+
+  claim if succeeds {
+    every item: T { items.has(item) or result.apply(item) == item }
+  }
+
+  if items.size != images.size { fail :different_sizes }
+  known = distinct_set(items)
+  _ = distinct_set(images)
+  if images.first_where(image => not known.has(image)) is some(image) { fail :unknown_image(image) }
+
+  moves = List.filled_by(items.size, at => Move { item: items[at], image: images[at] })
+  from_moves(moves)
+}
+
+// Returns the item that this one is sent to.
+pub fn Permutation.apply(self, item: T) -> T {
+  claim every move in @moves {
+    if move.item == item { result == move.image }
+  }
+
+  claim result == item or any move in @moves { move.item == item and move.image == result }
+
+  at = @moves.partition_point(move => move.item < item)
+  if @moves.get(at) is some(move) and move.item == item { move.image } else { item }
+}
+
+// Returns the permutation that applies this one first, and `next` second.
+pub fn Permutation.then(self, next: Permutation<T>) -> Permutation<T> {
+  claim every item: T { result.apply(item) == next.apply(@apply(item)) }
+
+  var moves = @moves.map(move => Move { item: move.item, image: next.apply(move.image) })
+  moves.append(next.moves.filter(move => @apply(move.item) == move.item))
+  from_moves(moves)
+}
+
+pub fn Permutation.inverse(self) -> Permutation<T> {
+  claim every item: T {
+    result.apply(@apply(item)) == item and @apply(result.apply(item)) == item
+  }
+
+  proof every_item_is_an_image(@moves)
+  from_moves(@moves.map(move => Move { item: move.image, image: move.item }))
+}
+
+// Returns the items that aren't sent to themselves, in order.
+pub fn Permutation.moved_items(self) -> List<T> {
+  claim every item: T { result.has(item) == (@apply(item) != item) }
+
+  @moves.map(move => move.item)
+}
+
+fn distinct_set<T: Ordered + Key + Copy + Owned>(items: [T]) -> Set<T> fails NotAPermutation<T> {
+  claim succeeds == has_no_repeats(items)
+  claim if succeeds {
+    every item: T { result.has(item) == items.has(item) }
+  }
+
+  var seen = Set<T>()
+  for at, item in items {
+    invariant has_no_repeats(items[..at])
+    invariant every other: T { seen.has(other) == items[..at].has(other) }
+
+    if seen.has(item) { fail :repeated(item) }
+    seen.add(item)
+  }
+
+  seen
+}
+
+fn from_moves<T: Ordered + Key + Copy + Owned>(moves: [Move<T>]) -> Permutation<T> {
+  proved require is_bijection(moves)
+  claim every move in moves { result.apply(move.item) == move.image }
+  claim every item: T {
+    result.apply(item) == item or any move in moves { move.item == item }
+  }
+
+  proof every_item_is_an_image(moves)
+  var kept = moves.filter(move => move.item != move.image)
+  kept.sort_by(move => move.item)
+  Permutation { moves: kept }
+}
+
+spec fn is_in_order<T: Ordered + Key + Copy + Owned>(moves: [Move<T>]) -> Bool {
+  every j in 0..moves.size {
+    every i in 0..j { moves[i].item < moves[j].item }
+  }
+}
+
+// The moves start from different items, and end on different ones among those same items.
+spec fn is_bijection<T: Ordered + Key + Copy + Owned>(moves: [Move<T>]) -> Bool {
+  moves.all_distinct(move => move.item)
+    and moves.all_distinct(move => move.image)
+    and (every move in moves {
+      any other in moves { other.item == move.image }
+    })
+}
+
+spec fn has_no_repeats<T: Exact>(items: [T]) -> Bool { items.all_distinct(item => item) }
+
+proof fn every_item_is_an_image<T: Ordered + Key + Copy + Owned>(moves: [Move<T>]) {
+  require is_bijection(moves)
+  claim every move in moves {
+    any other in moves { other.image == move.item }
+  }
+
+  pigeonhole(moves, move => move.image, moves.map(move => move.item))
+}

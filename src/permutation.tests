@@ -1,0 +1,44 @@
+const items: List<Int> = [-5, 0, 1, 2, 9, 40]
+
+type Position = Int where 0 <= it < 6
+type Swaps = List<(Position, Position)>
+
+fn shuffled(swaps: Swaps) -> List<Int> {
+  var images = copy items
+  for (first, second) in swaps { images.swap(first, second) }
+  images
+}
+
+test "a permutation sends each item to its image, and leaves the rest alone" {
+  rotation = Permutation<Text>.from_images(["c", "a", "b", "d"], ["a", "b", "c", "d"])
+  expect ["a", "b", "c", "d", "e"].map(item => rotation.apply(item)) == ["b", "c", "a", "d", "e"]
+  expect rotation.moved_items() == ["a", "b", "c"]
+}
+
+test "images that aren't a rearrangement of the items are refused" {
+  expect Permutation<Int>.from_images([1, 2], [2]) fails :different_sizes
+  expect Permutation<Int>.from_images([1, 2, 1], [2, 1, 2]) fails :repeated(1)
+  expect Permutation<Int>.from_images([1, 2], [2, 2]) fails :repeated(2)
+  expect Permutation<Int>.from_images([1, 2], [2, 3]) fails :unknown_image(3)
+}
+
+test "a refusal says what's wrong" {
+  expect "{NotAPermutation<Int>.repeated(4)}" == "4 is listed more than once"
+  expect "{NotAPermutation<Int>.unknown_image(4)}" == "4 is an image, but isn't one of the items"
+  expect "{NotAPermutation<Int>.different_sizes}" == "there aren't as many images as items"
+}
+
+test "then applies its receiver first" {
+  first = Permutation<Int>.from_images([1, 2], [2, 1])
+  second = Permutation<Int>.from_images([2, 3], [3, 2])
+  expect first.then(second) == Permutation<Int>.from_images([1, 2, 3], [3, 1, 2])
+}
+
+test "composing is associative, and an inverse cancels" (a: Swaps, b: Swaps, c: Swaps) {
+  first = Permutation<Int>.from_images(items, shuffled(a))
+  second = Permutation<Int>.from_images(items, shuffled(b))
+  third = Permutation<Int>.from_images(items, shuffled(c))
+  expect first.then(second).then(third) == first.then(second.then(third))
+  expect first.then(first.inverse()) == Permutation<Int>.identity()
+  expect first.inverse() == Permutation<Int>.from_images(shuffled(a), items)
+}
