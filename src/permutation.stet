@@ -1,6 +1,8 @@
 // Permutations of any ordered items. A permutation lists only the items that it moves, and leaves
 // every other value of their type alone, so any two of one type can be composed.
 
+part lemmas/permutation
+
 type Move<T: Ordered + Key + Copy + Owned> { item: T, image: T }
 
 Move is Ordered
@@ -25,6 +27,14 @@ pub NotAPermutation<T: Ordered + Key + Copy + Owned + Shown> is Shown {
       :unknown_image(image) => "{image} is an image, but isn't one of the items"
       :different_sizes => "there aren't as many images as items"
     }
+  }
+}
+
+// Prints in cycle notation, such as "(1 2 3)(4 5)". The identity is "()".
+pub Permutation<T: Ordered + Key + Copy + Owned + Shown> is Shown {
+  fn text(self) -> Text {
+    if @moves.is_empty() { return "()" }
+    @cycles().map(cycle => "({cycle.map(item => "{item}").join(" ")})").join("")
   }
 }
 
@@ -56,6 +66,39 @@ pub fn Permutation.from_images(items: [T], images: [T]) -> Permutation<T> fails 
 
   moves = List.filled_by(items.size, at => Move { item: items[at], image: images[at] })
   from_moves(moves)
+}
+
+// Returns the permutation that sends each item of a cycle to the next, and the last to the first.
+// Cycles can't share an item, since books differ on which of them would apply first.
+pub fn Permutation.from_cycles(cycles: [List<T>]) -> Permutation<T> fails NotAPermutation<T> {
+  claim succeeds == has_no_repeats(items_of(cycles))
+  claim if succeeds {
+    every cycle in cycles { result.has_cycle(cycle) }
+  }
+
+  claim if succeeds {
+    every item: T { items_of(cycles).has(item) or result.apply(item) == item }
+  }
+
+  var items = List<T>(), images = List<T>()
+  for at, cycle in cycles {
+    invariant items == items_of(cycles[..at])
+    invariant items.size == images.size and is_permutation(images, items)
+    invariant every done in cycles[..at] {
+      every i in 0..done.size {
+        any k in 0..items.size {
+          items[k] == done[i] and images[k] == done[(i + 1) % done.size]
+        }
+      }
+    }
+
+    if cycle.is_empty() { continue }
+    items.extend(cycle)
+    images.extend(cycle[1..])
+    images.push(cycle[0])
+  }
+
+  Permutation.from_images(items, images)
 }
 
 // Returns the item that this one is sent to.
@@ -95,6 +138,61 @@ pub fn Permutation.moved_items(self) -> List<T> {
   @moves.map(move => move.item)
 }
 
+// Returns the cycles of the items that move. Each starts with its least item, and they're in order.
+pub fn Permutation.cycles(self) -> List<List<T>> {
+  claim has_no_repeats(items_of(result))
+  claim every cycle in result { @has_cycle(cycle) }
+  claim every item: T { items_of(result).has(item) == (@apply(item) != item) }
+
+  var cycles = List<List<T>>(), seen = Set<T>()
+  for at, move in @moves {
+    invariant has_no_repeats(items_of(cycles))
+    invariant every cycle in cycles { @has_cycle(cycle) }
+    invariant every item: T { seen.has(item) == items_of(cycles).has(item) }
+    invariant every item: T { seen.has(item) == seen.has(@apply(item)) }
+    invariant every item: T {
+      if seen.has(item) { @apply(item) != item }
+    }
+
+    invariant every done in @moves[..at] { seen.has(done.item) }
+
+    if seen.has(move.item) { continue }
+    cycle = @cycle_from(move.item)
+    proof cycle_is_all_or_nothing(self, cycle, seen)
+    proof cycle_is_closed(self, cycle)
+    prove items_of(cycles + [cycle]) == items_of(cycles) + cycle
+    proof joined_without_repeats(items_of(cycles), cycle)
+    seen.extend(cycle)
+    cycles.push(cycle)
+  }
+
+  cycles
+}
+
+fn Permutation.cycle_from(self, start: T) -> List<T> {
+  claim terminates
+  claim result.size > 0 and result[0] == start
+  claim has_no_repeats(result) and @has_cycle(result)
+
+  var cycle: List<T> = [start], next = @apply(start)
+  while next != start {
+    invariant cycle.size > 0 and cycle[0] == start and has_no_repeats(cycle)
+    invariant every at in 1..cycle.size { cycle[at] == @apply(cycle[at - 1]) }
+    invariant next == @apply(cycle[cycle.size - 1])
+    invariant every item in cycle[1..] {
+      any move in @moves { move.item == item }
+    }
+
+    decreases @moves.size + 1 - cycle.size
+
+    proof pigeonhole(cycle[1..] + [next], item => item, @moves.map(move => move.item))
+    cycle.push(next)
+    next = @apply(next)
+  }
+
+  cycle
+}
+
 fn distinct_set<T: Ordered + Key + Copy + Owned>(items: [T]) -> Set<T> fails NotAPermutation<T> {
   claim succeeds == has_no_repeats(items)
   claim if succeeds {
@@ -126,6 +224,12 @@ fn from_moves<T: Ordered + Key + Copy + Owned>(moves: [Move<T>]) -> Permutation<
   Permutation { moves: kept }
 }
 
+// Each of these items is sent to the next, and the last to the first.
+pub spec fn Permutation.has_cycle(self, cycle: [T]) -> Bool {
+  (every at in 1..cycle.size { @apply(cycle[at - 1]) == cycle[at] })
+    and (cycle.size == 0 or @apply(cycle[cycle.size - 1]) == cycle[0])
+}
+
 spec fn is_in_order<T: Ordered + Key + Copy + Owned>(moves: [Move<T>]) -> Bool {
   every j in 0..moves.size {
     every i in 0..j { moves[i].item < moves[j].item }
@@ -143,11 +247,17 @@ spec fn is_bijection<T: Ordered + Key + Copy + Owned>(moves: [Move<T>]) -> Bool 
 
 spec fn has_no_repeats<T: Exact>(items: [T]) -> Bool { items.all_distinct(item => item) }
 
-proof fn every_item_is_an_image<T: Ordered + Key + Copy + Owned>(moves: [Move<T>]) {
-  require is_bijection(moves)
-  claim every move in moves {
-    any other in moves { other.image == move.item }
-  }
+spec fn items_of<T: Exact>(cycles: [List<T>]) -> [T] { cycles.flat_map(cycle => cycle) }
 
-  pigeonhole(moves, move => move.image, moves.map(move => move.item))
+pub proof fn equality_compares_images<T: Ordered + Key + Copy + Owned>(
+  a: Permutation<T>,
+  b: Permutation<T>,
+) {
+  claim (a == b) == every item: T { a.apply(item) == b.apply(item) }
+
+  if every item: T { a.apply(item) == b.apply(item) } {
+    prove every move in a.moves { b.apply(move.item) == move.image and b.moves.has(move) }
+    prove every move in b.moves { a.apply(move.item) == move.image and a.moves.has(move) }
+    same_members_sorted(a.moves, b.moves, (first, second) => first.item < second.item)
+  }
 }

@@ -42,3 +42,24 @@ test "composing is associative, and an inverse cancels" (a: Swaps, b: Swaps, c: 
   expect first.then(first.inverse()) == Permutation<Int>.identity()
   expect first.inverse() == Permutation<Int>.from_images(shuffled(a), items)
 }
+
+test "cycles come back in one form, without the items that stay" {
+  scrambled = Permutation<Int>.from_cycles([[9, 7], [], [4], [3, 1, 2]])
+  expect scrambled == Permutation<Int>.from_images([1, 2, 3, 7, 9], [2, 3, 1, 9, 7])
+  expect scrambled.cycles() == [[1, 2, 3], [7, 9]]
+  expect "{scrambled}" == "(1 2 3)(7 9)"
+  expect "{Permutation<Int>.from_cycles([])}" == "()"
+}
+
+test "cycles can't repeat or share an item" {
+  expect Permutation<Int>.from_cycles([[1, 2, 1]]) fails :repeated(1)
+  expect Permutation<Int>.from_cycles([[1, 2], [2, 3]]) fails :repeated(2)
+  expect Permutation<Int>.from_cycles([[1, 2], [2]]) fails :repeated(2)
+}
+
+test "a permutation's cycles are in order, and give it back" (swaps: Swaps) {
+  shuffle = Permutation<Int>.from_images(items, shuffled(swaps))
+  cycles = shuffle.cycles()
+  expect cycles.is_sorted() and cycles.all(cycle => cycle.size > 1 and cycle.min() == cycle[0])
+  expect Permutation<Int>.from_cycles(cycles) == shuffle
+}
