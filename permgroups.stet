@@ -7,4 +7,4 @@ import ./src/permutation
 
 pub type Natural = natural.Natural
 pub type Permutation<T: Ordered + Key + Copy + Owned> = permutation.Permutation<T>
-pub type NotAPermutation<T: Ordered + Key + Copy + Owned> = permutation.NotAPermutation<T>
+pub type NotAPermutation = permutation.NotAPermutation

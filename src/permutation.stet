@@ -14,18 +14,22 @@ pub type Permutation<T: Ordered + Key + Copy + Owned> { moves: List<Move<T>> }
 
 Permutation is Ordered
 
-// Why some items don't describe a permutation.
-pub type NotAPermutation<T: Ordered + Key + Copy + Owned> =
-  | repeated(T)
-  | unknown_image(T)
+// Why some items don't describe a permutation. A number is a position in the list, from 0, and
+// cycles count as one list. It holds no item, since a function can't fail with two instances of
+// one generic type, and a caller may use two types of item.
+pub type NotAPermutation =
+  | repeated_item(Int)
+  | repeated_image(Int)
+  | unknown_image(Int)
   | different_sizes
 
-pub NotAPermutation<T: Ordered + Key + Copy + Owned + Shown> is Shown {
+pub NotAPermutation is Shown {
   fn text(self) -> Text {
     match self {
-      :repeated(item) => "{item} is listed more than once"
-      :unknown_image(image) => "{image} is an image, but isn't one of the items"
-      :different_sizes => "there aren't as many images as items"
+      :repeated_item(at) => "the item at position {at} was already listed"
+      :repeated_image(at) => "the image at position {at} was already listed"
+      :unknown_image(at) => "the image at position {at} isn't one of the items"
+      :different_sizes => "the numbers of items and images differ"
     }
   }
 }
@@ -45,7 +49,7 @@ pub fn Permutation.identity() -> Permutation<T> {
 }
 
 // Returns the permutation that sends each item to the image at the same position.
-pub fn Permutation.from_images(items: [T], images: [T]) -> Permutation<T> fails NotAPermutation<T> {
+pub fn Permutation.from_images(items: [T], images: [T]) -> Permutation<T> fails NotAPermutation {
   claim succeeds
     == (items.size == images.size
       and has_no_repeats(items)
@@ -60,9 +64,10 @@ pub fn Permutation.from_images(items: [T], images: [T]) -> Permutation<T> fails 
   }
 
   if items.size != images.size { fail :different_sizes }
-  known = distinct_set(items)
-  _ = distinct_set(images)
-  if images.first_where(image => not known.has(image)) is some(image) { fail :unknown_image(image) }
+  if find_repeat(items) is some(at) { fail :repeated_item(at) }
+  if find_repeat(images) is some(at) { fail :repeated_image(at) }
+  known = Set.of(items)
+  if images.find_where(image => not known.has(image)) is some(at) { fail :unknown_image(at) }
 
   moves = List.filled_by(items.size, at => Move { item: items[at], image: images[at] })
   from_moves(moves)
@@ -70,7 +75,7 @@ pub fn Permutation.from_images(items: [T], images: [T]) -> Permutation<T> fails 
 
 // Returns the permutation that sends each item of a cycle to the next, and the last to the first.
 // Cycles can't share an item, since books differ on which of them would apply first.
-pub fn Permutation.from_cycles(cycles: [List<T>]) -> Permutation<T> fails NotAPermutation<T> {
+pub fn Permutation.from_cycles(cycles: [List<T>]) -> Permutation<T> fails NotAPermutation {
   claim succeeds == has_no_repeats(items_of(cycles))
   claim if succeeds {
     every cycle in cycles { result.has_cycle(cycle) }
@@ -193,22 +198,20 @@ fn Permutation.cycle_from(self, start: T) -> List<T> {
   cycle
 }
 
-fn distinct_set<T: Ordered + Key + Copy + Owned>(items: [T]) -> Set<T> fails NotAPermutation<T> {
-  claim succeeds == has_no_repeats(items)
-  claim if succeeds {
-    every item: T { result.has(item) == items.has(item) }
-  }
+// Returns the position of the first item that equals an earlier one.
+fn find_repeat<T: Key + Copy + Owned>(items: [T]) -> Int? {
+  claim (result is none) == has_no_repeats(items)
 
   var seen = Set<T>()
   for at, item in items {
     invariant has_no_repeats(items[..at])
     invariant every other: T { seen.has(other) == items[..at].has(other) }
 
-    if seen.has(item) { fail :repeated(item) }
+    if seen.has(item) { return at }
     seen.add(item)
   }
 
-  seen
+  none
 }
 
 fn from_moves<T: Ordered + Key + Copy + Owned>(moves: [Move<T>]) -> Permutation<T> {

@@ -17,15 +17,24 @@ test "a permutation sends each item to its image, and leaves the rest alone" {
 
 test "images that aren't a rearrangement of the items are refused" {
   expect Permutation<Int>.from_images([1, 2], [2]) fails :different_sizes
-  expect Permutation<Int>.from_images([1, 2, 1], [2, 1, 2]) fails :repeated(1)
-  expect Permutation<Int>.from_images([1, 2], [2, 2]) fails :repeated(2)
-  expect Permutation<Int>.from_images([1, 2], [2, 3]) fails :unknown_image(3)
+  expect Permutation<Int>.from_images([1, 2, 1], [2, 1, 2]) fails :repeated_item(2)
+  expect Permutation<Int>.from_images([1, 2], [2, 2]) fails :repeated_image(1)
+  expect Permutation<Int>.from_images([1, 2], [2, 3]) fails :unknown_image(1)
 }
 
 test "a refusal says what's wrong" {
-  expect "{NotAPermutation<Int>.repeated(4)}" == "4 is listed more than once"
-  expect "{NotAPermutation<Int>.unknown_image(4)}" == "4 is an image, but isn't one of the items"
-  expect "{NotAPermutation<Int>.different_sizes}" == "there aren't as many images as items"
+  expect "{NotAPermutation.repeated_item(4)}" == "the item at position 4 was already listed"
+  expect "{NotAPermutation.repeated_image(4)}" == "the image at position 4 was already listed"
+  expect "{NotAPermutation.unknown_image(4)}" == "the image at position 4 isn't one of the items"
+  expect "{NotAPermutation.different_sizes}" == "the numbers of items and images differ"
+}
+
+fn two_swaps() -> Text {
+  "{Permutation<Int>.from_cycles([[1, 2]])} {Permutation<Text>.from_cycles([["a", "b"]])}"
+}
+
+test "one function can make permutations of two types of item" {
+  expect two_swaps() == "(1 2) (a b)"
 }
 
 test "then applies its receiver first" {
@@ -52,9 +61,9 @@ test "cycles come back in one form, without the items that stay" {
 }
 
 test "cycles can't repeat or share an item" {
-  expect Permutation<Int>.from_cycles([[1, 2, 1]]) fails :repeated(1)
-  expect Permutation<Int>.from_cycles([[1, 2], [2, 3]]) fails :repeated(2)
-  expect Permutation<Int>.from_cycles([[1, 2], [2]]) fails :repeated(2)
+  expect Permutation<Int>.from_cycles([[1, 2, 1]]) fails :repeated_item(2)
+  expect Permutation<Int>.from_cycles([[1, 2], [2, 3]]) fails :repeated_item(2)
+  expect Permutation<Int>.from_cycles([[1, 2], [2]]) fails :repeated_item(2)
 }
 
 test "a permutation's cycles are in order, and give it back" (swaps: Swaps) {
