@@ -1,10 +1,38 @@
-// Permutation groups over any items that can be ordered.
+// Permutation groups over any items that can be ordered. A group is made from a few generators, and
+// answers questions about all that they generate without listing it.
 
 pub module
 
+import ./src/factor { Factor, factors_of }
 import ./src/natural
 import ./src/permutation
 
 pub type Natural = natural.Natural
 pub type Permutation<T: Ordered + Key + Copy + Owned> = permutation.Permutation<T>
 pub type NotAPermutation = permutation.NotAPermutation
+
+// All the permutations that can be made by composing some generators. An item that no generator
+// moves stays where it is.
+pub type Group<T: Ordered + Key + Copy + Owned> { factors: List<Factor<T>> }
+
+// This does the slow work, so keep the group if you'll ask it more than one question.
+pub fn Group.new(generators: [Permutation<T>]) -> Group<T> {
+  Group { factors: factors_of(generators) }
+}
+
+// Returns the exact number of elements, which books call the group's order.
+pub fn Group.size(self) -> Natural {
+  var size = Natural.of(1)
+  for factor in @factors {
+    for length in factor.orbit_lengths() { size = size.times(Natural.of(length)) }
+  }
+
+  size
+}
+
+// Whether this permutation can be made from the generators.
+pub fn Group.has(self, candidate: Permutation<T>) -> Bool {
+  moves_no_other_item =
+    @factors.sum(factor => factor.count_moved(candidate)) == candidate.moved_items().size
+  moves_no_other_item and @factors.all(factor => factor.agrees_with(candidate))
+}

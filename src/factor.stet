@@ -1,0 +1,66 @@
+// A group splits into factors that move different items and don't affect each other, as the blocks
+// of an experiment often do. Each has a chain of its own, so its cost doesn't depend on the others.
+
+import graph { UnionFind }
+import ./chain { Chain }
+import ./images { Images, Point }
+import ./permutation { Permutation }
+
+// The items are in order, and the chain's points are their positions.
+pub type Factor<T: Ordered + Key + Copy + Owned> { items: List<T>, chain: Chain }
+
+// Two generators go in the same factor if they move the same item, or are linked by others that do.
+pub fn factors_of<T: Ordered + Key + Copy + Owned>(
+  generators: [Permutation<T>],
+) -> List<Factor<T>> {
+  var linked = UnionFind.new(), first_mover = Map<T, Size>()
+  for index, generator in generators {
+    for item in generator.moved_items() {
+      _ = linked.union(index, first_mover.get_or_insert(item, index))
+    }
+  }
+
+  var families = Map<Size, List<Permutation<T>>>()
+  for index, generator in generators {
+    families.get_or_insert(linked.find(index), []).push(generator)
+  }
+
+  families.map((_, family) => Factor.new(family))
+}
+
+fn Factor.new(generators: [Permutation<T>]) -> Factor<T> {
+  var items = generators.flat_map(generator => generator.moved_items())
+  items.sort()
+  items.dedup()
+  numbered = generators.map(generator => {
+    images_on(items, generator) else panic("a generator keeps to the items that it moves")
+  })
+
+  chain = Chain.new(items.size, numbered)
+  Factor { items, chain }
+}
+
+// Their product is the factor's size.
+pub fn Factor.orbit_lengths(self) -> List<Size> { @chain.orbit_lengths() }
+
+// Whether some element does to this factor's items just what the permutation does.
+pub fn Factor.agrees_with(self, permutation: Permutation<T>) -> Bool {
+  images_on(@items, permutation) is some(images) and @chain.has(images)
+}
+
+// Returns how many of this factor's items the permutation moves.
+pub fn Factor.count_moved(self, permutation: Permutation<T>) -> Int {
+  @items.count(item => permutation.apply(item) != item)
+}
+
+// Returns none if the permutation sends one of the items to something that isn't among them.
+fn images_on<T: Ordered + Key + Copy + Owned>(items: [T], permutation: Permutation<T>) -> Images? {
+  var images = Images()
+  for item in items { images.push(try point_of(items, permutation.apply(item))) }
+  images
+}
+
+fn point_of<T: Ordered + Key + Copy + Owned>(items: [T], item: T) -> Point? {
+  at = items.partition_point(other => other < item)
+  if at < items.size and items[at] == item { Point(at) } else { none }
+}
