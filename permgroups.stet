@@ -36,3 +36,24 @@ pub fn Group.has(self, candidate: Permutation<T>) -> Bool {
     @factors.sum(factor => factor.count_moved(candidate)) == candidate.moved_items().size
   moves_no_other_item and @factors.all(factor => factor.agrees_with(candidate))
 }
+
+// Returns permutations that generate the group. They needn't be those that it was made from.
+pub fn Group.generators(self) -> List<Permutation<T>> {
+  @factors.flat_map(factor => factor.generators())
+}
+
+// Returns the items that some element sends this one to, in order. The item itself is among them.
+pub fn Group.orbit(self, item: T) -> List<T> {
+  factor = @factors.first_where(factor => factor.has_item(item)) else return [item]
+  factor.orbits().first_where(orbit => orbit.has(item)) else [item]
+}
+
+// Returns the orbits of the items that some element moves. Each is in order, and so is the list.
+pub fn Group.orbits(self) -> List<List<T>> { @factors.flat_map(factor => factor.orbits()).sorted() }
+
+// Returns the subgroup that leaves each of these items where it is. This can take as long as making
+// the group did, so fix several items in one call.
+pub fn Group.stabiliser(self, items: [T]) -> Group<T> {
+  fixed = Set.of(items)
+  Group { factors: @factors.map(factor => factor.stabiliser(fixed)) }
+}

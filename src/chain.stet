@@ -17,6 +17,19 @@ pub fn Chain.new(degree: Size, generators: [Images]) -> Chain {
   chain
 }
 
+pub fn Chain.generators(self) -> List<Images> {
+  if @levels.first() is some(top) { top.generator_images() } else { [] }
+}
+
+// Returns a chain for the subgroup that fixes each of these points. That's what's left below them
+// in a chain that has them as its first bases.
+pub fn Chain.stabiliser(self, points: [Point]) -> Chain {
+  var rebased = Chain { degree: @degree, levels: points.map(point => Level.new(@degree, point)) }
+  for generator in @generators() { rebased.add_generator(generator) }
+  rebased.levels.remove_range(0, points.size)
+  rebased
+}
+
 pub fn Chain.orbit_lengths(self) -> List<Size> { @levels.map(level => level.orbit.size) }
 
 pub fn Chain.has(self, take images: Images) -> Bool {

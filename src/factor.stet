@@ -3,7 +3,7 @@
 
 import graph { UnionFind }
 import ./chain { Chain }
-import ./images { Images, Point }
+import ./images { Images, Point, orbits_of }
 import ./permutation { Permutation }
 
 // The items are in order, and the chain's points are their positions.
@@ -51,6 +51,34 @@ pub fn Factor.agrees_with(self, permutation: Permutation<T>) -> Bool {
 // Returns how many of this factor's items the permutation moves.
 pub fn Factor.count_moved(self, permutation: Permutation<T>) -> Int {
   @items.count(item => permutation.apply(item) != item)
+}
+
+pub fn Factor.generators(self) -> List<Permutation<T>> {
+  @chain.generators().map(images => @permutation_of(images))
+}
+
+pub fn Factor.has_item(self, item: T) -> Bool { point_of(@items, item) is not none }
+
+// Returns the orbits that have more than one item, each in order.
+pub fn Factor.orbits(self) -> List<List<T>> {
+  orbits_of(@items.size, @chain.generators())
+    .filter(orbit => orbit.size > 1)
+    .map(orbit => orbit.map(point => @items[point]))
+}
+
+pub fn Factor.stabiliser(self, fixed: Set<T>) -> Factor<T> {
+  var points = List<Point>()
+  for point, item in @items {
+    if fixed.has(item) { points.push(Point(point)) }
+  }
+
+  if points.is_empty() { self } else { Factor { items: @items, chain: @chain.stabiliser(points) } }
+}
+
+fn Factor.permutation_of(self, images: [Point]) -> Permutation<T> {
+  Permutation<T>.from_images(@items, images.map(image => @items[image])) catch _ {
+    panic("a chain holds only permutations of its points")
+  }
 }
 
 // Returns none if the permutation sends one of the items to something that isn't among them.

@@ -1,5 +1,7 @@
 // Permutations of the points from 0 up to a degree, which is how a chain sees them.
 
+import graph { UnionFind }
+
 pub type Point = u32
 
 // The image of each point, at that point's position.
@@ -16,6 +18,16 @@ pub fn inverse(images: [Point]) -> Images {
 // Changes a permutation so that it goes on to apply `next`.
 pub fn follow_with(edit images: [Point], next: [Point]) {
   for edit image in images { image = next[image] }
+}
+
+// Returns the orbits, each in order, with those of the points that never move.
+pub fn orbits_of(degree: Size, generators: [Images]) -> List<List<Point>> {
+  var linked = UnionFind.new()
+  for generator in generators {
+    for point, image in generator { _ = linked.union(point, image) }
+  }
+
+  identity(degree).group_by(point => linked.find(point)).values()
 }
 
 // Returns none for the identity.

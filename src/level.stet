@@ -22,6 +22,10 @@ pub fn Level.new(degree: Size, base: Point) -> Level {
   Level { base, orbit: [base], generators: [], ways_home }
 }
 
+pub fn Level.generator_images(self) -> List<Images> {
+  @generators.map(generator => generator.images)
+}
+
 pub fn Level.reaches(self, point: Point) -> Bool { @ways_home[point] is not none }
 
 // Follows a permutation with the element that sends this point of the orbit to the base.

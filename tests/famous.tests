@@ -98,6 +98,23 @@ test "the Mathieu group on 24 points has its known size" {
   expect mathieu_24().size() == Natural.of(244_823_040)
 }
 
+test "fixing its points one by one gives the smaller Mathieu groups, and at last the identity" {
+  group = mathieu_24()
+  sizes = numbers(1, 5).map(last => group.stabiliser(numbers(1, last)).size())
+  expect sizes == [10_200_960, 443_520, 20_160, 960, 48].map(Natural.of)
+  expect group.stabiliser(numbers(1, 5)).orbits().map(orbit => orbit.size).sorted() == [3, 16]
+  expect group.stabiliser(numbers(1, 24)).generators() == []
+}
+
+test "each of a cube's stickers has 24 places, and its stabiliser has a 24th of the positions" {
+  cube = Group<Int>.new(cube_turns())
+  expect cube.orbits().size == 2
+  for sticker in 1..=48 {
+    expect cube.orbit(sticker).size == 24
+    expect cube.stabiliser([sticker]).size().times(Natural.of(24)) == cube.size()
+  }
+}
+
 test "a cut and one swap give every order of a deck of cards" {
   deck = Group<Int>.new([from_cycles([numbers(1, 52)]), from_cycles([[1, 2]])])
   expect "{deck.size()}" == "80658175170943878571660636856403766975289505440883277824000000000000"

@@ -1,6 +1,8 @@
 // Compares groups with a listing of their elements.
 import permgroups { Group, Natural, Permutation }
-import ../src/listing { Listed, SmallGenerators, all_permutations, from_swaps, small_degree }
+import ../src/listing {
+  Listed, SmallGenerators, SmallPoint, all_permutations, from_swaps, small_degree,
+}
 
 // These aren't in order, so that an item's place in the order isn't its point in the model.
 const names: List<Text> = ["oak", "ash", "yew", "elm", "fir", "box"]
@@ -9,13 +11,47 @@ fn named(images: Listed) -> Permutation<Text> {
   Permutation<Text>.from_images(names, images.map(image => names[image]))
 }
 
-test "a group's size and members agree with a listing" (swaps: SmallGenerators) {
-  generators = swaps.map(from_swaps)
-  group = Group<Text>.new(generators.map(named))
-  elements = listing.elements(small_degree, generators)
+fn expect_same_as_listing(group: Group<Text>, elements: [Listed]) {
   expect group.size() == Natural.of(elements.size)
-  expect Set.of(all_permutations(small_degree).filter(images => group.has(named(images))))
-    == elements
+  members = all_permutations(small_degree).filter(images => group.has(named(images)))
+  expect members.sorted() == elements.sorted()
+
+  var orbits = Set<List<Text>>()
+  for point, name in names {
+    orbit = Set.of(elements.map(element => names[element[point]])).keys().sorted()
+    expect group.orbit(name) == orbit
+    if orbit.size > 1 { orbits.add(orbit) }
+  }
+
+  expect group.orbits() == orbits.keys().sorted()
+}
+
+test "a group's size, members and orbits agree with a listing" (swaps: SmallGenerators) {
+  generators = swaps.map(from_swaps)
+  elements = listing.elements(small_degree, generators).keys()
+  expect_same_as_listing(Group<Text>.new(generators.map(named)), elements)
+}
+
+type Chosen = List<SmallPoint> where it.size <= 3
+
+test "a stabiliser agrees with a listing" (swaps: SmallGenerators, first: Chosen, second: Chosen) {
+  generators = swaps.map(from_swaps)
+  var group = Group<Text>.new(generators.map(named))
+  var elements = listing.elements(small_degree, generators).keys()
+  for points in [first, second] {
+    group = group.stabiliser(points.map(point => names[point]))
+    elements.retain(element => points.all(point => element[point] == point))
+    expect_same_as_listing(group, elements)
+  }
+
+  expect_same_as_listing(Group<Text>.new(group.generators()), elements)
+}
+
+test "a size is an orbit's length times its stabiliser's size" (swaps: SmallGenerators) {
+  group = Group<Text>.new(swaps.map(from_swaps).map(named))
+  for name in names + ["pine"] {
+    expect group.stabiliser([name]).size().times(Natural.of(group.orbit(name).size)) == group.size()
+  }
 }
 
 test "generators that move different items don't mix, until another links them" {
@@ -31,6 +67,7 @@ test "no member moves an item that no generator moves" {
   group = Group<Int>.new([Permutation<Int>.from_cycles([[1, 2]])])
   expect not group.has(Permutation<Int>.from_cycles([[1, 2], [3, 4]]))
   expect not group.has(Permutation<Int>.from_cycles([[1, 3]]))
+  expect group.orbit(3) == [3] and group.orbits() == [[1, 2]]
 }
 
 test "with no generators, the identity is the only member" {
