@@ -15,6 +15,15 @@ pub type NotAPermutation = permutation.NotAPermutation
 // moves stays where it is.
 pub type Group<T: Ordered + Key + Copy + Owned> { factors: List<Factor<T>> }
 
+// The source of random numbers was asked for one from 0 up to `limit`, and gave one that isn't.
+pub data BadDraw { limit: Int, number: Int }
+
+pub BadDraw is Shown {
+  fn text(self) -> Text {
+    "asked for a random number from 0 to {@limit - 1}, but got {@number}"
+  }
+}
+
 // This does the slow work, so keep the group if you'll ask it more than one question.
 pub fn Group.new(generators: [Permutation<T>]) -> Group<T> {
   Group { factors: factors_of(generators) }
@@ -56,4 +65,24 @@ pub fn Group.orbits(self) -> List<List<T>> { @factors.flat_map(factor => factor.
 pub fn Group.stabiliser(self, items: [T]) -> Group<T> {
   fixed = Set.of(items)
   Group { factors: @factors.map(factor => factor.stabiliser(fixed)) }
+}
+
+// Returns a random element. `below(n)` has to return a number from 0 to n - 1, as `Random.below`
+// does. A group always asks for the same limits, and each list of answers gives a different
+// element, so the result is uniform if the answers are uniform and independent.
+pub fn Group.sample<T: Ordered + Key + Copy + Owned, E>(
+  self,
+  below: fn(Int) -> Int fails E,
+) -> Permutation<T> fails BadDraw | E {
+  cycles = @factors.flat_map(factor => factor.element_cycles(limit => draw(limit, below)))
+  Permutation<T>.from_cycles(cycles) catch _ { panic("factors have no items in common") }
+}
+
+fn draw<E>(limit: Size, below: fn(Int) -> Int fails E) -> Size fails BadDraw | E {
+  claim if succeeds and limit > 0 { result < limit }
+
+  if limit == 1 { return 0 }
+  number = below(limit)
+  if number < 0 or number >= limit { fail BadDraw { limit, number } }
+  number
 }

@@ -5,7 +5,7 @@
 // fixes that level's base. Each element is a product of one way home from each level, in just one
 // way, so the orbits' lengths multiply to the group's size.
 
-import ./images { Images, Point, first_moved }
+import ./images { Images, Point, first_moved, identity }
 import ./level { Level }
 
 pub type Chain { degree: Size, levels: List<Level> }
@@ -35,6 +35,16 @@ pub fn Chain.orbit_lengths(self) -> List<Size> { @levels.map(level => level.orbi
 pub fn Chain.has(self, take images: Images) -> Bool {
   @sift(0, edit images)
   first_moved(images) is none
+}
+
+// Returns the product of one way home from each level. `choose(n)` picks it, by a number below n.
+pub fn Chain.element<E>(self, choose: fn(Size) -> Size fails E) -> Images fails E {
+  var element = identity(@degree)
+  for level in @levels {
+    level.send_home(level.orbit[choose(level.orbit.size)], edit element)
+  }
+
+  element
 }
 
 // The levels below `depth` are always a complete chain for the group that they generate, so sifting

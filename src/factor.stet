@@ -75,6 +75,14 @@ pub fn Factor.stabiliser(self, fixed: Set<T>) -> Factor<T> {
   if points.is_empty() { self } else { Factor { items: @items, chain: @chain.stabiliser(points) } }
 }
 
+// Returns the cycles of the element that these choices pick. See `Chain.element`.
+pub fn Factor.element_cycles<T: Ordered + Key + Copy + Owned, E>(
+  self,
+  choose: fn(Size) -> Size fails E,
+) -> List<List<T>> fails E {
+  @permutation_of(@chain.element(choose)).cycles()
+}
+
 fn Factor.permutation_of(self, images: [Point]) -> Permutation<T> {
   Permutation<T>.from_images(@items, images.map(image => @items[image])) catch _ {
     panic("a chain holds only permutations of its points")

@@ -94,6 +94,12 @@ test "a cube can be solved after any turns, but not if an edge is then flipped" 
   expect cube.has(position) and not cube.has(position.then(from_cycles([[2, 34]])))
 }
 
+test "scrambles of a cube are all solvable, and all different" {
+  cube = Group<Int>.new(cube_turns())
+  scrambles = List.filled_by(50, _ => cube.sample(Random.below))
+  expect scrambles.all(scramble => cube.has(scramble)) and Set.of(scrambles).size == 50
+}
+
 test "the Mathieu group on 24 points has its known size" {
   expect mathieu_24().size() == Natural.of(244_823_040)
 }

@@ -1,5 +1,5 @@
 // Compares groups with a listing of their elements.
-import permgroups { Group, Natural, Permutation }
+import permgroups { BadDraw, Group, Natural, Permutation }
 import ../src/listing {
   Listed, SmallGenerators, SmallPoint, all_permutations, from_swaps, small_degree,
 }
@@ -11,10 +11,35 @@ fn named(images: Listed) -> Permutation<Text> {
   Permutation<Text>.from_images(names, images.map(image => names[image]))
 }
 
+// Returns the sample for every list of numbers that the group could be given. The limits are the
+// same each time, so uniform numbers make those lists equally likely.
+fn all_samples(group: Group<Text>) -> List<Permutation<Text>> {
+  var limits = List<Int>(), lists = 1
+  _ = group.sample(limit => {
+    limits.push(limit)
+    lists *= limit
+    0
+  })
+
+  List.filled_by(lists, list => {
+    var rest = list, asked = List<Int>()
+    sample = group.sample(limit => {
+      asked.push(limit)
+      number = rest % limit
+      rest /= limit
+      number
+    })
+
+    expect asked == limits and asked.all(limit => limit > 1)
+    sample
+  })
+}
+
 fn expect_same_as_listing(group: Group<Text>, elements: [Listed]) {
   expect group.size() == Natural.of(elements.size)
   members = all_permutations(small_degree).filter(images => group.has(named(images)))
   expect members.sorted() == elements.sorted()
+  expect all_samples(group).sorted() == elements.map(named).sorted()
 
   var orbits = Set<List<Text>>()
   for point, name in names {
@@ -26,7 +51,7 @@ fn expect_same_as_listing(group: Group<Text>, elements: [Listed]) {
   expect group.orbits() == orbits.keys().sorted()
 }
 
-test "a group's size, members and orbits agree with a listing" (swaps: SmallGenerators) {
+test "a group's size, members, samples and orbits agree with a listing" (swaps: SmallGenerators) {
   generators = swaps.map(from_swaps)
   elements = listing.elements(small_degree, generators).keys()
   expect_same_as_listing(Group<Text>.new(generators.map(named)), elements)
@@ -74,4 +99,19 @@ test "with no generators, the identity is the only member" {
   group = Group<Int>.new([])
   expect group.size() == Natural.of(1) and group.has(Permutation<Int>.identity())
   expect not group.has(Permutation<Int>.from_cycles([[1, 2]]))
+}
+
+test "a random number that's out of range is refused" {
+  group = Group<Int>.new([Permutation<Int>.from_cycles([[1, 2, 3]])])
+  expect group.sample(_ => 3) fails BadDraw { limit: 3, number: 3 }
+  expect group.sample(_ => -1) fails BadDraw { limit: 3, number: -1 }
+  expect "{BadDraw { limit: 3, number: 7 }}" == "asked for a random number from 0 to 2, but got 7"
+}
+
+data RanDry {}
+
+test "a source of random numbers can fail in its own way" {
+  group = Group<Int>.new([Permutation<Int>.from_cycles([[1, 2, 3]])])
+  var numbers = List<Int>()
+  expect group.sample(_ => numbers.pop() else fail RanDry {}) fails RanDry {}
 }
