@@ -5,7 +5,7 @@
 // fixes that level's base. Each element is a product of one way home from each level, in just one
 // way, so the orbits' lengths multiply to the group's size.
 
-import ./images { Images, Point, first_moved, identity }
+import ./images { Images, Point, blend, first_moved, identity }
 import ./level { Level }
 
 pub type Chain { degree: Size, levels: List<Level> }
@@ -13,7 +13,7 @@ pub type Chain { degree: Size, levels: List<Level> }
 // Each generator has to be a permutation of the points below `degree`.
 pub fn Chain.new(degree: Size, generators: [Images]) -> Chain {
   var chain = Chain { degree, levels: [] }
-  for generator in generators { chain.add_generator(generator) }
+  chain.add_generators(generators)
   chain
 }
 
@@ -25,7 +25,7 @@ pub fn Chain.generators(self) -> List<Images> {
 // in a chain that has them as its first bases.
 pub fn Chain.stabiliser(self, points: [Point]) -> Chain {
   var rebased = Chain { degree: @degree, levels: points.map(point => Level.new(@degree, point)) }
-  for generator in @generators() { rebased.add_generator(generator) }
+  rebased.add_generators(@generators())
   rebased.levels.remove_range(0, points.size)
   rebased
 }
@@ -47,22 +47,47 @@ pub fn Chain.element<E>(self, choose: fn(Size) -> Size fails E) -> Images fails 
   element
 }
 
-// The levels below `depth` are always a complete chain for the group that they generate, so sifting
-// through them is an exact test of membership. A level only gets a generator that enlarges its
-// group, which at least doubles it. So it gets at most log2(degree!), and the work is polynomial.
-fn Chain.add_generator(edit self, take generator: Images) {
-  if not @enlarge(0, generator) { return }
-  var depth = 0
-  while depth >= 0 {
-    if @levels[depth].next_schreier_generator() is some(element) {
-      if @enlarge(depth + 1, element) { depth += 1 }
-    } else {
-      depth -= 1
-    }
+// Every generator is tried, after a blend of them that usually leaves the rest with nothing to add.
+fn Chain.add_generators(edit self, generators: [Images]) {
+  if @enlarge_by_all(0, blend(@degree, generators)) { @complete() }
+  for generator in generators {
+    if @enlarge(0, generator) { @complete() }
   }
 }
 
-// Adds an element to the group at this depth. Returns false if it was already a member.
+// Completes the chain after its first level has grown. The levels below `depth` are always a
+// complete chain for the group that they generate, so sifting through them is an exact test of
+// membership. Each time that a level gets generators, its group at least doubles. That can happen
+// at most log2(degree!) times, so the work is polynomial.
+fn Chain.complete(edit self) {
+  var depth = 0, has_grown = true
+  while depth >= 0 {
+    if has_grown {
+      // The answers don't depend on this step. Without it, a level's group grows a little at a
+      // time, and ends with about as many generators as it has points.
+      has_grown = @enlarge_by_all(depth + 1, @levels[depth].stabiliser_blend())
+    } else if @levels[depth].next_schreier_generator() is some(element) {
+      has_grown = @enlarge(depth + 1, element)
+    } else {
+      depth -= 1
+    }
+
+    if has_grown { depth += 1 }
+  }
+}
+
+// Returns whether any of them was added.
+fn Chain.enlarge_by_all(edit self, depth: Size, take elements: List<Images>) -> Bool {
+  var has_grown = false
+  for element in take elements {
+    if @enlarge(depth, element) { has_grown = true }
+  }
+
+  has_grown
+}
+
+// Adds an element to the group at this depth, unless sifting shows it to be a member. Returns
+// whether it was added.
 fn Chain.enlarge(edit self, depth: Size, take element: Images) -> Bool {
   @sift(depth, edit element)
   moved = first_moved(element) else return false

@@ -1,12 +1,16 @@
+import random
 import ./listing { Listed, SmallGenerators, all_permutations, from_swaps, small_degree }
+
+fn size_of(chain: Chain) -> Int {
+  var size = 1
+  for length in chain.orbit_lengths() { size *= length }
+  size
+}
 
 fn expect_same_as_listing(degree: Size, generators: [Listed]) {
   chain = Chain.new(degree, generators)
   elements = listing.elements(degree, generators)
-
-  var size = 1
-  for length in chain.orbit_lengths() { size *= length }
-  expect size == elements.size
+  expect size_of(chain) == elements.size
   expect Set.of(all_permutations(degree).filter(images => chain.has(images))) == elements
 }
 
@@ -25,4 +29,32 @@ test "every pair of generators on four points agrees with a listing" {
 
 test "a chain's size and members agree with a listing" (generators: SmallGenerators) {
   expect_same_as_listing(small_degree, generators.map(from_swaps))
+}
+
+// Returns a random permutation of eight points that keeps blocks of this width together. Groups
+// of these have long chains, and often need more generators than a blend has.
+fn block_shuffle(edit rng: random.Rng, width: Size) -> Listed {
+  var blocks = listing.unmoved(8).chunks(width).map(block => copy block)
+  for edit block in blocks {
+    if rng.chance(0.5) { rng.shuffle(edit block) }
+  }
+
+  if rng.chance(0.5) { rng.shuffle(edit blocks) }
+  blocks.flatten()
+}
+
+test "groups that keep blocks together agree with a listing" (seed: u32, is_wide: Bool) {
+  var rng = random.new(seed)
+  width = if is_wide { 4 } else { 2 }
+  generators = List.filled_by(1 + rng.below(4), _ => block_shuffle(edit rng, width))
+  chain = Chain.new(8, generators)
+  elements = listing.elements(8, generators)
+  expect size_of(chain) == elements.size and elements.all(element => chain.has(element))
+  for _ in 0..50 {
+    candidate = block_shuffle(edit rng, width)
+    expect chain.has(candidate) == elements.has(candidate)
+  }
+
+  point = u32(rng.below(8))
+  expect size_of(chain.stabiliser([point])) == elements.count(element => element[point] == point)
 }

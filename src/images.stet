@@ -2,6 +2,9 @@
 
 import graph { UnionFind }
 
+// This only affects how long a chain takes to build.
+const extra_blending_rounds = 16
+
 pub type Point = u32
 
 // The image of each point, at that point's position.
@@ -18,6 +21,20 @@ pub fn inverse(images: [Point]) -> Images {
 // Changes a permutation so that it goes on to apply `next`.
 pub fn follow_with(edit images: [Point], next: [Point]) {
   for edit image in images { image = next[image] }
+}
+
+// Returns two long products of the generators, which usually generate most of their group. Each
+// round multiplies in the other product, so their lengths grow as the Fibonacci numbers do.
+pub fn blend(degree: Size, generators: [Images]) -> List<Images> {
+  if generators.is_empty() { return [] }
+  var older = identity(degree), newer = identity(degree)
+  for round in 0..generators.size + extra_blending_rounds {
+    follow_with(edit older, newer)
+    follow_with(edit older, generators[round % generators.size])
+    swap(edit older, edit newer)
+  }
+
+  [older, newer]
 }
 
 // Returns the orbits, each in order, with those of the points that never move.

@@ -1,7 +1,7 @@
 // One level of a stabiliser chain: a group, the orbit of its base point, and for each point of that
 // orbit, an element that sends it home to the base.
 
-import ./images { Images, Point, follow_with, identity, inverse }
+import ./images { Images, Point, blend, follow_with, identity, inverse }
 
 // The number of the orbit's points for which this generator's Schreier generator has been made.
 type Generator { images: Images, points_done: Size = 0 }
@@ -64,6 +64,13 @@ pub fn Level.next_schreier_generator(edit self) -> Images? {
   var element = @way_out(point, @generators[index].images)
   @send_home(element[@base], edit element)
   element
+}
+
+// Returns a few elements that fix the base, and that usually generate most of those that do.
+pub fn Level.stabiliser_blend(self) -> List<Images> {
+  var elements = blend(@ways_home.size, @generator_images())
+  for edit element in elements { @send_home(element[@base], edit element) }
+  elements
 }
 
 // Returns the element that sends the base out to a point of the orbit, and then applies `next`.
