@@ -69,7 +69,7 @@ fn measure_reflections(count: Size) {
 }
 
 fn main() {
-  measure_free_shuffles(200)
+  measure_free_shuffles(500)
   measure_fixed_blocks(10_000, 10)
   measure_movable_blocks(20, 10)
   measure_movable_blocks(100, 2)

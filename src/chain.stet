@@ -66,6 +66,8 @@ fn Chain.complete(edit self) {
       // The answers don't depend on this step. Without it, a level's group grows a little at a
       // time, and ends with about as many generators as it has points.
       has_grown = @enlarge_by_all(depth + 1, @levels[depth].stabiliser_blend())
+    } else if @has_reached_ceiling(depth) {
+      depth -= 1
     } else if @levels[depth].next_schreier_generator() is some(element) {
       has_grown = @enlarge(depth + 1, element)
     } else {
@@ -74,6 +76,10 @@ fn Chain.complete(edit self) {
 
     if has_grown { depth += 1 }
   }
+}
+
+fn Chain.has_reached_ceiling(self, depth: Size) -> Bool {
+  @levels[depth].ceiling.is_reached_by(@levels[depth..].map(level => level.orbit.size))
 }
 
 // Returns whether any of them was added.

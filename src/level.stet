@@ -1,7 +1,8 @@
 // One level of a stabiliser chain: a group, the orbit of its base point, and for each point of that
 // orbit, an element that sends it home to the base.
 
-import ./images { Images, Point, blend, follow_with, identity, inverse }
+import ./ceiling { Ceiling }
+import ./images { Images, Point, blend, commute, follow_with, identity, inverse }
 
 // The number of the orbit's points for which this generator's Schreier generator has been made.
 type Generator { images: Images, points_done: Size = 0 }
@@ -9,6 +10,7 @@ type Generator { images: Images, points_done: Size = 0 }
 pub type Level {
   pub readonly base: Point,
   pub readonly orbit: List<Point>,
+  pub readonly ceiling: Ceiling,
   generators: List<Generator>,
   // A way home never changes once it's found, or the Schreier generators that were made from it
   // would have to be made again.
@@ -19,7 +21,7 @@ pub type Level {
 pub fn Level.new(degree: Size, base: Point) -> Level {
   var ways_home = List<Images?>.filled(degree, none)
   ways_home[base] = identity(degree)
-  Level { base, orbit: [base], generators: [], ways_home }
+  Level { base, orbit: [base], ceiling: Ceiling.new(degree), generators: [], ways_home }
 }
 
 pub fn Level.generator_images(self) -> List<Images> {
@@ -36,6 +38,7 @@ pub fn Level.send_home(self, point: Point, edit images: [Point]) {
 
 // Adds a generator, and extends the orbit until every generator keeps to it.
 pub fn Level.add_generator(edit self, take images: Images) {
+  @ceiling.raise(images, @generators.all(earlier => commute(earlier.images, images)))
   @generators.push(Generator { images })
   var at = 0
   while at < @orbit.size {
@@ -57,7 +60,9 @@ pub fn Level.add_generator(edit self, take images: Images) {
 // Returns a Schreier generator that hasn't been returned before, if there's one left. By Schreier's
 // lemma, they generate the subgroup that fixes the base.
 pub fn Level.next_schreier_generator(edit self) -> Images? {
-  index = try @generators.find_where(generator => generator.points_done < @orbit.size)
+  // The generators take turns, since often just one of them leads to anything new.
+  index = try @generators.find_min_by(generator => generator.points_done)
+  if @generators[index].points_done == @orbit.size { return none }
   point = @orbit[@generators[index].points_done]
   @generators[index].points_done += 1
 
