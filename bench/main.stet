@@ -70,9 +70,10 @@ fn measure_reflections(count: Size) {
 
 fn main() {
   measure_free_shuffles(500)
+  measure_free_shuffles(1000)
   measure_fixed_blocks(10_000, 10)
   measure_movable_blocks(20, 10)
   measure_movable_blocks(100, 2)
-  measure_rotations(10_000)
+  measure_rotations(1_000_000)
   measure_reflections(5000)
 }

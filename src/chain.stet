@@ -8,11 +8,13 @@
 import ./images { Images, Point, blend, first_moved, identity }
 import ./level { Level }
 
-pub type Chain { degree: Size, levels: List<Level> }
+pub type Chain { degree: Size, longest_route: u8, levels: List<Level> }
 
 // Each generator has to be a permutation of the points below `degree`.
-pub fn Chain.new(degree: Size, generators: [Images]) -> Chain {
-  var chain = Chain { degree, levels: [] }
+pub fn Chain.new(degree: Size, generators: [Images], longest_route: u8) -> Chain {
+  require longest_route >= 1
+
+  var chain = Chain { degree, longest_route, levels: [] }
   chain.add_generators(generators)
   chain
 }
@@ -24,13 +26,14 @@ pub fn Chain.generators(self) -> List<Images> {
 // Returns a chain for the subgroup that fixes each of these points. That's what's left below them
 // in a chain that has them as its first bases.
 pub fn Chain.stabiliser(self, points: [Point]) -> Chain {
-  var rebased = Chain { degree: @degree, levels: points.map(point => Level.new(@degree, point)) }
+  levels = points.map(point => Level.new(@degree, point, @longest_route))
+  var rebased = Chain { degree: @degree, longest_route: @longest_route, levels }
   rebased.add_generators(@generators())
   rebased.levels.remove_range(0, points.size)
   rebased
 }
 
-pub fn Chain.orbit_lengths(self) -> List<Size> { @levels.map(level => level.orbit.size) }
+pub fn Chain.orbit_lengths(self) -> List<Size> { @levels.map(level => level.orbit.points.size) }
 
 pub fn Chain.has(self, take images: Images) -> Bool {
   @sift(0, edit images)
@@ -41,7 +44,8 @@ pub fn Chain.has(self, take images: Images) -> Bool {
 pub fn Chain.element<E>(self, choose: fn(Size) -> Size fails E) -> Images fails E {
   var element = identity(@degree)
   for level in @levels {
-    level.send_home(level.orbit[choose(level.orbit.size)], edit element)
+    points = level.orbit.points
+    level.orbit.send_home(points[choose(points.size)], edit element)
   }
 
   element
@@ -79,7 +83,7 @@ fn Chain.complete(edit self) {
 }
 
 fn Chain.has_reached_ceiling(self, depth: Size) -> Bool {
-  @levels[depth].ceiling.is_reached_by(@levels[depth..].map(level => level.orbit.size))
+  @levels[depth].ceiling.is_reached_by(@levels[depth..].map(level => level.orbit.points.size))
 }
 
 // Returns whether any of them was added.
@@ -97,7 +101,7 @@ fn Chain.enlarge_by_all(edit self, depth: Size, take elements: List<Images>) -> 
 fn Chain.enlarge(edit self, depth: Size, take element: Images) -> Bool {
   @sift(depth, edit element)
   moved = first_moved(element) else return false
-  if depth == @levels.size { @levels.push(Level.new(@degree, moved)) }
+  if depth == @levels.size { @levels.push(Level.new(@degree, moved, @longest_route)) }
   @levels[depth].add_generator(element)
   true
 }
@@ -106,8 +110,8 @@ fn Chain.enlarge(edit self, depth: Size, take element: Images) -> Bool {
 // leaves the identity exactly when the element is a member.
 fn Chain.sift(self, depth: Size, edit element: [Point]) {
   for level in @levels[depth..] {
-    point = element[level.base]
-    if not level.reaches(point) { return }
-    level.send_home(point, edit element)
+    point = element[level.orbit.base]
+    if not level.orbit.has(point) { return }
+    level.orbit.send_home(point, edit element)
   }
 }

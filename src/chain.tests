@@ -7,11 +7,24 @@ fn size_of(chain: Chain) -> Int {
   size
 }
 
+fn numbered_element(chain: Chain, number: Size) -> Listed {
+  var rest = number
+  chain.element(limit => {
+    choice = rest % limit
+    rest /= limit
+    choice
+  })
+}
+
 fn expect_same_as_listing(degree: Size, generators: [Listed]) {
-  chain = Chain.new(degree, generators)
   elements = listing.elements(degree, generators)
-  expect size_of(chain) == elements.size
-  expect Set.of(all_permutations(degree).filter(images => chain.has(images))) == elements
+  for longest_route in 1..=3 {
+    chain = Chain.new(degree, generators, u8(longest_route))
+    expect size_of(chain) == elements.size
+    expect Set.of(all_permutations(degree).filter(images => chain.has(images))) == elements
+    expect Set.of(List.filled_by(elements.size, number => numbered_element(chain, number)))
+      == elements
+  }
 }
 
 test "a chain with nothing to generate has only the identity" {
@@ -47,7 +60,7 @@ test "groups that keep blocks together agree with a listing" (seed: u32, is_wide
   var rng = random.new(seed)
   width = if is_wide { 4 } else { 2 }
   generators = List.filled_by(1 + rng.below(4), _ => block_shuffle(edit rng, width))
-  chain = Chain.new(8, generators)
+  chain = Chain.new(8, generators, u8(1 + rng.below(3)))
   elements = listing.elements(8, generators)
   expect size_of(chain) == elements.size and elements.all(element => chain.has(element))
   for _ in 0..50 {

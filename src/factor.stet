@@ -4,6 +4,7 @@
 import graph { UnionFind }
 import ./chain { Chain }
 import ./images { Images, Point, orbits_of }
+import ./orbit { longest_route_for }
 import ./permutation { Permutation }
 
 // The items are in order, and the chain's points are their positions.
@@ -36,7 +37,7 @@ fn Factor.new(generators: [Permutation<T>]) -> Factor<T> {
     images_on(items, generator) else panic("a generator keeps to the items that it moves")
   })
 
-  chain = Chain.new(items.size, numbered)
+  chain = Chain.new(items.size, numbered, longest_route_for(items.size))
   Factor { items, chain }
 }
 

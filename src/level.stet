@@ -1,39 +1,29 @@
-// One level of a stabiliser chain: a group, the orbit of its base point, and for each point of that
-// orbit, an element that sends it home to the base.
+// One level of a stabiliser chain: a group's generators, and the orbit of its base point.
 
 import ./ceiling { Ceiling }
-import ./images { Images, Point, blend, commute, follow_with, identity, inverse }
+import ./images { Images, Point, blend, commute }
+import ./orbit { Orbit }
 
-// The number of the orbit's points for which this generator's Schreier generator has been made.
+// `points_done` counts the orbit's points for which it has been used in a Schreier generator.
 type Generator { images: Images, points_done: Size = 0 }
 
 pub type Level {
-  pub readonly base: Point,
-  pub readonly orbit: List<Point>,
+  pub readonly orbit: Orbit,
   pub readonly ceiling: Ceiling,
   generators: List<Generator>,
-  // A way home never changes once it's found, or the Schreier generators that were made from it
-  // would have to be made again.
-  ways_home: List<Images?>,
 }
 
 // Returns the level of a group that has only the identity.
-pub fn Level.new(degree: Size, base: Point) -> Level {
-  var ways_home = List<Images?>.filled(degree, none)
-  ways_home[base] = identity(degree)
-  Level { base, orbit: [base], ceiling: Ceiling.new(degree), generators: [], ways_home }
+pub fn Level.new(degree: Size, base: Point, longest_route: u8) -> Level {
+  Level {
+    orbit: Orbit.new(degree, base, longest_route),
+    ceiling: Ceiling.new(degree),
+    generators: [],
+  }
 }
 
 pub fn Level.generator_images(self) -> List<Images> {
   @generators.map(generator => generator.images)
-}
-
-pub fn Level.reaches(self, point: Point) -> Bool { @ways_home[point] is not none }
-
-// Follows a permutation with the element that sends this point of the orbit to the base.
-pub fn Level.send_home(self, point: Point, edit images: [Point]) {
-  if point == @base { return }
-  follow_with(edit images, @ways_home[point] else panic("the point is in the orbit"))
 }
 
 // Adds a generator, and extends the orbit until every generator keeps to it.
@@ -41,15 +31,13 @@ pub fn Level.add_generator(edit self, take images: Images) {
   @ceiling.raise(images, @generators.all(earlier => commute(earlier.images, images)))
   @generators.push(Generator { images })
   var at = 0
-  while at < @orbit.size {
-    decreases @ways_home.size - at
+  while at < @orbit.points.size {
+    decreases @orbit.degree() - at
 
-    point = @orbit[at]
-    for index in 0..@generators.size {
-      image = @generators[index].images[point]
-      if not @reaches(image) {
-        @ways_home[image] = inverse(@way_out(point, @generators[index].images))
-        @orbit.push(image)
+    point = @orbit.points[at]
+    for generator in @generators {
+      if not @orbit.has(generator.images[point]) {
+        @orbit.extend(@orbit.way_out(point, generator.images))
       }
     }
 
@@ -61,28 +49,18 @@ pub fn Level.add_generator(edit self, take images: Images) {
 // lemma, they generate the subgroup that fixes the base.
 pub fn Level.next_schreier_generator(edit self) -> Images? {
   // The generators take turns, since often just one of them leads to anything new.
-  index = try @generators.find_min_by(generator => generator.points_done)
-  if @generators[index].points_done == @orbit.size { return none }
-  point = @orbit[@generators[index].points_done]
-  @generators[index].points_done += 1
+  edit generator = try @generators.min_by(generator => generator.points_done)
+  point = try @orbit.points.get(generator.points_done)
+  generator.points_done += 1
 
-  var element = @way_out(point, @generators[index].images)
-  @send_home(element[@base], edit element)
+  var element = @orbit.way_out(point, generator.images)
+  @orbit.send_home(element[@orbit.base], edit element)
   element
 }
 
 // Returns a few elements that fix the base, and that usually generate most of those that do.
 pub fn Level.stabiliser_blend(self) -> List<Images> {
-  var elements = blend(@ways_home.size, @generator_images())
-  for edit element in elements { @send_home(element[@base], edit element) }
+  var elements = blend(@orbit.degree(), @generator_images())
+  for edit element in elements { @orbit.send_home(element[@orbit.base], edit element) }
   elements
-}
-
-// Returns the element that sends the base out to a point of the orbit, and then applies `next`.
-fn Level.way_out(self, point: Point, next: [Point]) -> Images {
-  var way_home = identity(next.size)
-  @send_home(point, edit way_home)
-  var element = inverse(way_home)
-  follow_with(edit element, next)
-  element
 }
