@@ -5,7 +5,7 @@
 import ./images { Point, is_odd }
 
 pub type Ceiling {
-  is_moved: List<Bool>,
+  pub readonly is_moved: List<Bool>,
   moved_count: Size = 0,
   has_odd_element: Bool = false,
   is_abelian: Bool = true,

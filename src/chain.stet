@@ -23,9 +23,24 @@ pub fn Chain.generators(self) -> List<Images> {
   if @levels.first() is some(top) { top.generator_images() } else { [] }
 }
 
-// Returns a chain for the subgroup that fixes each of these points. That's what's left below them
-// in a chain that has them as its first bases.
+// Returns a chain for the subgroup that fixes each of these points.
 pub fn Chain.stabiliser(self, points: [Point]) -> Chain {
+  var subgroup = self, left = points.filter(point => @moves(point))
+  while not left.is_empty() {
+    // Each of them costs a level, and fixing a few often fixes all the rest.
+    subgroup = subgroup.below_bases(left.first_items(subgroup.levels.size))
+    left.retain(point => subgroup.moves(point))
+  }
+
+  subgroup
+}
+
+fn Chain.moves(self, point: Point) -> Bool {
+  @levels.first() is some(top) and top.ceiling.is_moved[point]
+}
+
+// Builds a chain for the same group that has these as its first bases, and returns the rest of it.
+fn Chain.below_bases(self, points: [Point]) -> Chain {
   levels = points.map(point => Level.new(@degree, point, @longest_route))
   var rebased = Chain { degree: @degree, longest_route: @longest_route, levels }
   rebased.add_generators(@generators())

@@ -73,7 +73,7 @@ pub fn Factor.stabiliser(self, fixed: Set<T>) -> Factor<T> {
     if fixed.has(item) { points.push(Point(point)) }
   }
 
-  if points.is_empty() { self } else { Factor { items: @items, chain: @chain.stabiliser(points) } }
+  Factor { items: @items, chain: @chain.stabiliser(points) }
 }
 
 // Returns the cycles of the element that these choices pick. See `Chain.element`.

@@ -131,3 +131,30 @@ test "cycles of three give just the even permutations" {
   expect even.size() == Natural.of(653_837_184_000)
   expect even.has(from_cycles([[1, 2], [14, 15]])) and not even.has(from_cycles([[14, 15]]))
 }
+
+test "every item of a long cycle can be fixed at once" {
+  items = numbers(1, 50_000)
+  rotations = Group<Int>.new([from_cycles([items])])
+  expect rotations.size() == Natural.of(50_000)
+  expect rotations.stabiliser(items).size() == Natural.of(1)
+}
+
+// There are more of these items than the chain has levels, and the first few fix only one cycle.
+test "fixing many items goes on until none of them moves" {
+  powers = Group<Int>.new([from_cycles([[1, 2], [3, 4, 5, 6], numbers(7, 14), numbers(15, 30)])])
+  expect powers.stabiliser(numbers(1, 7)).size() == Natural.of(2)
+}
+
+// Neither group is as large as its generators' ceiling, and both have routes of several steps.
+test "groups on over 500 items have their known sizes" {
+  prime = 503
+  residues = numbers(0, prime - 1)
+  shift = from_cycles([residues])
+  scale = Permutation<Int>.from_images(residues, residues.map(residue => residue * 5 % prime))
+  affine = Group<Int>.new([shift, scale])
+  expect affine.size() == Natural.of(prime * (prime - 1))
+  expect affine.has(affine.sample(Random.below)) and not affine.has(from_cycles([[1, 2, 3]]))
+
+  reflect = Permutation<Int>.from_images(residues, residues.reversed())
+  expect Group<Int>.new([shift, reflect]).size() == Natural.of(2 * prime)
+}
