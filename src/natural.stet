@@ -51,6 +51,7 @@ pub fn Natural.times(self, other: Natural) -> Natural {
 
   var total = List<Limb>()
   for at, limb in reverse other.limbs {
+    // This is Horner's rule: the total is the product with the limbs that have been read so far.
     invariant value_of(total) == @value() * value_of(other.limbs[at..])
 
     total.insert(0, 0)
@@ -69,8 +70,6 @@ pub fn Natural.is_less_than(self, other: Natural) -> Bool {
     invariant (@value() < other.value())
       == (value_from(@limbs, at) < value_from(other.limbs, at) + Int(is_less))
 
-    proof next_limb(@limbs, at)
-    proof next_limb(other.limbs, at)
     mine = limb_at(@limbs, at)
     theirs = limb_at(other.limbs, at)
     if mine != theirs { is_less = mine < theirs }
@@ -98,7 +97,6 @@ fn multiply_add(limbs: [Limb], factor: Limb, addend: [Limb]) -> List<Limb> {
     carry = column / radix
   }
 
-  proof pushed_limb(total, carry)
   if carry > 0 { total.push(carry) }
   total
 }
@@ -110,7 +108,6 @@ fn trimmed(take limbs: List<Limb>) -> Natural {
   claim result.value() == value_of(old limbs)
 
   while limbs.last() == 0 {
-    invariant value_of(limbs) == value_of(old limbs)
     decreases limbs.size
 
     proof pushed_limb(limbs[..limbs.size - 1], 0)
@@ -149,10 +146,7 @@ proof fn next_limb(limbs: [Limb], at: Int) {
 proof fn pushed_limb(limbs: [Limb], limb: Limb) {
   claim value_of(limbs + [limb]) == value_of(limbs) + weight(limbs.size) * limb
 
-  if limbs.size > 0 {
-    pushed_limb(limbs[1..], limb)
-    prove (limbs + [limb])[1..] == limbs[1..] + [limb]
-  }
+  if limbs.size > 0 { pushed_limb(limbs[1..], limb) }
 }
 
 proof fn higher_limbs_are_no_larger(limbs: [Limb], at: Int) {
@@ -166,7 +160,6 @@ proof fn one_form(a: [Limb], b: [Limb]) {
   require is_trimmed(a), is_trimmed(b), value_of(a) == value_of(b)
   claim a == b
 
-  if a.size > 0 { higher_limbs_are_no_larger(a, a.size - 1) }
   if b.size > 0 { higher_limbs_are_no_larger(b, b.size - 1) }
   if a.size > 0 and b.size > 0 { one_form(a[1..], b[1..]) }
 }

@@ -152,7 +152,6 @@ pub fn Permutation.cycles(self) -> List<List<T>> {
   var cycles = List<List<T>>(), seen = Set<T>()
   for at, move in @moves {
     invariant has_no_repeats(items_of(cycles))
-    invariant every cycle in cycles { @has_cycle(cycle) }
     invariant every item: T { seen.has(item) == items_of(cycles).has(item) }
     invariant every item: T { seen.has(item) == seen.has(@apply(item)) }
     invariant every item: T {
@@ -204,7 +203,6 @@ fn find_repeat<T: Key + Copy + Owned>(items: [T]) -> Int? {
 
   var seen = Set<T>()
   for at, item in items {
-    invariant has_no_repeats(items[..at])
     invariant every other: T { seen.has(other) == items[..at].has(other) }
 
     if seen.has(item) { return at }

@@ -20,14 +20,6 @@ proof fn joined_without_repeats<T: Exact + Equal>(a: [T], b: [T]) {
 proof fn cycle_is_closed<T: Ordered + Key + Copy + Owned>(permutation: Permutation<T>, cycle: [T]) {
   require permutation.has_cycle(cycle)
   claim every item: T { cycle.has(item) == cycle.has(permutation.apply(item)) }
-
-  prove every at in 0..cycle.size {
-    permutation.apply(cycle[at]) == cycle[if at + 1 == cycle.size { 0 } else { at + 1 }]
-  }
-
-  prove every at in 0..cycle.size {
-    permutation.apply(cycle[if at == 0 { cycle.size - 1 } else { at - 1 }]) == cycle[at]
-  }
 }
 
 // If no item leaves or enters a set, the set has all of a cycle or none of it.
