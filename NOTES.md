@@ -3,6 +3,9 @@
 ## Open questions about the spec
 - "Any items the user can order" is taken to mean any type that has `<`. There's no way to pass a
   comparison function, so an item with some other order has to be given by a key, such as its name.
+  Floats are ruled out at compile time, since NaN has no place in their order.
+- "The subgroup fixing chosen items" is taken to mean that each of them stays where it is, and not
+  that they're rearranged among themselves.
 
 ## Rules that must always hold
 1. A group's size is exactly the number of elements that I'd get by listing them, however large.
@@ -14,3 +17,10 @@
    inverse undoes it, and its cycles give the same permutation back.
 6. Building a group takes polynomial time in its items and generators, and a membership test is
    cheap afterward. Neither lists the elements.
+
+## Other rules
+- Choosing an item twice for a stabiliser, or one that the group never moves, is allowed and changes
+  nothing.
+- The same generators, in the same order, and the same random numbers give the same sample. Other
+  generators of the same group may give another, and so may another version of this package.
+- A sample never asks for a number below 1, so a group that has only the identity asks for none.

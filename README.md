@@ -1,3 +1,92 @@
 # permgroups
+Permutation groups over any ordered items, as a Stet package. From a few generators it builds a
+stabiliser chain with the deterministic Schreier-Sims algorithm. That gives exact sizes, membership
+tests, orbits, stabilisers and uniform samples, without listing the elements.
 
-Permutation groups over any ordered items, as a Stet package. SPEC.md says what it's to do.
+Add it to a program with `stet add PATH_TO_THIS_FOLDER me/permgroups`, and then:
+
+```stet
+import me/permgroups { Group, Permutation }
+
+fn main() {
+  turn = Permutation<Text>.from_cycles([["a", "b", "c", "d"]])
+  flip = Permutation<Text>.from_cycles([["b", "d"]])
+  Console.print("{turn.then(flip)}")  // (a d)(b c)
+
+  square = Group<Text>.new([turn, flip])
+  Console.print("{square.size()}")  // 8
+  Console.print("{square.has(Permutation<Text>.from_cycles([["a", "b"]]))}")  // false
+  Console.print("{square.stabiliser(["a"]).orbits()}")  // [["b", "d"]]
+  Console.print("{square.sample(Random.below)}")  // Any of the eight, with equal chances.
+}
+```
+
+demo/main.stet checks a sliding puzzle, and shuffles patients within their clinics.
+
+## Permutations
+An item can be an integer, a Text, a tuple, a list or a record that `is Ordered`, but not a float.
+A variant has no `<`, so use its `name`. A permutation leaves alone any item that it doesn't
+mention. Permutations can be compared with `==`, sorted and used as keys, and they print as cycles.
+
+| Call | What it gives |
+|-|-|
+| `Permutation<T>.identity()` | The one that moves nothing |
+| `Permutation<T>.from_cycles(cycles)` | The one that sends each item to the next in its cycle. It fails with `NotAPermutation` if an item is listed twice |
+| `Permutation<T>.from_images(items, images)` | The one that sends `items[i]` to `images[i]`. It fails with `NotAPermutation` unless those are the same items, once each |
+| `p.apply(item)` | Where the item goes |
+| `p.then(q)` | **p first, and q second** |
+| `p.inverse()` | The one that undoes p |
+| `p.cycles()` | The cycles of two or more items, in order, each from its least item |
+| `p.moved_items()` | The items that move, in order |
+
+## Groups
+| Call | What it gives |
+|-|-|
+| `Group<T>.new(generators)` | All that the generators can make. This is the slow step, so keep the result |
+| `g.size()` | The number of elements, as a `Natural` |
+| `g.has(p)` | Whether p is an element |
+| `g.orbit(item)` | Everywhere that the item can go, in order, including where it is |
+| `g.orbits()` | The orbits of two or more items |
+| `g.stabiliser(items)` | The subgroup that leaves each of these items where it is. It can take as long as `new` |
+| `g.generators()` | Some permutations that generate g |
+| `g.sample(below)` | A random element. `below(n)` has to return a number from 0 to n - 1, or the call fails with `BadDraw`. For repeatable samples, pass `n => rng.below(n)` |
+
+A `Natural` is a whole number of any size. It prints in decimal, and has `==`, `Natural.of(n)`,
+`times`, `is_less_than` and `to_int()`, which is none if it doesn't fit.
+
+## Speed
+These times are from one core of a server. To measure your own, run
+`stet build bench/main.stet -o tmp/bench && tmp/bench`.
+
+| Group | Building | `has` |
+|-|-|-|
+| Every order of 500 items | 0.6 s | 0.5 ms |
+| Every order of 1,000 items | 6 s | 5 ms |
+| Every order within each of 10,000 blocks of 10 | 0.2 s | 16 ms |
+| 20 blocks of 10 that can also trade places | 0.8 s | 0.03 ms |
+| The rotations of a million items | 0.4 s | 100 ms |
+
+Generators that share no items, directly or through others, get separate chains, so fixed blocks
+are cheap. Blocks that trade places are among the slowest kinds, and 50 blocks of 10 take about 45 s.
+
+## What's proved
+The proofs about permutations are checked for items that are Ints, and cover the calls that return.
+- A permutation never loses or duplicates an item, and `==` holds exactly when two send every item
+  to the same place.
+- `from_images` and `from_cycles` accept exactly the valid inputs, send each item where they were
+  told to, and move nothing else.
+- `then` applies one permutation and then the other, and `inverse` undoes one from either side.
+- `cycles` lists each moved item once, and `from_cycles` turns that back into the same permutation.
+- A `Natural`'s products, comparisons and conversions from and to Int are exact.
+
+## What's only tested
+- **Everything about groups.** Sizes, members, orbits and stabilisers are compared with a listing of
+  every element, for generated groups on six items. Chains are also compared on every pair of
+  generators on four points, and on generated groups on eight. Larger groups, such as Rubik's cube
+  and the Mathieu group M24, are compared with their known sizes.
+- **Uniform sampling.** On the listed groups, trying every list of random numbers gives each element
+  exactly once.
+- Printing, and the order in which cycles and items are listed.
+
+That a sample or a generator is a valid permutation is checked on every call. The polynomial bound
+on building is argued in src/chain.stet and timed by the benchmark, but isn't proved.
