@@ -23,4 +23,4 @@
   nothing.
 - The same generators, in the same order, and the same random numbers give the same sample. Other
   generators of the same group may give another, and so may another version of this package.
-- A sample never asks for a number below 1, so a group that has only the identity asks for none.
+- A sample only calls `below(n)` with an n of 2 or more, and never for a group of one element.

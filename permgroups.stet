@@ -79,9 +79,8 @@ pub fn Group.sample<T: Ordered + Key + Copy + Owned, E>(
 }
 
 fn draw<E>(limit: Size, below: fn(Int) -> Int fails E) -> Size fails BadDraw | E {
-  claim if succeeds and limit > 0 { result < limit }
+  claim if succeeds { result < limit }
 
-  if limit == 1 { return 0 }
   number = below(limit)
   if number < 0 or number >= limit { fail BadDraw { limit, number } }
   number
