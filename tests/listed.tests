@@ -3,52 +3,15 @@ import permgroups { BadDraw, Group, Natural, Permutation }
 import ../src/listing {
   Listed, SmallGenerators, SmallPoint, all_permutations, from_swaps, small_degree,
 }
+import ./compare
 
 // These aren't in order, so that an item's place in the order isn't its point in the model.
 const names: List<Text> = ["oak", "ash", "yew", "elm", "fir", "box"]
 
-fn named(images: Listed) -> Permutation<Text> {
-  Permutation<Text>.from_images(names, images.map(image => names[image]))
-}
-
-// Returns the sample for every list of numbers that the group could be given. The limits are the
-// same each time, so uniform numbers make those lists equally likely.
-fn all_samples(group: Group<Text>) -> List<Permutation<Text>> {
-  var limits = List<Int>(), lists = 1
-  _ = group.sample(limit => {
-    limits.push(limit)
-    lists *= limit
-    0
-  })
-
-  List.filled_by(lists, list => {
-    var rest = list, asked = List<Int>()
-    sample = group.sample(limit => {
-      asked.push(limit)
-      number = rest % limit
-      rest /= limit
-      number
-    })
-
-    expect asked == limits and asked.all(limit => limit > 1)
-    sample
-  })
-}
+fn named(images: Listed) -> Permutation<Text> { compare.permutation_of<Text>(names, images) }
 
 fn expect_same_as_listing(group: Group<Text>, elements: [Listed]) {
-  expect group.size() == Natural.of(elements.size)
-  members = all_permutations(small_degree).filter(images => group.has(named(images)))
-  expect members.sorted() == elements.sorted()
-  expect all_samples(group).sorted() == elements.map(named).sorted()
-
-  var orbits = Set<List<Text>>()
-  for point, name in names {
-    orbit = Set.of(elements.map(element => names[element[point]])).keys().sorted()
-    expect group.orbit(name) == orbit
-    if orbit.size > 1 { orbits.add(orbit) }
-  }
-
-  expect group.orbits() == orbits.keys().sorted()
+  compare.expect_same_as_listing<Text>(group, names, elements, all_permutations(small_degree))
 }
 
 test "a group's size, members, samples and orbits agree with a listing" (swaps: SmallGenerators) {

@@ -1,0 +1,47 @@
+// Compares groups with a listing, for the other types of item that README.md offers. Each list of
+// items is out of order, and has some that only differ in their last part.
+import permgroups { Group }
+import ../src/listing { SmallGenerators, SmallPoint, all_permutations, from_swaps, small_degree }
+import ./compare { expect_same_as_listing, permutation_of }
+
+data Seat { row: Text, number: Int }
+
+Seat is Ordered
+
+fn expect_group_and_stabiliser<T: Ordered + Key + Copy + Owned>(
+  items: [T],
+  swaps: SmallGenerators,
+  fixed: SmallPoint,
+) {
+  generators = swaps.map(from_swaps)
+  group = Group<T>.new(generators.map(images => permutation_of(items, images)))
+  elements = listing.elements(small_degree, generators).keys()
+  candidates = all_permutations(small_degree)
+  expect_same_as_listing(group, items, elements, candidates)
+
+  kept = elements.filter(element => element[fixed] == fixed)
+  expect_same_as_listing(group.stabiliser([items[fixed]]), items, kept, candidates)
+}
+
+test "groups of tuples agree with a listing" (swaps: SmallGenerators, fixed: SmallPoint) {
+  items: List<(Int, Text)> = [(2, "a"), (1, "b"), (-1, ""), (1, "a"), (2, ""), (1, "ab")]
+  expect_group_and_stabiliser(items, swaps, fixed)
+}
+
+test "groups of lists agree with a listing" (swaps: SmallGenerators, fixed: SmallPoint) {
+  items: List<List<Int>> = [[1, 0], [], [2], [1], [1, 0, 0], [0, 9]]
+  expect_group_and_stabiliser(items, swaps, fixed)
+}
+
+test "groups of records agree with a listing" (swaps: SmallGenerators, fixed: SmallPoint) {
+  seats = [("B", 2), ("A", 10), ("B", 1), ("É", 1), ("A", 9), ("a", 1)]
+  expect_group_and_stabiliser(seats.map(((row, number)) => Seat { row, number }), swaps, fixed)
+}
+
+test "groups of the most extreme Ints agree with a listing" (
+  swaps: SmallGenerators,
+  fixed: SmallPoint,
+) {
+  items = [Int.max_value(), 0, Int.min_value(), 1 << 32, -1, Int.max_value() - 1]
+  expect_group_and_stabiliser(items, swaps, fixed)
+}
