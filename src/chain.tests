@@ -71,3 +71,57 @@ test "groups that keep blocks together agree with a listing" (seed: u32, is_wide
   point = u32(rng.below(8))
   expect size_of(chain.stabiliser([point])) == elements.count(element => element[point] == point)
 }
+
+// The tests from here on count a chain's work. No answer depends on the shortcuts that keep it low,
+// so no other test or claim would notice if one were lost.
+
+fn mapping(degree: Size, image: fn(Int) -> Int) -> Listed {
+  List.filled_by(degree, point => u32(image(point)))
+}
+
+// Turns `count` points, from `first` on.
+fn cycle(degree: Size, first: Size, count: Size) -> Listed {
+  mapping(degree, point => {
+    if first <= point < first + count { first + (point - first + 1) % count } else { point }
+  })
+}
+
+fn generators_kept(chain: Chain) -> Int { chain.levels.sum(level => level.generator_images().size) }
+
+// A level has one for each generator and point, and this leaves out those that it can still return.
+fn schreier_generators_tried(chain: Chain) -> Int {
+  chain.levels.sum(level => {
+    var rest = copy level, tried = level.generator_images().size * level.orbit.points.size
+    while rest.next_schreier_generator() is not none { tried -= 1 }
+    tried
+  })
+}
+
+test "every order of 60 points, or every even one, takes a few generators and tries for each level" {
+  generators = each(
+    [cycle(60, 0, 60), cycle(60, 0, 2)],
+    List.filled_by(59, first => cycle(60, first, 2)),
+    List.filled_by(58, first => cycle(60, first, 3)),
+  )
+
+  chain = Chain.new(60, generators, 1)
+  expect generators_kept(chain) <= 8 * 60 and schreier_generators_tried(chain) <= 20 * 60
+}
+
+test "the rotations of a cycle need no Schreier generators" {
+  expect schreier_generators_tried(Chain.new(60, [cycle(60, 0, 60)], 1)) == 0
+}
+
+// That's what keeps the work polynomial, since a level tries each generator once for each point.
+test "a level takes at most two generators for each time that its group doubles" (
+  seed: u32,
+  is_wide: Bool,
+) {
+  var rng = random.new(seed)
+  generators = List.filled_by(40, _ => block_shuffle(edit rng, if is_wide { 4 } else { 2 }))
+  var size = 1
+  for level in reverse Chain.new(8, generators, 1).levels {
+    size *= level.orbit.points.size
+    expect level.generator_images().size <= 2 * (size.bit_width() - 1)
+  }
+}

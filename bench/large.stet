@@ -1,0 +1,43 @@
+// Asks large groups about their members, and fails if an answer is wrong or far too slow. Each
+// takes under a second, and would take minutes or never finish without the shortcut that it's there
+// for.
+import permgroups { Group, Permutation }
+import random
+
+const time_to_build = 30s
+const time_for_ten_tests = 10s
+
+data Failure { group: Text, problem: Text }
+
+fn cycle(start: Int, count: Size) -> Permutation<Int> {
+  Permutation<Int>.from_cycles([List.filled_by(count, at => start + at)])
+}
+
+fn check(name: Str, generators: [Permutation<Int>], outsider: Permutation<Int>) {
+  start = Clock.monotonic()
+  group = Group<Int>.new(generators)
+  if Clock.monotonic() - start > time_to_build {
+    fail Failure { group: name, problem: "slow to build" }
+  }
+
+  var rng = random.new(1)
+  member = group.sample(limit => rng.below(limit))
+  near_miss = member.then(outsider)
+  sampled = Clock.monotonic()
+  for _ in 0..5 {
+    if not group.has(member) or group.has(near_miss) {
+      fail Failure { group: name, problem: "wrong members" }
+    }
+  }
+
+  if Clock.monotonic() - sampled > time_for_ten_tests {
+    fail Failure { group: name, problem: "slow to test" }
+  }
+}
+
+fn main() {
+  blocks = List.filled_by(10_000, block => 10 * block)
+  check("fixed blocks", blocks.flat_map(start => [cycle(start, 10), cycle(start, 2)]), cycle(9, 2))
+  check("even orders", [cycle(0, 301), cycle(0, 3)], cycle(0, 2))
+  check("rotations", [cycle(0, 200_000)], cycle(0, 3))
+}
