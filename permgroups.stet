@@ -25,7 +25,7 @@ pub BadDraw is Shown {
 }
 
 // This does the slow work, so keep the group if you'll ask it more than one question.
-pub fn Group.new(generators: [Permutation<T>]) -> Group<T> {
+pub fn Group.new(generators: [Permutation<T>]) -> Group<T> uses nothing {
   Group { factors: factors_of(generators) }
 }
 
@@ -62,7 +62,7 @@ pub fn Group.orbits(self) -> List<List<T>> { @factors.flat_map(factor => factor.
 
 // Returns the subgroup that leaves each of these items where it is. This can take as long as making
 // the group did, so fix several items in one call.
-pub fn Group.stabiliser(self, items: [T]) -> Group<T> {
+pub fn Group.stabiliser(self, items: [T]) -> Group<T> uses nothing {
   fixed = Set.of(items)
   Group { factors: @factors.map(factor => factor.stabiliser(fixed)) }
 }
@@ -73,7 +73,7 @@ pub fn Group.stabiliser(self, items: [T]) -> Group<T> {
 pub fn Group.sample<T: Ordered + Key + Copy + Owned, E>(
   self,
   below: fn(Int) -> Int fails E,
-) -> Permutation<T> fails BadDraw | E {
+) -> Permutation<T> fails BadDraw | E uses nothing {
   cycles = @factors.flat_map(factor => factor.element_cycles(limit => draw(limit, below)))
   Permutation<T>.from_cycles(cycles) catch _ { panic("factors have no items in common") }
 }

@@ -42,6 +42,17 @@ test "a size is an orbit's length times its stabiliser's size" (swaps: SmallGene
   }
 }
 
+test "the same generators and the same numbers give the same sample" (swaps: SmallGenerators) {
+  generators = swaps.map(from_swaps).map(named)
+  first = Group<Text>.new(generators)
+  samples = compare.all_samples(first)
+  stabiliser_samples = compare.all_samples(first.stabiliser(["elm"]))
+
+  second = Group<Text>.new(generators)
+  expect compare.all_samples(second) == samples and compare.all_samples(first) == samples
+  expect compare.all_samples(second.stabiliser(["elm"])) == stabiliser_samples
+}
+
 test "generators that move different items don't mix, until another links them" {
   left: Listed = [1, 0, 2, 3, 4, 5]
   right: Listed = [0, 1, 3, 4, 2, 5]
