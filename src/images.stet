@@ -1,5 +1,7 @@
 // Permutations of the points from 0 up to a degree, which is how a chain sees them.
 
+part lemmas/images
+
 import graph { UnionFind }
 
 // This only affects how long a chain takes to build.
@@ -7,19 +9,37 @@ const extra_blending_rounds = 16
 
 pub type Point = u32
 
+pub const max_degree = 1 << 32
+
 // The image of each point, at that point's position.
 pub type Images = List<Point>
 
-pub fn identity(degree: Size) -> Images { List.filled_by(degree, point => Point(point)) }
+pub fn identity(degree: Size) -> Images {
+  claim result == unmoved(degree) and permutes(result, degree)
+
+  List.filled_by(degree, point => Point(point))
+}
 
 pub fn inverse(images: [Point]) -> Images {
+  claim if permutes(images, images.size) { result == inverse_of(images) }
+
   var sources = List.filled(images.size, Point(0))
-  for point, image in images { sources[image] = Point(point) }
+  for point, image in images {
+    invariant if permutes(images, images.size) {
+      every done in 0..point { sources[images[done]] == done }
+    }
+
+    sources[image] = Point(point)
+  }
+
+  proof if permutes(images, images.size) { inverse_undoes(images, images.size) }
   sources
 }
 
 // Changes a permutation so that it goes on to apply `next`.
 pub fn follow_with(edit images: [Point], next: [Point]) {
+  claim images == product(old images, next)
+
   for edit image in images { image = next[image] }
 }
 
@@ -54,6 +74,10 @@ pub fn is_odd(take images: Images) -> Bool {
 }
 
 pub fn commute(a: [Point], b: [Point]) -> Bool {
+  claim if permutes(a, a.size) and permutes(b, a.size) {
+    result == (product(a, b) == product(b, a))
+  }
+
   for point, image in a {
     if b[image] != a[b[point]] { return false }
   }
@@ -73,9 +97,63 @@ pub fn orbits_of(degree: Size, generators: [Images]) -> List<List<Point>> {
 
 // Returns none for the identity.
 pub fn first_moved(images: [Point]) -> Point? {
+  claim if permutes(images, images.size) { (result is none) == (images == unmoved(images.size)) }
+  claim if result is some(point) { point < images.size and images[point] != point }
+
   for point, image in images {
     if image != point { return Point(point) }
   }
 
   none
+}
+
+// Each point below the degree is the image of just one of them.
+pub spec fn permutes(images: [Point], degree: Int) -> Bool {
+  opaque
+
+  claim if result { images.size == degree and degree <= max_degree }
+  claim if result {
+    every point in 0..degree { images[point] < degree }
+  }
+
+  images.size == degree
+    and degree <= max_degree
+    and (every point in 0..degree { images[point] < degree })
+    and images.all_distinct(image => image)
+}
+
+// The permutation that moves nothing.
+pub spec fn unmoved(degree: Int) -> [Point] {
+  opaque
+
+  claim if 0 <= degree <= max_degree {
+    result.size == degree and every point in 0..degree { result[point] == point }
+  }
+
+  range_list(0, degree).map(point => as_point(point))
+}
+
+// The permutation that applies one and then the other.
+pub spec fn product(first: [Point], second: [Point]) -> [Point] {
+  opaque
+
+  claim result.size == first.size
+  claim every point in 0..first.size {
+    if first[point] < second.size { result[point] == second[first[point]] }
+  }
+
+  first.map(image => second.get(image) else image)
+}
+
+pub spec fn inverse_of(images: [Point]) -> [Point] {
+  opaque
+
+  claim result.size == images.size
+
+  range_list(0, images.size)
+    .map(point => as_point(images.find_where(image => image == point) else 0))
+}
+
+spec fn as_point(number: Int) -> Point {
+  if 0 <= number < max_degree { Point(number) } else { 0 }
 }
