@@ -1,0 +1,57 @@
+// What it means for generators to make a permutation. The claims about chains are stated in these
+// terms, and none of this is compiled.
+
+part lemmas/generated
+
+import ./images { Images, Point, inverse_of, max_degree, permutes, product, unmoved }
+
+// The group that some permutations of the points below `degree` generate.
+pub spec data Generated { degree: Int, generators: List<Images> }
+
+// Generators in any order, each as often as it's wanted.
+pub spec data Word { letters: List<Images> }
+
+pub spec fn Generated.has(self, images: [Point]) -> Bool {
+  opaque
+
+  claim if result { permutes(images, @degree) }
+
+  any word: Word { @spells(word.letters, images) }
+}
+
+pub spec fn Generated.spells(self, letters: [Images], images: [Point]) -> Bool {
+  opaque
+
+  claim if result { permutes(images, @degree) }
+
+  0 <= @degree <= max_degree
+    and (every letter in letters { @generators.has(letter) and permutes(letter, @degree) })
+    and product_of(letters, @degree) == images
+}
+
+pub spec fn product_of(letters: [Images], degree: Int) -> [Point] {
+  claim if 0 <= degree <= max_degree and (every letter in letters { permutes(letter, degree) }) {
+    permutes(result, degree)
+  }
+
+  last = letters.last() else return unmoved(degree)
+  product(product_of(letters[..letters.size - 1], degree), last)
+}
+
+// Whether this is a subgroup of the other.
+pub spec fn Generated.is_within(self, other: Generated) -> Bool {
+  @degree == other.degree and every generator in @generators { other.has(generator) }
+}
+
+pub spec fn Generated.is_same_as(self, other: Generated) -> Bool {
+  @is_within(other) and other.is_within(self)
+}
+
+// Whether every generator, and so every element, leaves this point where it is.
+pub spec fn Generated.fixes(self, point: Int) -> Bool {
+  every generator in @generators { generator.get(point) == point }
+}
+
+pub spec fn Generated.joined_by(self, more: [Images]) -> Generated {
+  Generated { degree: @degree, generators: @generators + more }
+}

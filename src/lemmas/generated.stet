@@ -1,0 +1,226 @@
+// What some generators can make is a group, and is the least one that has them.
+
+part of generated
+
+pub proof fn has_what_it_spells(group: Generated, word: Word, element: [Point]) {
+  require group.spells(word.letters, element)
+  claim group.has(element)
+}
+
+pub proof fn has_unmoved(group: Generated) {
+  require 0 <= group.degree <= max_degree
+  claim group.has(unmoved(group.degree))
+
+  has_what_it_spells(group, Word { letters: [] }, unmoved(group.degree))
+}
+
+pub proof fn has_generator(group: Generated, generator: [Point]) {
+  require group.generators.has(generator), permutes(generator, group.degree)
+  claim group.has(generator)
+
+  images.unmoved_changes_nothing(generator, group.degree)
+  has_what_it_spells(group, Word { letters: [generator] }, generator)
+}
+
+// Induction: what's true of the identity, and stays true after each generator, is true of them all.
+pub proof fn holds_throughout(group: Generated, element: [Point], holds: fn([Point]) -> Bool) {
+  require group.has(element), holds(unmoved(group.degree))
+  require every so_far: Images {
+    every generator in group.generators {
+      if group.has(so_far) and holds(so_far) and permutes(generator, group.degree) {
+        holds(product(so_far, generator))
+      }
+    }
+  }
+
+  claim holds(element)
+
+  prove every word: Word {
+    if group.spells(word.letters, element) { holds(element) }
+  } by {
+    holds_of_word(group, word.letters, holds)
+  }
+}
+
+proof fn holds_of_word(group: Generated, letters: [Images], holds: fn([Point]) -> Bool) {
+  require group.spells(letters, product_of(letters, group.degree)), holds(unmoved(group.degree))
+  require every so_far: Images {
+    every generator in group.generators {
+      if group.has(so_far) and holds(so_far) and permutes(generator, group.degree) {
+        holds(product(so_far, generator))
+      }
+    }
+  }
+
+  claim holds(product_of(letters, group.degree))
+
+  if letters.size > 0 {
+    start = letters[..letters.size - 1]
+    has_what_it_spells(group, Word { letters: start }, product_of(start, group.degree))
+    holds_of_word(group, start, holds)
+  }
+}
+
+proof fn has_one_more(group: Generated, element: [Point], generator: [Point]) {
+  require group.has(element), group.generators.has(generator), permutes(generator, group.degree)
+  claim group.has(product(element, generator))
+
+  prove every word: Word {
+    if group.spells(word.letters, element) { group.has(product(element, generator)) }
+  } by {
+    has_what_it_spells(
+      group,
+      Word { letters: word.letters + [generator] },
+      product(element, generator),
+    )
+  }
+}
+
+pub proof fn has_product(group: Generated, first: [Point], second: [Point]) {
+  require group.has(first), group.has(second)
+  claim group.has(product(first, second))
+
+  images.unmoved_changes_nothing(first, group.degree)
+  prove every so_far: Images {
+    every generator in group.generators {
+      if group.has(so_far)
+          and group.has(product(first, so_far))
+          and permutes(generator, group.degree) {
+        group.has(product(first, product(so_far, generator)))
+      }
+    }
+  } by {
+    has_one_more(group, product(first, so_far), generator)
+    images.regroup(first, so_far, generator, group.degree)
+  }
+
+  holds_throughout(group, second, element => group.has(product(first, element)))
+}
+
+pub proof fn has_subgroup(group: Generated, subgroup: Generated, element: [Point]) {
+  require subgroup.is_within(group), subgroup.has(element)
+  claim group.has(element)
+
+  has_unmoved(group)
+  prove every so_far: Images {
+    every generator in subgroup.generators {
+      if group.has(so_far) { group.has(product(so_far, generator)) }
+    }
+  } by {
+    has_product(group, so_far, generator)
+  }
+
+  holds_throughout(subgroup, element, other => group.has(other))
+}
+
+pub proof fn element_fixes(group: Generated, element: [Point], point: Int) {
+  require group.has(element), group.fixes(point), 0 <= point < group.degree
+  claim element[point] == point
+
+  holds_throughout(group, element, other => other.get(point) == point)
+}
+
+// A word has no inverses, but needs none, since some power of each element undoes it.
+pub proof fn has_inverse(group: Generated, element: [Point]) {
+  require group.has(element)
+  claim group.has(inverse_of(element))
+
+  has_inverse_from(group, element, 0)
+}
+
+// Some power of the element fixes one more point, and the inverse can be made from that power's.
+proof fn has_inverse_from(group: Generated, element: [Point], point: Int) {
+  require group.has(element), 0 <= point <= group.degree
+  require every fixed in 0..point { element[fixed] == fixed }
+  decreases group.degree - point
+  claim group.has(inverse_of(element))
+
+  degree = group.degree
+  if point == degree {
+    images.inverse_undoes(element, degree)
+    prove inverse_of(element) == element
+    return
+  }
+
+  comes_back(element, degree, point)
+  prove every count in 1..degree + 1 {
+    if power(element, count)[point] == point { group.has(inverse_of(element)) }
+  } by {
+    whole = power(element, count)
+    all_but_one = power(element, count - 1)
+    has_power(group, element, count)
+    has_power(group, element, count - 1)
+    has_inverse_from(group, whole, point + 1)
+    has_product(group, inverse_of(whole), all_but_one)
+    images.inverse_undoes(whole, degree)
+    images.inverse_undoes(element, degree)
+    images.regroup(inverse_of(whole), all_but_one, element, degree)
+    images.cancel(product(inverse_of(whole), all_but_one), element, degree)
+    images.unmoved_changes_nothing(inverse_of(element), degree)
+  }
+}
+
+spec fn power(element: [Point], count: Int) -> [Point] {
+  claim if permutes(element, element.size) { permutes(result, element.size) }
+
+  if count <= 0 { unmoved(element.size) } else { product(power(element, count - 1), element) }
+}
+
+proof fn has_power(group: Generated, element: [Point], count: Int) {
+  require group.has(element)
+  claim group.has(power(element, count))
+  claim every point in 0..group.degree {
+    if element[point] == point { power(element, count)[point] == point }
+  }
+
+  if count <= 0 {
+    has_unmoved(group)
+  } else {
+    has_power(group, element, count - 1)
+    has_product(group, power(element, count - 1), element)
+  }
+}
+
+proof fn comes_back(element: [Point], degree: Int, point: Int) {
+  require permutes(element, degree), 0 <= point < degree
+  claim any count in 1..degree + 1 { power(element, count)[point] == point }
+
+  if every count in 1..degree + 1 { power(element, count)[point] != point } {
+    prove every later in 0..degree + 1 {
+      every earlier in 0..later {
+        power(element, earlier)[point] != power(element, later)[point]
+      }
+    } by {
+      repeats_from_the_start(element, degree, point, earlier, later)
+    }
+
+    pigeonhole_in_range(
+      range_list(0, degree + 1),
+      count => power(element, count).get(point) else 0,
+      0,
+      degree,
+    )
+  }
+}
+
+proof fn repeats_from_the_start(
+  element: [Point],
+  degree: Int,
+  point: Int,
+  earlier: Int,
+  later: Int,
+) {
+  require permutes(element, degree), 0 <= point < degree, 0 <= earlier < later
+  require power(element, earlier)[point] == power(element, later)[point]
+  claim power(element, later - earlier)[point] == point
+
+  if earlier > 0 {
+    images.images_differ(
+      element,
+      degree,
+      power(element, earlier - 1)[point],
+      power(element, later - 1)[point],
+    )
+    repeats_from_the_start(element, degree, point, earlier - 1, later - 1)
+  }
+}
