@@ -5,14 +5,17 @@
 // fixes that level's base. Each element is a product of one way home from each level, in just one
 // way, so the orbits' lengths multiply to the group's size.
 
-import ./images { Images, Point, blend, first_moved, identity }
+import ./images { Images, Point, blend, first_moved, identity, max_degree, permutes }
 import ./level { Level }
 
-pub type Chain { degree: Size, longest_route: u8, levels: List<Level> }
+pub type Chain { pub readonly degree: Size, longest_route: u8, levels: List<Level> }
+  claim @degree <= max_degree and @longest_route >= 1
+  claim every level in @levels { level.orbit.degree() == @degree }
 
-// Each generator has to be a permutation of the points below `degree`.
 pub fn Chain.new(degree: Size, generators: [Images], longest_route: u8) -> Chain {
-  require longest_route >= 1
+  require longest_route >= 1, degree <= max_degree
+  proved require every generator in generators { permutes(generator, degree) }
+  claim result.degree == degree
 
   var chain = Chain { degree, longest_route, levels: [] }
   chain.add_generators(generators)
@@ -25,6 +28,8 @@ pub fn Chain.generators(self) -> List<Images> {
 
 // Returns a chain for the subgroup that fixes each of these points.
 pub fn Chain.stabiliser(self, points: [Point]) -> Chain {
+  claim result.degree == @degree
+
   var subgroup = self, left = points.filter(point => @moves(point))
   while not left.is_empty() {
     // Each of them costs a level, and fixing a few often fixes all the rest.
@@ -51,12 +56,16 @@ fn Chain.below_bases(self, points: [Point]) -> Chain {
 pub fn Chain.orbit_lengths(self) -> List<Size> { @levels.map(level => level.orbit.points.size) }
 
 pub fn Chain.has(self, take images: Images) -> Bool {
+  proved require permutes(images, @degree)
+
   @sift(0, edit images)
   first_moved(images) is none
 }
 
 // Returns the product of one way home from each level. `choose(n)` picks it, by a number below n.
 pub fn Chain.element<E>(self, choose: fn(Size) -> Size fails E) -> Images fails E {
+  claim if succeeds { permutes(result, @degree) }
+
   var element = identity(@degree)
   for level in @levels {
     points = level.orbit.points
@@ -68,6 +77,9 @@ pub fn Chain.element<E>(self, choose: fn(Size) -> Size fails E) -> Images fails 
 
 // Every generator is tried, after a blend of them that usually leaves the rest with nothing to add.
 fn Chain.add_generators(edit self, generators: [Images]) {
+  proved require every generator in generators { permutes(generator, @degree) }
+  claim @degree == old @degree
+
   if @enlarge_by_all(0, blend(@degree, generators)) { @complete() }
   for generator in generators {
     if @enlarge(0, generator) { @complete() }
@@ -103,6 +115,9 @@ fn Chain.has_reached_ceiling(self, depth: Size) -> Bool {
 
 // Returns whether any of them was added.
 fn Chain.enlarge_by_all(edit self, depth: Size, take elements: List<Images>) -> Bool {
+  proved require every element in elements { permutes(element, @degree) }
+  claim @degree == old @degree
+
   var has_grown = false
   for element in take elements {
     if @enlarge(depth, element) { has_grown = true }
@@ -114,6 +129,9 @@ fn Chain.enlarge_by_all(edit self, depth: Size, take elements: List<Images>) -> 
 // Adds an element to the group at this depth, unless sifting shows it to be a member. Returns
 // whether it was added.
 fn Chain.enlarge(edit self, depth: Size, take element: Images) -> Bool {
+  proved require permutes(element, @degree)
+  claim @degree == old @degree
+
   @sift(depth, edit element)
   moved = first_moved(element) else return false
   if depth == @levels.size { @levels.push(Level.new(@degree, moved, @longest_route)) }
@@ -124,6 +142,9 @@ fn Chain.enlarge(edit self, depth: Size, take element: Images) -> Bool {
 // Divides an element by members of the group at this depth, to fix as many bases as it can. That
 // leaves the identity exactly when the element is a member.
 fn Chain.sift(self, depth: Size, edit element: [Point]) {
+  proved require permutes(element, @degree)
+  claim permutes(element, @degree)
+
   for level in @levels[depth..] {
     point = element[level.orbit.base]
     if not level.orbit.has(point) { return }

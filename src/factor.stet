@@ -3,12 +3,13 @@
 
 import graph { UnionFind }
 import ./chain { Chain }
-import ./images { Images, Point, orbits_of }
+import ./images { Images, Point, max_degree, orbits_of, permutes }
 import ./orbit { longest_route_for }
 import ./permutation { Permutation }
 
 // The items are in order, and the chain's points are their positions.
 pub type Factor<T: Ordered + Key + Copy + Owned> { items: List<T>, chain: Chain }
+  claim is_rising(@items) and @chain.degree == @items.size
 
 // Two generators go in the same factor if they move the same item, or are linked by others that do.
 pub fn factors_of<T: Ordered + Key + Copy + Owned>(
@@ -92,12 +93,46 @@ fn Factor.permutation_of(self, images: [Point]) -> Permutation<T> {
 
 // Returns none if the permutation sends one of the items to something that isn't among them.
 fn images_on<T: Ordered + Key + Copy + Owned>(items: [T], permutation: Permutation<T>) -> Images? {
+  require items.size <= max_degree
+  proved require is_rising(items)
+  claim (result is none) == any item in items { not items.has(permutation.apply(item)) }
+  claim if result is some(images) {
+    acts_as(permutation, items, images) and permutes(images, items.size)
+  }
+
   var images = Images()
-  for item in items { images.push(try point_of(items, permutation.apply(item))) }
+  for at, item in items {
+    invariant images.size == at
+    invariant every done in 0..at {
+      images[done] < items.size and items[images[done]] == permutation.apply(items[done])
+    }
+
+    images.push(try point_of(items, permutation.apply(item)))
+  }
+
   images
 }
 
 fn point_of<T: Ordered + Key + Copy + Owned>(items: [T], item: T) -> Point? {
+  proved require is_rising(items)
+  claim if result is some(point) { items.get(point) == item } else { not items.has(item) }
+
   at = items.partition_point(other => other < item)
   if at < items.size and items[at] == item { Point(at) } else { none }
+}
+
+// The permutation does to the items what the images do to their positions.
+pub spec fn acts_as<T: Ordered + Key + Copy + Owned>(
+  permutation: Permutation<T>,
+  items: [T],
+  images: [Point],
+) -> Bool {
+  images.size == items.size
+    and every at in 0..items.size { items.get(images[at]) == permutation.apply(items[at]) }
+}
+
+spec fn is_rising<T: Ordered + Key + Copy + Owned>(items: [T]) -> Bool {
+  every later in 0..items.size {
+    every earlier in 0..later { items[earlier] < items[later] }
+  }
 }

@@ -55,3 +55,8 @@ pub spec fn Generated.fixes(self, point: Int) -> Bool {
 pub spec fn Generated.joined_by(self, more: [Images]) -> Generated {
   Generated { degree: @degree, generators: @generators + more }
 }
+
+// It sends each of these points to one of them.
+pub spec fn keeps_to(images: [Point], points: [Point]) -> Bool {
+  every point in points { images.get(point) is some(image) and points.has(image) }
+}

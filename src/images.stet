@@ -3,6 +3,7 @@
 part lemmas/images
 
 import graph { UnionFind }
+import ./generated { Generated }
 
 // This only affects how long a chain takes to build.
 const extra_blending_rounds = 16
@@ -46,9 +47,18 @@ pub fn follow_with(edit images: [Point], next: [Point]) {
 // Returns two long products of the generators, which usually generate most of their group. Each
 // round multiplies in the other product, so their lengths grow as the Fibonacci numbers do.
 pub fn blend(degree: Size, generators: [Images]) -> List<Images> {
+  spec group = Generated { degree, generators }
+  proved require every generator in generators { permutes(generator, degree) }
+  claim every element in result { group.has(element) }
+
   if generators.is_empty() { return [] }
   var older = identity(degree), newer = identity(degree)
+  proof generated.has_unmoved(group)
   for round in 0..generators.size + extra_blending_rounds {
+    invariant group.has(older) and group.has(newer)
+
+    proof generated.has_product(group, older, newer)
+    proof generated.has_one_more(group, product(older, newer), generators[round % generators.size])
     follow_with(edit older, newer)
     follow_with(edit older, generators[round % generators.size])
     swap(edit older, edit newer)

@@ -1,7 +1,8 @@
 // One level of a stabiliser chain: a group's generators, and the orbit of its base point.
 
 import ./ceiling { Ceiling }
-import ./images { Images, Point, blend, commute }
+import ./generated { Generated, keeps_to }
+import ./images { Images, Point, blend, commute, inverse_of, max_degree, permutes, product }
 import ./orbit { Orbit }
 
 // `points_done` counts the orbit's points for which it has been used in a Schreier generator.
@@ -12,9 +13,19 @@ pub type Level {
   pub readonly ceiling: Ceiling,
   generators: List<Generator>,
 }
+  claim every generator in @generators { permutes(generator.images, @orbit.degree()) }
+  // No generator leads out of the orbit, and the generators can make each way home.
+  claim every generator in @generators { keeps_to(generator.images, @orbit.points) }
+  claim every point in @orbit.points {
+    group_of(@generators, @orbit.degree()).has(@orbit.ways_home[point])
+  }
 
 // Returns the level of a group that has only the identity.
 pub fn Level.new(degree: Size, base: Point, longest_route: u8) -> Level {
+  proved require degree <= max_degree, longest_route >= 1
+  claim result.group() == Generated { degree, generators: [] } and result.orbit.base == base
+
+  proof generated.has_unmoved(group_of([], degree))
   Level {
     orbit: Orbit.new(degree, base, longest_route),
     ceiling: Ceiling.new(degree),
@@ -23,21 +34,55 @@ pub fn Level.new(degree: Size, base: Point, longest_route: u8) -> Level {
 }
 
 pub fn Level.generator_images(self) -> List<Images> {
+  claim result == @group().generators
+
   @generators.map(generator => generator.images)
 }
 
 // Adds a generator, and extends the orbit until every generator keeps to it.
 pub fn Level.add_generator(edit self, take images: Images) {
+  spec group = (old self).group().joined_by([old images])
+  proved require permutes(images, @orbit.degree())
+  claim @group() == group and @orbit.base == old @orbit.base
+
+  prove every point in @orbit.points { group.has(@orbit.ways_home[point]) } by {
+    generated.has_after_joining(@group(), [images], @orbit.ways_home[point])
+  }
+
   @ceiling.raise(images, @generators.all(earlier => commute(earlier.images, images)))
   @generators.push(Generator { images })
   var at = 0
   while at < @orbit.points.size {
+    invariant @orbit.base == old @orbit.base
+      and @orbit.degree() == group.degree
+      and at <= @orbit.points.size
+    invariant every found in @orbit.points { group.has(@orbit.ways_home[found]) }
+    invariant every generator in @generators {
+      every done in @orbit.points[..at] { @orbit.points.has(generator.images[done]) }
+    }
+
     decreases @orbit.degree() - at
 
+    spec earlier = @orbit
     point = @orbit.points[at]
-    for generator in @generators {
+    for index, generator in @generators {
+      invariant @orbit.base == old @orbit.base and @orbit.degree() == group.degree
+      invariant earlier.points.is_prefix_of(@orbit.points)
+      invariant every found in @orbit.points { group.has(@orbit.ways_home[found]) }
+      invariant every done in @generators[..index] { @orbit.points.has(done.images[point]) }
+
       if not @orbit.has(generator.images[point]) {
-        @orbit.extend(@orbit.way_out(point, generator.images))
+        spec smaller = @orbit
+        element = @orbit.way_out(point, generator.images)
+        proof generated.has_inverse(group, @orbit.ways_home[point])
+        proof generated.has_one_more(group, inverse_of(@orbit.ways_home[point]), generator.images)
+        proof generated.has_inverse(group, element)
+        @orbit.extend(element)
+        prove every found in smaller.points {
+          group.has(product(inverse_of(element), smaller.ways_home[found]))
+        } by {
+          generated.has_product(group, inverse_of(element), smaller.ways_home[found])
+        }
       }
     }
 
@@ -48,6 +93,9 @@ pub fn Level.add_generator(edit self, take images: Images) {
 // Returns a Schreier generator that hasn't been returned before, if there's one left. By Schreier's
 // lemma, they generate the subgroup that fixes the base.
 pub fn Level.next_schreier_generator(edit self) -> Images? {
+  claim @group() == (old self).group() and identical(@orbit, old @orbit)
+  claim if result is some(element) { permutes(element, @orbit.degree()) }
+
   // The generators take turns, since often just one of them leads to anything new.
   edit generator = try @generators.min_by(generator => generator.points_done)
   point = try @orbit.points.get(generator.points_done)
@@ -60,7 +108,30 @@ pub fn Level.next_schreier_generator(edit self) -> Images? {
 
 // Returns a few elements that fix the base, and that usually generate most of those that do.
 pub fn Level.stabiliser_blend(self) -> List<Images> {
-  var elements = blend(@orbit.degree(), @generator_images())
-  for edit element in elements { @orbit.send_home(element[@orbit.base], edit element) }
-  elements
+  claim every element in result { @fixes_base(element) }
+
+  blend(@orbit.degree(), @generator_images()).map(element => @sent_home(element))
+}
+
+// Follows an element with the way home from where it sends the base.
+fn Level.sent_home(self, take element: Images) -> Images {
+  proved require @group().has(element)
+  claim @fixes_base(result)
+
+  proof generated.element_keeps_to(@group(), element, @orbit.points)
+  proof generated.has_product(@group(), element, @orbit.ways_home[element[@orbit.base]])
+  @orbit.send_home(element[@orbit.base], edit element)
+  element
+}
+
+// The group that this level's generators generate.
+pub spec fn Level.group(self) -> Generated { group_of(@generators, @orbit.degree()) }
+
+// It's an element of this level's group that leaves the base where it is.
+pub spec fn Level.fixes_base(self, element: [Point]) -> Bool {
+  @group().has(element) and element[@orbit.base] == @orbit.base
+}
+
+spec fn group_of(generators: [Generator], degree: Int) -> Generated {
+  Generated { degree, generators: generators.map(generator => generator.images) }
 }

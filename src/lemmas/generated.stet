@@ -61,7 +61,7 @@ proof fn holds_of_word(group: Generated, letters: [Images], holds: fn([Point]) -
   }
 }
 
-proof fn has_one_more(group: Generated, element: [Point], generator: [Point]) {
+pub proof fn has_one_more(group: Generated, element: [Point], generator: [Point]) {
   require group.has(element), group.generators.has(generator), permutes(generator, group.degree)
   claim group.has(product(element, generator))
 
@@ -111,6 +111,26 @@ pub proof fn has_subgroup(group: Generated, subgroup: Generated, element: [Point
   }
 
   holds_throughout(subgroup, element, other => group.has(other))
+}
+
+// More generators can make all that fewer could.
+pub proof fn has_after_joining(group: Generated, more: [Images], element: [Point]) {
+  require group.has(element)
+  claim group.joined_by(more).has(element)
+
+  prove every word: Word {
+    if group.spells(word.letters, element) { group.joined_by(more).has(element) }
+  } by {
+    has_what_it_spells(group.joined_by(more), word, element)
+  }
+}
+
+pub proof fn element_keeps_to(group: Generated, element: [Point], points: [Point]) {
+  require group.has(element), every point in points { point < group.degree }
+  require every generator in group.generators { keeps_to(generator, points) }
+  claim keeps_to(element, points)
+
+  holds_throughout(group, element, other => keeps_to(other, points))
 }
 
 pub proof fn element_fixes(group: Generated, element: [Point], point: Int) {
