@@ -52,6 +52,18 @@ pub spec fn Generated.fixes(self, point: Int) -> Bool {
   every generator in @generators { generator.get(point) == point }
 }
 
+pub spec fn Generated.moved_points(self) -> [Int] {
+  range_list(0, @degree).filter(point => not @fixes(point))
+}
+
+pub spec fn Generated.commutes_with(self, other: [Point]) -> Bool {
+  every generator in @generators { product(generator, other) == product(other, generator) }
+}
+
+pub spec fn Generated.is_abelian(self) -> Bool {
+  every generator in @generators { @commutes_with(generator) }
+}
+
 pub spec fn Generated.joined_by(self, more: [Images]) -> Generated {
   Generated { degree: @degree, generators: @generators + more }
 }

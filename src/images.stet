@@ -67,22 +67,6 @@ pub fn blend(degree: Size, generators: [Images]) -> List<Images> {
   [older, newer]
 }
 
-// Whether it takes an odd number of swaps to make.
-pub fn is_odd(take images: Images) -> Bool {
-  var swaps = 0
-  for point in 0..images.size {
-    // Each swap puts one more image in its own place.
-    while images[point] != point {
-      decreases images.size - swaps
-
-      images.swap(point, images[point])
-      swaps += 1
-    }
-  }
-
-  swaps % 2 == 1
-}
-
 pub fn commute(a: [Point], b: [Point]) -> Bool {
   claim if permutes(a, a.size) and permutes(b, a.size) {
     result == (product(a, b) == product(b, a))

@@ -19,6 +19,7 @@ pub type Level {
   claim every point in @orbit.points {
     group_of(@generators, @orbit.degree()).has(@orbit.ways_home[point])
   }
+  claim @ceiling.describes(group_of(@generators, @orbit.degree()))
 
 // Returns the level of a group that has only the identity.
 pub fn Level.new(degree: Size, base: Point, longest_route: u8) -> Level {
