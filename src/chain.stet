@@ -5,17 +5,24 @@
 // fixes that level's base. Each element is a product of one way home from each level, in just one
 // way, so the orbits' lengths multiply to the group's size.
 
-import ./images { Images, Point, blend, first_moved, identity, max_degree, permutes }
+part lemmas/chain
+
+import ./generated { Generated }
+import ./images {
+  Images, Point, blend, first_moved, identity, max_degree, permutes, product, unmoved,
+}
 import ./level { Level }
 
 pub type Chain { pub readonly degree: Size, longest_route: u8, levels: List<Level> }
   claim @degree <= max_degree and @longest_route >= 1
   claim every level in @levels { level.orbit.degree() == @degree }
+  // Each level's group is inside the one above, and fixes that one's base.
+  claim every depth, level in @levels { level.is_above(group_at(@levels, @degree, depth + 1)) }
 
 pub fn Chain.new(degree: Size, generators: [Images], longest_route: u8) -> Chain {
   require longest_route >= 1, degree <= max_degree
   proved require every generator in generators { permutes(generator, degree) }
-  claim result.degree == degree
+  claim result.degree == degree and result.group().is_same_as(Generated { degree, generators })
 
   var chain = Chain { degree, longest_route, levels: [] }
   chain.add_generators(generators)
@@ -47,6 +54,10 @@ fn Chain.moves(self, point: Point) -> Bool {
 // Builds a chain for the same group that has these as its first bases, and returns the rest of it.
 fn Chain.below_bases(self, points: [Point]) -> Chain {
   levels = points.map(point => Level.new(@degree, point, @longest_route))
+  prove every depth, level in levels {
+    level.group() == Generated { degree: @degree, generators: [] }
+  }
+
   var rebased = Chain { degree: @degree, longest_route: @longest_route, levels }
   rebased.add_generators(@generators())
   rebased.levels.remove_range(0, points.size)
@@ -57,7 +68,9 @@ pub fn Chain.orbit_lengths(self) -> List<Size> { @levels.map(level => level.orbi
 
 pub fn Chain.has(self, take images: Images) -> Bool {
   proved require permutes(images, @degree)
+  claim if result { @group().has(images) }
 
+  proof generated.has_unmoved(@group())
   @sift(0, edit images)
   first_moved(images) is none
 }
@@ -77,13 +90,22 @@ pub fn Chain.element<E>(self, choose: fn(Size) -> Size fails E) -> Images fails 
 
 // Every generator is tried, after a blend of them that usually leaves the rest with nothing to add.
 fn Chain.add_generators(edit self, generators: [Images]) {
+  spec wanted = Generated { degree: old @degree, generators }
   proved require every generator in generators { permutes(generator, @degree) }
-  claim @degree == old @degree
+  proved require every level in @levels { level.group().generators.is_empty() }
+  claim @keeps_bases(old self) and @group().is_same_as(wanted)
 
+  proof generated.is_subgroup(@group(), wanted)
   if @enlarge_by_all(0, blend(@degree, generators)) { @complete() }
-  for generator in generators {
+  for at, generator in generators {
+    invariant @keeps_bases(old self) and @group().is_within(wanted)
+    invariant every done in generators[..at] { @group().has(done) }
+
+    proof generated.has_generator(wanted, generator)
     if @enlarge(0, generator) { @complete() }
   }
+
+  proof generated.is_subgroup(wanted, @group())
 }
 
 // Completes the chain after its first level has grown. The levels below `depth` are always a
@@ -91,8 +113,13 @@ fn Chain.add_generators(edit self, generators: [Images]) {
 // membership. Each time that a level gets generators, its group at least doubles. That can happen
 // at most log2(degree!) times, so the work is polynomial.
 fn Chain.complete(edit self) {
+  proved require @levels.size > 0
+  claim @keeps_bases(old self) and @group() == (old self).group()
+
   var depth = 0, has_grown = true
   while depth >= 0 {
+    invariant depth < @levels.size and @keeps_bases(old self) and @group() == (old self).group()
+
     if has_grown {
       // The answers don't depend on this step. Without it, a level's group grows a little at a
       // time, and ends with about as many generators as it has points.
@@ -115,11 +142,17 @@ fn Chain.has_reached_ceiling(self, depth: Size) -> Bool {
 
 // Returns whether any of them was added.
 fn Chain.enlarge_by_all(edit self, depth: Size, take elements: List<Images>) -> Bool {
-  proved require every element in elements { permutes(element, @degree) }
-  claim @degree == old @degree
+  proved require depth <= @levels.size, every element in elements { @can_take(depth, element) }
+  claim @differs_only_at(old self, depth)
+  claim @group_at(depth).has_grown_from((old self).group_at(depth), elements)
+  claim if result { depth < @levels.size } else { identical(self, old self) }
 
   var has_grown = false
-  for element in take elements {
+  for at, element in take elements {
+    invariant @differs_only_at(old self, depth)
+    invariant @group_at(depth).has_grown_from((old self).group_at(depth), (old elements)[..at])
+    invariant if has_grown { depth < @levels.size } else { identical(self, old self) }
+
     if @enlarge(depth, element) { has_grown = true }
   }
 
@@ -129,11 +162,15 @@ fn Chain.enlarge_by_all(edit self, depth: Size, take elements: List<Images>) -> 
 // Adds an element to the group at this depth, unless sifting shows it to be a member. Returns
 // whether it was added.
 fn Chain.enlarge(edit self, depth: Size, take element: Images) -> Bool {
-  proved require permutes(element, @degree)
-  claim @degree == old @degree
+  proved require depth <= @levels.size, @can_take(depth, element)
+  claim @differs_only_at(old self, depth)
+  claim @group_at(depth).has_grown_from((old self).group_at(depth), [element])
+  claim if result { depth < @levels.size } else { identical(self, old self) }
 
+  proof generated.has_unmoved(@group_at(depth))
   @sift(depth, edit element)
   moved = first_moved(element) else return false
+  proof generated.joining_grows(@group_at(depth), element)
   if depth == @levels.size { @levels.push(Level.new(@degree, moved, @longest_route)) }
   @levels[depth].add_generator(element)
   true
@@ -142,12 +179,30 @@ fn Chain.enlarge(edit self, depth: Size, take element: Images) -> Bool {
 // Divides an element by members of the group at this depth, to fix as many bases as it can. That
 // leaves the identity exactly when the element is a member.
 fn Chain.sift(self, depth: Size, edit element: [Point]) {
-  proved require permutes(element, @degree)
-  claim permutes(element, @degree)
+  proved require depth <= @levels.size, permutes(element, @degree)
+  claim is_divided(old element, element, @group_at(depth))
 
-  for level in @levels[depth..] {
+  for at, level in @levels[depth..] {
+    invariant is_divided(old element, element, @group_at(depth))
+    invariant @group_at(depth + at).is_within(@group_at(depth))
+
     point = element[level.orbit.base]
     if not level.orbit.has(point) { return }
+    proof divides_further(old element, element, level.orbit.ways_home[point], @group_at(depth))
     level.orbit.send_home(point, edit element)
+  }
+}
+
+// The group that the whole chain is for.
+pub spec fn Chain.group(self) -> Generated { @group_at(0) }
+
+spec fn Chain.group_at(self, depth: Int) -> Generated { group_at(@levels, @degree, depth) }
+
+// Past the last level, there's only the identity.
+spec fn group_at(levels: [Level], degree: Int, depth: Int) -> Generated {
+  if 0 <= depth < levels.size {
+    levels[depth].group()
+  } else {
+    Generated { degree, generators: [] }
   }
 }

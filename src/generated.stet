@@ -40,11 +40,24 @@ pub spec fn product_of(letters: [Images], degree: Int) -> [Point] {
 
 // Whether this is a subgroup of the other.
 pub spec fn Generated.is_within(self, other: Generated) -> Bool {
-  @degree == other.degree and every generator in @generators { other.has(generator) }
+  every element: Images {
+    if @has(element) { other.has(element) }
+  }
 }
 
 pub spec fn Generated.is_same_as(self, other: Generated) -> Bool {
   @is_within(other) and other.is_within(self)
+}
+
+// This is the least group that has the smaller one and these elements.
+pub spec fn Generated.has_grown_from(self, smaller: Generated, added: [Images]) -> Bool {
+  smaller.is_within(self)
+    and (every element in added { @has(element) })
+    and every bound: Generated {
+      if smaller.is_within(bound) and (every element in added { bound.has(element) }) {
+        @is_within(bound)
+      }
+    }
 }
 
 // Whether every generator, and so every element, leaves this point where it is.

@@ -95,16 +95,22 @@ pub fn Level.add_generator(edit self, take images: Images) {
 // lemma, they generate the subgroup that fixes the base.
 pub fn Level.next_schreier_generator(edit self) -> Images? {
   claim @group() == (old self).group() and identical(@orbit, old @orbit)
-  claim if result is some(element) { permutes(element, @orbit.degree()) }
+  claim if result is some(element) { @fixes_base(element) }
 
   // The generators take turns, since often just one of them leads to anything new.
   edit generator = try @generators.min_by(generator => generator.points_done)
   point = try @orbit.points.get(generator.points_done)
   generator.points_done += 1
 
-  var element = @orbit.way_out(point, generator.images)
-  @orbit.send_home(element[@orbit.base], edit element)
-  element
+  proof generated.has_inverse((old self).group(), @orbit.ways_home[point])
+  proof generated.has_one_more(
+    (old self).group(),
+    inverse_of(@orbit.ways_home[point]),
+    generator.images,
+  )
+  element = @orbit.way_out(point, generator.images)
+  prove @group() == (old self).group()
+  @sent_home(element)
 }
 
 // Returns a few elements that fix the base, and that usually generate most of those that do.
@@ -131,6 +137,11 @@ pub spec fn Level.group(self) -> Generated { group_of(@generators, @orbit.degree
 // It's an element of this level's group that leaves the base where it is.
 pub spec fn Level.fixes_base(self, element: [Point]) -> Bool {
   @group().has(element) and element[@orbit.base] == @orbit.base
+}
+
+// That group is a subgroup of this level's, and fixes the base.
+pub spec fn Level.is_above(self, below: Generated) -> Bool {
+  below.is_within(@group()) and below.fixes(@orbit.base)
 }
 
 spec fn group_of(generators: [Generator], degree: Int) -> Generated {

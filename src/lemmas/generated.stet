@@ -97,8 +97,22 @@ pub proof fn has_product(group: Generated, first: [Point], second: [Point]) {
   holds_throughout(group, second, element => group.has(product(first, element)))
 }
 
-pub proof fn has_subgroup(group: Generated, subgroup: Generated, element: [Point]) {
-  require subgroup.is_within(group), subgroup.has(element)
+// A group that has some generators has all that they can make.
+pub proof fn is_subgroup(subgroup: Generated, group: Generated) {
+  require subgroup.degree == group.degree,
+    every generator in subgroup.generators { group.has(generator) }
+  claim subgroup.is_within(group)
+
+  prove every element: Images {
+    if subgroup.has(element) { group.has(element) }
+  } by {
+    has_subgroup(group, subgroup, element)
+  }
+}
+
+proof fn has_subgroup(group: Generated, subgroup: Generated, element: [Point]) {
+  require subgroup.degree == group.degree, subgroup.has(element)
+  require every generator in subgroup.generators { group.has(generator) }
   claim group.has(element)
 
   has_unmoved(group)
@@ -122,6 +136,44 @@ pub proof fn has_after_joining(group: Generated, more: [Images], element: [Point
     if group.spells(word.letters, element) { group.joined_by(more).has(element) }
   } by {
     has_what_it_spells(group.joined_by(more), word, element)
+  }
+}
+
+pub proof fn joining_grows(group: Generated, element: [Point]) {
+  require permutes(element, group.degree)
+  require every generator in group.generators { permutes(generator, group.degree) }
+
+  spec larger = group.joined_by([element])
+  claim larger.has_grown_from(group, [element])
+
+  has_generator(larger, element)
+  prove every other: Images {
+    if group.has(other) { larger.has(other) }
+  } by {
+    has_after_joining(group, [element], other)
+  }
+
+  prove every generator in group.generators { group.has(generator) } by {
+    has_generator(group, generator)
+  }
+
+  prove every bound: Generated {
+    if group.is_within(bound) and bound.has(element) { larger.is_within(bound) }
+  } by {
+    is_subgroup(larger, bound)
+  }
+}
+
+// A product with one of a group's elements is in the group just when its other factor is.
+pub proof fn has_either_or_neither(group: Generated, first: [Point], second: [Point]) {
+  require permutes(first, group.degree), group.has(second)
+  claim group.has(product(first, second)) == group.has(first)
+
+  if group.has(first) { has_product(group, first, second) }
+  if group.has(product(first, second)) {
+    has_inverse(group, second)
+    has_product(group, product(first, second), inverse_of(second))
+    images.cancel(first, second, group.degree)
   }
 }
 
