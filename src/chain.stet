@@ -54,10 +54,6 @@ fn Chain.moves(self, point: Point) -> Bool {
 // Builds a chain for the same group that has these as its first bases, and returns the rest of it.
 fn Chain.below_bases(self, points: [Point]) -> Chain {
   levels = points.map(point => Level.new(@degree, point, @longest_route))
-  prove every depth, level in levels {
-    level.group() == Generated { degree: @degree, generators: [] }
-  }
-
   var rebased = Chain { degree: @degree, longest_route: @longest_route, levels }
   rebased.add_generators(@generators())
   rebased.levels.remove_range(0, points.size)

@@ -1,5 +1,7 @@
 // One level of a stabiliser chain: a group's generators, and the orbit of its base point.
 
+part lemmas/level
+
 import ./ceiling { Ceiling }
 import ./generated { Generated, keeps_to }
 import ./images { Images, Point, blend, commute, inverse_of, max_degree, permutes, product }
@@ -14,6 +16,7 @@ pub type Level {
   generators: List<Generator>,
 }
   claim every generator in @generators { permutes(generator.images, @orbit.degree()) }
+  claim every generator in @generators { generator.points_done <= @orbit.points.size }
   // No generator leads out of the orbit, and the generators can make each way home.
   claim every generator in @generators { keeps_to(generator.images, @orbit.points) }
   claim every point in @orbit.points {
@@ -25,6 +28,7 @@ pub type Level {
 pub fn Level.new(degree: Size, base: Point, longest_route: u8) -> Level {
   proved require degree <= max_degree, longest_route >= 1
   claim result.group() == Generated { degree, generators: [] } and result.orbit.base == base
+  claim every below: Generated { result.has_tried_only(below) }
 
   proof generated.has_unmoved(group_of([], degree))
   Level {
@@ -45,6 +49,9 @@ pub fn Level.add_generator(edit self, take images: Images) {
   spec group = (old self).group().joined_by([old images])
   proved require permutes(images, @orbit.degree())
   claim @group() == group and @orbit.base == old @orbit.base
+  claim every below: Generated {
+    if (old self).has_tried_only(below) { @has_tried_only(below) }
+  }
 
   prove every point in @orbit.points { group.has(@orbit.ways_home[point]) } by {
     generated.has_after_joining(@group(), [images], @orbit.ways_home[point])
@@ -54,9 +61,7 @@ pub fn Level.add_generator(edit self, take images: Images) {
   @generators.push(Generator { images })
   var at = 0
   while at < @orbit.points.size {
-    invariant @orbit.base == old @orbit.base
-      and @orbit.degree() == group.degree
-      and at <= @orbit.points.size
+    invariant @orbit.has_grown_from(old @orbit) and at <= @orbit.points.size
     invariant every found in @orbit.points { group.has(@orbit.ways_home[found]) }
     invariant every generator in @generators {
       every done in @orbit.points[..at] { @orbit.points.has(generator.images[done]) }
@@ -67,8 +72,7 @@ pub fn Level.add_generator(edit self, take images: Images) {
     spec earlier = @orbit
     point = @orbit.points[at]
     for index, generator in @generators {
-      invariant @orbit.base == old @orbit.base and @orbit.degree() == group.degree
-      invariant earlier.points.is_prefix_of(@orbit.points)
+      invariant @orbit.has_grown_from(old @orbit) and earlier.points.is_prefix_of(@orbit.points)
       invariant every found in @orbit.points { group.has(@orbit.ways_home[found]) }
       invariant every done in @generators[..index] { @orbit.points.has(done.images[point]) }
 
@@ -96,6 +100,22 @@ pub fn Level.add_generator(edit self, take images: Images) {
 pub fn Level.next_schreier_generator(edit self) -> Images? {
   claim @group() == (old self).group() and identical(@orbit, old @orbit)
   claim if result is some(element) { @fixes_base(element) }
+  claim every below: Generated {
+    if (old self).has_tried_only(below) and below.degree == @orbit.degree() {
+      match result {
+        some(element) => if below.has(element) { @has_tried_only(below) } else { true }
+        none => @has_tried_only(below) and @is_completed_by(below)
+      }
+    }
+  }
+
+  prove every below: Generated {
+    if @has_tried_only(below) and @has_tried_all() and below.degree == @orbit.degree() {
+      @is_completed_by(below)
+    }
+  } by {
+    schreiers_lemma(self, below)
+  }
 
   // The generators take turns, since often just one of them leads to anything new.
   edit generator = try @generators.min_by(generator => generator.points_done)
@@ -123,7 +143,7 @@ pub fn Level.stabiliser_blend(self) -> List<Images> {
 // Follows an element with the way home from where it sends the base.
 fn Level.sent_home(self, take element: Images) -> Images {
   proved require @group().has(element)
-  claim @fixes_base(result)
+  claim @fixes_base(result) and result == product(element, @orbit.ways_home[element[@orbit.base]])
 
   proof generated.element_keeps_to(@group(), element, @orbit.points)
   proof generated.has_product(@group(), element, @orbit.ways_home[element[@orbit.base]])
@@ -142,6 +162,22 @@ pub spec fn Level.fixes_base(self, element: [Point]) -> Bool {
 // That group is a subgroup of this level's, and fixes the base.
 pub spec fn Level.is_above(self, below: Generated) -> Bool {
   below.is_within(@group()) and below.fixes(@orbit.base)
+}
+
+// That group has every element that fixes the base.
+pub spec fn Level.is_completed_by(self, below: Generated) -> Bool {
+  every element: Images {
+    if @fixes_base(element) { below.has(element) }
+  }
+}
+
+// That group has each Schreier generator that has been returned so far.
+pub spec fn Level.has_tried_only(self, below: Generated) -> Bool {
+  every generator in @generators {
+    every at in 0..generator.points_done {
+      below.has(schreier_generator(@orbit.ways_home, @orbit.points[at], generator.images))
+    }
+  }
 }
 
 spec fn group_of(generators: [Generator], degree: Int) -> Generated {

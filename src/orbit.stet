@@ -102,9 +102,7 @@ pub fn Orbit.way_out(self, point: Point, next: [Point]) -> Images {
 // a new step, which may give a route to other new points too.
 pub fn Orbit.extend(edit self, element: [Point]) {
   proved require permutes(element, @degree())
-  claim @base == old @base and @degree() == old @degree() and (old @points).is_prefix_of(@points)
-  claim @points.has(element[@base])
-  claim every point in old @points { @ways_home[point] == (old @ways_home)[point] }
+  claim @has_grown_from(old self) and @points.has(element[@base])
   claim every point in @points {
     (old @points).has(point) or @goes_home_by(point, inverse_of(element), old self)
   }
@@ -137,6 +135,14 @@ pub fn Orbit.extend(edit self, element: [Point]) {
 
 fn Orbit.route_from(self, point: Point) -> Route {
   @routes[point] else panic("the point is in the orbit")
+}
+
+// It has the earlier orbit's points, with the same ways home.
+pub spec fn Orbit.has_grown_from(self, earlier: Orbit) -> Bool {
+  @base == earlier.base
+    and @degree() == earlier.degree()
+    and earlier.points.is_prefix_of(@points)
+    and every point in earlier.points { @ways_home[point] == earlier.ways_home[point] }
 }
 
 // This point's way home takes a step into the smaller orbit, and goes on from there.
