@@ -5,13 +5,15 @@
 // fixes that level's base. Each element is a product of one way home from each level, in just one
 // way, so the orbits' lengths multiply to the group's size.
 
-part lemmas/chain
+part lemmas/chain, lemmas/ceiling
 
+import ./ceiling { factor_left, has_only_even_generators, is_at_ceiling }
 import ./generated { Generated }
 import ./images {
   Images, Point, blend, first_moved, identity, max_degree, permutes, product, unmoved,
 }
 import ./level { Level }
+import ./parity { is_even }
 
 pub type Chain { pub readonly degree: Size, longest_route: u8, levels: List<Level> }
   claim @degree <= max_degree and @longest_route >= 1
@@ -133,6 +135,11 @@ fn Chain.complete(edit self) {
 }
 
 fn Chain.has_reached_ceiling(self, depth: Size) -> Bool {
+  // A ceiling is never too low: the levels below already have every element that fixes this base.
+  proved require depth < @levels.size
+  claim if result { @is_complete_at(depth) }
+
+  proof if is_at_ceiling(@group_at(depth), @lengths_from(depth)) { ceiling_is_enough(self, depth) }
   @levels[depth].ceiling.is_reached_by(@levels[depth..].map(level => level.orbit.points.size))
 }
 
@@ -193,6 +200,11 @@ fn Chain.sift(self, depth: Size, edit element: [Point]) {
 pub spec fn Chain.group(self) -> Generated { @group_at(0) }
 
 spec fn Chain.group_at(self, depth: Int) -> Generated { group_at(@levels, @degree, depth) }
+
+spec fn Chain.is_complete_at(self, depth: Int) -> Bool {
+  level = @levels.get(depth) else return true
+  level.is_completed_by(@group_at(depth + 1))
+}
 
 // Past the last level, there's only the identity.
 spec fn group_at(levels: [Level], degree: Int, depth: Int) -> Generated {

@@ -185,6 +185,28 @@ pub proof fn element_keeps_to(group: Generated, element: [Point], points: [Point
   holds_throughout(group, element, other => keeps_to(other, points))
 }
 
+pub proof fn element_commutes(group: Generated, element: [Point], other: [Point]) {
+  require group.has(element), permutes(other, group.degree), group.commutes_with(other)
+  claim product(element, other) == product(other, element)
+
+  images.unmoved_changes_nothing(other, group.degree)
+  prove every so_far: Images {
+    every generator in group.generators {
+      if group.has(so_far)
+          and permutes(generator, group.degree)
+          and product(so_far, other) == product(other, so_far) {
+        product(product(so_far, generator), other) == product(other, product(so_far, generator))
+      }
+    }
+  } by {
+    images.regroup(so_far, generator, other, group.degree)
+    images.regroup(so_far, other, generator, group.degree)
+    images.regroup(other, so_far, generator, group.degree)
+  }
+
+  holds_throughout(group, element, each => product(each, other) == product(other, each))
+}
+
 pub proof fn element_fixes(group: Generated, element: [Point], point: Int) {
   require group.has(element), group.fixes(point), 0 <= point < group.degree
   claim element[point] == point
