@@ -8,11 +8,11 @@
 part lemmas/chain, lemmas/ceiling
 
 import ./ceiling { factor_left, has_only_even_generators, is_at_ceiling }
-import ./generated { Generated }
+import ./generated { Generated, fixes_all }
 import ./images {
   Images, Point, blend, first_moved, identity, max_degree, permutes, product, unmoved,
 }
-import ./level { Level }
+import ./level { Level, goes_home }
 import ./parity { is_even }
 
 pub type Chain { pub readonly degree: Size, longest_route: u8, levels: List<Level> }
@@ -25,6 +25,7 @@ pub fn Chain.new(degree: Size, generators: [Images], longest_route: u8) -> Chain
   require longest_route >= 1, degree <= max_degree
   proved require every generator in generators { permutes(generator, degree) }
   claim result.degree == degree and result.group().is_same_as(Generated { degree, generators })
+  claim result.is_complete()
 
   var chain = Chain { degree, longest_route, levels: [] }
   chain.add_generators(generators)
@@ -32,15 +33,34 @@ pub fn Chain.new(degree: Size, generators: [Images], longest_route: u8) -> Chain
 }
 
 pub fn Chain.generators(self) -> List<Images> {
+  claim result == @group().generators
+  claim every generator in result { permutes(generator, @degree) }
+
   if @levels.first() is some(top) { top.generator_images() } else { [] }
 }
 
 // Returns a chain for the subgroup that fixes each of these points.
 pub fn Chain.stabiliser(self, points: [Point]) -> Chain {
-  claim result.degree == @degree
+  proved require @is_complete()
+  claim result.degree == @degree and result.is_complete()
+  claim result.group().is_stabiliser(@group(), points)
 
   var subgroup = self, left = points.filter(point => @moves(point))
   while not left.is_empty() {
+    invariant subgroup.degree == @degree
+      and subgroup.is_complete()
+      and subgroup.group().is_within(@group())
+    invariant every element: Images {
+      if @group().has(element) and fixes_all(element, points) { subgroup.group().has(element) }
+    }
+
+    invariant every point in left { points.has(point) }
+    invariant every element: Images {
+      every point in points {
+        if subgroup.group().has(element) and not left.has(point) { fixes_all(element, [point]) }
+      }
+    }
+
     // Each of them costs a level, and fixing a few often fixes all the rest.
     subgroup = subgroup.below_bases(left.first_items(subgroup.levels.size))
     left.retain(point => subgroup.moves(point))
@@ -50,15 +70,36 @@ pub fn Chain.stabiliser(self, points: [Point]) -> Chain {
 }
 
 fn Chain.moves(self, point: Point) -> Bool {
+  claim every element: Images {
+    if not result and @group().has(element) { fixes_all(element, [point]) }
+  }
+
+  prove every element: Images {
+    if @group().has(element) and point < @degree and @group().fixes(point) {
+      element[point] == point
+    }
+  } by {
+    generated.element_fixes(@group(), element, point)
+  }
+
   @levels.first() is some(top) and top.ceiling.is_moved[point]
 }
 
 // Builds a chain for the same group that has these as its first bases, and returns the rest of it.
 fn Chain.below_bases(self, points: [Point]) -> Chain {
+  claim result.degree == @degree and result.is_complete()
+  claim result.group().is_stabiliser(@group(), points)
+
   levels = points.map(point => Level.new(@degree, point, @longest_route))
   var rebased = Chain { degree: @degree, longest_route: @longest_route, levels }
   rebased.add_generators(@generators())
+  spec whole = rebased
+  proof below_bases_is_stabiliser(rebased, points)
   rebased.levels.remove_range(0, points.size)
+  prove every depth in 0..rebased.levels.size + 1 {
+    group_at(rebased.levels, @degree, depth) == whole.group_at(depth + points.size)
+  }
+
   rebased
 }
 
@@ -66,7 +107,8 @@ pub fn Chain.orbit_lengths(self) -> List<Size> { @levels.map(level => level.orbi
 
 pub fn Chain.has(self, take images: Images) -> Bool {
   proved require permutes(images, @degree)
-  claim if result { @group().has(images) }
+  proved require @is_complete()
+  claim result == @group().has(images)
 
   proof generated.has_unmoved(@group())
   @sift(0, edit images)
@@ -91,13 +133,15 @@ fn Chain.add_generators(edit self, generators: [Images]) {
   spec wanted = Generated { degree: old @degree, generators }
   proved require every generator in generators { permutes(generator, @degree) }
   proved require every level in @levels { level.group().generators.is_empty() }
-  claim @keeps_bases(old self) and @group().is_same_as(wanted)
+  claim @keeps_bases(old self) and @group().is_same_as(wanted) and @is_complete()
 
+  proof empty_levels_are_complete(self)
   proof generated.is_subgroup(@group(), wanted)
   if @enlarge_by_all(0, blend(@degree, generators)) { @complete() }
   for at, generator in generators {
     invariant @keeps_bases(old self) and @group().is_within(wanted)
     invariant every done in generators[..at] { @group().has(done) }
+    invariant @is_complete() and @has_kept_tries()
 
     proof generated.has_generator(wanted, generator)
     if @enlarge(0, generator) { @complete() }
@@ -111,12 +155,14 @@ fn Chain.add_generators(edit self, generators: [Images]) {
 // membership. Each time that a level gets generators, its group at least doubles. That can happen
 // at most log2(degree!) times, so the work is polynomial.
 fn Chain.complete(edit self) {
-  proved require @levels.size > 0
+  proved require @levels.size > 0, @is_complete_from(1), @has_kept_tries()
   claim @keeps_bases(old self) and @group() == (old self).group()
+  claim @is_complete() and @has_kept_tries()
 
   var depth = 0, has_grown = true
   while depth >= 0 {
     invariant depth < @levels.size and @keeps_bases(old self) and @group() == (old self).group()
+    invariant @is_complete_from(depth + 1) and @has_kept_tries()
 
     if has_grown {
       // The answers don't depend on this step. Without it, a level's group grows a little at a
@@ -184,22 +230,39 @@ fn Chain.enlarge(edit self, depth: Size, take element: Images) -> Bool {
 fn Chain.sift(self, depth: Size, edit element: [Point]) {
   proved require depth <= @levels.size, permutes(element, @degree)
   claim is_divided(old element, element, @group_at(depth))
+  claim if @is_complete_from(depth) and @group_at(depth).has(old element) {
+    element == unmoved(@degree)
+  }
 
   for at, level in @levels[depth..] {
     invariant is_divided(old element, element, @group_at(depth))
     invariant @group_at(depth + at).is_within(@group_at(depth))
 
+    invariant if @is_complete_from(depth) and @group_at(depth).has(old element) {
+      @group_at(depth + at).has(element)
+    }
+
+    proof if level.group().has(element) { goes_home(level, element) }
     point = element[level.orbit.base]
     if not level.orbit.has(point) { return }
     proof divides_further(old element, element, level.orbit.ways_home[point], @group_at(depth))
     level.orbit.send_home(point, edit element)
   }
+
+  proof generated.none_make_only_unmoved(@group_at(@levels.size))
 }
 
 // The group that the whole chain is for.
 pub spec fn Chain.group(self) -> Generated { @group_at(0) }
 
 spec fn Chain.group_at(self, depth: Int) -> Generated { group_at(@levels, @degree, depth) }
+
+// Each level's group has every element of the one above that fixes that one's base.
+pub spec fn Chain.is_complete(self) -> Bool { @is_complete_from(0) }
+
+spec fn Chain.is_complete_from(self, first: Int) -> Bool {
+  every depth in first..@levels.size { @is_complete_at(depth) }
+}
 
 spec fn Chain.is_complete_at(self, depth: Int) -> Bool {
   level = @levels.get(depth) else return true

@@ -9,7 +9,7 @@ import ./permutation { Permutation }
 
 // The items are in order, and the chain's points are their positions.
 pub type Factor<T: Ordered + Key + Copy + Owned> { items: List<T>, chain: Chain }
-  claim is_rising(@items) and @chain.degree == @items.size
+  claim is_rising(@items) and @chain.degree == @items.size and @chain.is_complete()
 
 // Two generators go in the same factor if they move the same item, or are linked by others that do.
 pub fn factors_of<T: Ordered + Key + Copy + Owned>(

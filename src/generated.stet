@@ -65,6 +65,13 @@ pub spec fn Generated.fixes(self, point: Int) -> Bool {
   every generator in @generators { generator.get(point) == point }
 }
 
+// It has just those elements of the whole group that leave each of these points where it is.
+pub spec fn Generated.is_stabiliser(self, whole: Generated, points: [Point]) -> Bool {
+  every element: Images {
+    @has(element) == (whole.has(element) and fixes_all(element, points))
+  }
+}
+
 pub spec fn Generated.moved_points(self) -> [Int] {
   range_list(0, @degree).filter(point => not @fixes(point))
 }
@@ -84,4 +91,8 @@ pub spec fn Generated.joined_by(self, more: [Images]) -> Generated {
 // It sends each of these points to one of them.
 pub spec fn keeps_to(images: [Point], points: [Point]) -> Bool {
   every point in points { images.get(point) is some(image) and points.has(image) }
+}
+
+pub spec fn fixes_all(images: [Point], points: [Point]) -> Bool {
+  every point in points { point >= images.size or images[point] == point }
 }

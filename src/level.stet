@@ -145,8 +145,7 @@ fn Level.sent_home(self, take element: Images) -> Images {
   proved require @group().has(element)
   claim @fixes_base(result) and result == product(element, @orbit.ways_home[element[@orbit.base]])
 
-  proof generated.element_keeps_to(@group(), element, @orbit.points)
-  proof generated.has_product(@group(), element, @orbit.ways_home[element[@orbit.base]])
+  proof goes_home(self, element)
   @orbit.send_home(element[@orbit.base], edit element)
   element
 }

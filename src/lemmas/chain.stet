@@ -14,10 +14,22 @@ spec fn Chain.keeps_bases(self, earlier: Chain) -> Bool {
     and every at, level in earlier.levels { @levels[at].orbit.base == level.orbit.base }
 }
 
+// Only the level at this depth has changed, and it has forgotten nothing that it tried.
 spec fn Chain.differs_only_at(self, earlier: Chain, depth: Int) -> Bool {
   @keeps_bases(earlier)
     and @levels.size <= max(earlier.levels.size, depth + 1)
-    and every at, level in earlier.levels { at == depth or identical(@levels[at], level) }
+    and (every at, level in earlier.levels { at == depth or identical(@levels[at], level) })
+    and (@has_kept_tries_at(depth) or not earlier.has_kept_tries_at(depth))
+}
+
+// Each Schreier generator that a level has returned is in the group below it.
+spec fn Chain.has_kept_tries(self) -> Bool {
+  every depth in 0..@levels.size { @has_kept_tries_at(depth) }
+}
+
+spec fn Chain.has_kept_tries_at(self, depth: Int) -> Bool {
+  level = @levels.get(depth) else return true
+  level.has_tried_only(@group_at(depth + 1))
 }
 
 // What's left of an element is it times a member of the group, which changes neither whether a
@@ -47,5 +59,32 @@ proof fn divides_further(element: [Point], left: [Point], member: [Point], group
     if group.fixes(point) { member[point] == point }
   } by {
     generated.element_fixes(group, member, point)
+  }
+}
+
+proof fn empty_levels_are_complete(chain: Chain) {
+  require every level in chain.levels { level.group().generators.is_empty() }
+  claim chain.is_complete() and chain.has_kept_tries()
+
+  prove every depth in 0..chain.levels.size + 1 {
+    chain.group_at(depth) == Generated { degree: chain.degree, generators: [] }
+  }
+}
+
+// If these points are a complete chain's first bases, the rest of it has just what fixes them.
+proof fn below_bases_is_stabiliser(chain: Chain, points: [Point]) {
+  require chain.is_complete(), points.size <= chain.levels.size
+  require every at, point in points { chain.levels[at].orbit.base == point }
+  claim chain.group_at(points.size).is_stabiliser(chain.group(), points)
+
+  if points.last() is some(base) {
+    below = chain.group_at(points.size)
+    below_bases_is_stabiliser(chain, points[..points.size - 1])
+    prove chain.is_complete_at(points.size - 1)
+    prove every element: Images {
+      if below.has(element) { element[base] == base }
+    } by {
+      generated.element_fixes(below, element, base)
+    }
   }
 }

@@ -127,6 +127,19 @@ proof fn has_subgroup(group: Generated, subgroup: Generated, element: [Point]) {
   holds_throughout(subgroup, element, other => group.has(other))
 }
 
+pub proof fn none_make_only_unmoved(group: Generated) {
+  require group.generators.is_empty()
+  claim every element: Images {
+    if group.has(element) { element == unmoved(group.degree) }
+  }
+
+  prove every element: Images {
+    if group.has(element) { element == unmoved(group.degree) }
+  } by {
+    holds_throughout(group, element, other => other == unmoved(group.degree))
+  }
+}
+
 // More generators can make all that fewer could.
 pub proof fn has_after_joining(group: Generated, more: [Images], element: [Point]) {
   require group.has(element)

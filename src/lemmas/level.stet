@@ -20,6 +20,18 @@ spec fn Level.returned(self, element: [Point]) -> [Point] {
   product(element, @orbit.ways_home.get(image) else [])
 }
 
+// An element sends the base into the orbit, and the way home from there brings it back.
+pub proof fn goes_home(level: Level, element: [Point]) {
+  require level.group().has(element)
+
+  spec point = element[level.orbit.base]
+  claim level.orbit.points.has(point)
+    and level.fixes_base(product(element, level.orbit.ways_home[point]))
+
+  generated.element_keeps_to(level.group(), element, level.orbit.points)
+  generated.has_product(level.group(), element, level.orbit.ways_home[point])
+}
+
 // An element that's sent home is a product of Schreier generators, one for each letter of its word.
 proof fn schreiers_lemma(level: Level, below: Generated) {
   require level.has_tried_only(below), level.has_tried_all(), below.degree == level.orbit.degree()
