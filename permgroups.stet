@@ -3,6 +3,7 @@
 
 pub module
 
+import ./src/chain { is_below }
 import ./src/factor { Factor, factors_of }
 import ./src/natural
 import ./src/permutation
@@ -74,8 +75,20 @@ pub fn Group.sample<T: Ordered + Key + Copy + Owned, E>(
   self,
   below: fn(Int) -> Int fails E,
 ) -> Permutation<T> fails BadDraw | E uses nothing {
-  cycles = @factors.flat_map(factor => factor.element_cycles(limit => draw(limit, below)))
-  Permutation<T>.from_cycles(cycles) catch _ { panic("factors have no items in common") }
+  @element(@factors.map(factor => factor.orbit_lengths().map(limit => draw(limit, below))))
+}
+
+// Returns the element that these numbers pick. There's a list of them for each factor.
+fn Group.element(self, numbers: [List<Size>]) -> Permutation<T> {
+  proved require @allows(numbers)
+
+  var items = List<T>(), images = List<T>()
+  for at, factor in @factors {
+    items.extend(factor.items)
+    images.append(factor.element_images(numbers[at]))
+  }
+
+  Permutation<T>.from_images(items, images) catch _ { panic("factors have no items in common") }
 }
 
 fn draw<E>(limit: Size, below: fn(Int) -> Int fails E) -> Size fails BadDraw | E {
@@ -84,4 +97,10 @@ fn draw<E>(limit: Size, below: fn(Int) -> Int fails E) -> Size fails BadDraw | E
   number = below(limit)
   if number < 0 or number >= limit { fail BadDraw { limit, number } }
   number
+}
+
+// Each of these numbers is below the limit that `sample` asks for in its place.
+spec fn Group.allows(self, numbers: [List<Size>]) -> Bool {
+  numbers.size == @factors.size
+    and every at, factor in @factors { is_below(numbers[at], factor.limits()) }
 }

@@ -5,12 +5,13 @@
 // fixes that level's base. Each element is a product of one way home from each level, in just one
 // way, so the orbits' lengths multiply to the group's size.
 
-part lemmas/chain, lemmas/ceiling
+part lemmas/chain, lemmas/ceiling, lemmas/numbering
 
 import ./ceiling { factor_left, has_only_even_generators, is_at_ceiling }
 import ./generated { Generated, fixes_all }
 import ./images {
-  Images, Point, blend, first_moved, identity, max_degree, permutes, product, unmoved,
+  Images, Point, blend, first_moved, identity, inverse_of, max_degree, permutes, product, regroup,
+  unmoved, unmoved_changes_nothing,
 }
 import ./level { Level, goes_home }
 import ./parity { is_even }
@@ -103,7 +104,11 @@ fn Chain.below_bases(self, points: [Point]) -> Chain {
   rebased
 }
 
-pub fn Chain.orbit_lengths(self) -> List<Size> { @levels.map(level => level.orbit.points.size) }
+pub fn Chain.orbit_lengths(self) -> List<Size> {
+  claim result == @limits()
+
+  @levels.map(level => level.orbit.points.size)
+}
 
 pub fn Chain.has(self, take images: Images) -> Bool {
   proved require permutes(images, @degree)
@@ -115,16 +120,24 @@ pub fn Chain.has(self, take images: Images) -> Bool {
   first_moved(images) is none
 }
 
-// Returns the product of one way home from each level. `choose(n)` picks it, by a number below n.
-pub fn Chain.element<E>(self, choose: fn(Size) -> Size fails E) -> Images fails E {
-  claim if succeeds { permutes(result, @degree) }
+// Returns the product of one way home from each level, which that level's number picks.
+pub fn Chain.element(self, numbers: [Size]) -> Images {
+  proved require is_below(numbers, @limits())
+  claim @group().has(result) and @numbers_for(result) == numbers
 
   var element = identity(@degree)
-  for level in @levels {
-    points = level.orbit.points
-    level.orbit.send_home(points[choose(points.size)], edit element)
+  proof picked_has_its_numbers(self, 0, numbers)
+  proof unmoved_changes_nothing(@picked(0, numbers), @degree)
+  for depth, level in @levels {
+    invariant permutes(element, @degree)
+    invariant product(element, @picked(depth, numbers)) == @picked(0, numbers)
+
+    point = level.orbit.points[numbers[depth]]
+    proof regroup(element, level.orbit.ways_home[point], @picked(depth + 1, numbers), @degree)
+    level.orbit.send_home(point, edit element)
   }
 
+  proof unmoved_changes_nothing(element, @degree)
   element
 }
 
@@ -254,6 +267,16 @@ fn Chain.sift(self, depth: Size, edit element: [Point]) {
 
 // The group that the whole chain is for.
 pub spec fn Chain.group(self) -> Generated { @group_at(0) }
+
+// An element is picked by a number below each of these.
+pub spec fn Chain.limits(self) -> [Size] { @lengths_from(0) }
+
+// The numbers that pick this element.
+pub spec fn Chain.numbers_for(self, element: [Point]) -> [Size] { @numbers_from(0, element) }
+
+pub spec fn is_below(numbers: [Size], limits: [Size]) -> Bool {
+  numbers.size == limits.size and every at, number in numbers { number < limits[at] }
+}
 
 spec fn Chain.group_at(self, depth: Int) -> Generated { group_at(@levels, @degree, depth) }
 

@@ -9,11 +9,11 @@ fn size_of(chain: Chain) -> Int {
 
 fn numbered_element(chain: Chain, number: Size) -> Listed {
   var rest = number
-  chain.element(limit => {
+  chain.element(chain.orbit_lengths().map(limit => {
     choice = rest % limit
     rest /= limit
     choice
-  })
+  }))
 }
 
 fn expect_same_as_listing(degree: Size, generators: [Listed]) {

@@ -2,13 +2,13 @@
 // of an experiment often do. Each has a chain of its own, so its cost doesn't depend on the others.
 
 import graph { UnionFind }
-import ./chain { Chain }
+import ./chain { Chain, is_below }
 import ./images { Images, Point, max_degree, orbits_of, permutes }
 import ./orbit { longest_route_for }
 import ./permutation { Permutation }
 
 // The items are in order, and the chain's points are their positions.
-pub type Factor<T: Ordered + Key + Copy + Owned> { items: List<T>, chain: Chain }
+pub type Factor<T: Ordered + Key + Copy + Owned> { pub readonly items: List<T>, chain: Chain }
   claim is_rising(@items) and @chain.degree == @items.size and @chain.is_complete()
 
 // Two generators go in the same factor if they move the same item, or are linked by others that do.
@@ -43,7 +43,11 @@ fn Factor.new(generators: [Permutation<T>]) -> Factor<T> {
 }
 
 // Their product is the factor's size.
-pub fn Factor.orbit_lengths(self) -> List<Size> { @chain.orbit_lengths() }
+pub fn Factor.orbit_lengths(self) -> List<Size> {
+  claim result == @limits()
+
+  @chain.orbit_lengths()
+}
 
 // Whether some element does to this factor's items just what the permutation does.
 pub fn Factor.agrees_with(self, permutation: Permutation<T>) -> Bool {
@@ -77,12 +81,11 @@ pub fn Factor.stabiliser(self, fixed: Set<T>) -> Factor<T> {
   Factor { items: @items, chain: @chain.stabiliser(points) }
 }
 
-// Returns the cycles of the element that these choices pick. See `Chain.element`.
-pub fn Factor.element_cycles<T: Ordered + Key + Copy + Owned, E>(
-  self,
-  choose: fn(Size) -> Size fails E,
-) -> List<List<T>> fails E {
-  @permutation_of(@chain.element(choose)).cycles()
+// Returns where each item is sent by the element that these numbers pick. See `Chain.element`.
+pub fn Factor.element_images(self, numbers: [Size]) -> List<T> {
+  proved require is_below(numbers, @limits())
+
+  @chain.element(numbers).map(image => @items[image])
 }
 
 fn Factor.permutation_of(self, images: [Point]) -> Permutation<T> {
@@ -120,6 +123,8 @@ fn point_of<T: Ordered + Key + Copy + Owned>(items: [T], item: T) -> Point? {
   at = items.partition_point(other => other < item)
   if at < items.size and items[at] == item { Point(at) } else { none }
 }
+
+pub spec fn Factor.limits(self) -> [Size] { @chain.limits() }
 
 // The permutation does to the items what the images do to their positions.
 pub spec fn acts_as<T: Ordered + Key + Copy + Owned>(
