@@ -1,11 +1,15 @@
 // A group splits into factors that move different items and don't affect each other, as the blocks
 // of an experiment often do. Each has a chain of its own, so its cost doesn't depend on the others.
 
+part lemmas/factor
+
 import graph { UnionFind }
 import ./chain { Chain, is_below }
-import ./images { Images, Point, max_degree, orbits_of, permutes }
+import ./generated { Generated }
+import ./images { Images, Point, as_point, product, unmoved, max_degree, orbits_of, permutes }
 import ./orbit { longest_route_for }
 import ./permutation { Permutation }
+import ./recipe { Recipe, image_after }
 
 // The items are in order, and the chain's points are their positions.
 pub type Factor<T: Ordered + Key + Copy + Owned> { pub readonly items: List<T>, chain: Chain }
@@ -31,15 +35,35 @@ pub fn factors_of<T: Ordered + Key + Copy + Owned>(
 }
 
 fn Factor.new(generators: [Permutation<T>]) -> Factor<T> {
-  var items = generators.flat_map(generator => generator.moved_items())
-  items.sort()
-  items.dedup()
+  claim every item: T {
+    result.items.has(item) == any generator in generators { generator.apply(item) != item }
+  }
+
+  claim every generator in generators { result.owns(generator) }
+  claim result.is_made_by(generators)
+
+  items = items_moved_by(generators)
   numbered = generators.map(generator => {
     images_on(items, generator) else panic("a generator keeps to the items that it moves")
   })
 
+  prove every at, generator in generators { is_just(generator, items, numbered[at]) }
   chain = Chain.new(items.size, numbered, longest_route_for(items.size))
-  Factor { items, chain }
+  factor = Factor { items, chain }
+  proof is_generated(factor, generators, numbered)
+  factor
+}
+
+fn items_moved_by<T: Ordered + Key + Copy + Owned>(generators: [Permutation<T>]) -> List<T> {
+  claim is_rising(result)
+  claim every item: T {
+    result.has(item) == any generator in generators { generator.apply(item) != item }
+  }
+
+  var items = generators.flat_map(generator => generator.moved_items())
+  items.sort()
+  items.dedup()
+  items
 }
 
 // Their product is the factor's size.
@@ -51,6 +75,8 @@ pub fn Factor.orbit_lengths(self) -> List<Size> {
 
 // Whether some element does to this factor's items just what the permutation does.
 pub fn Factor.agrees_with(self, permutation: Permutation<T>) -> Bool {
+  claim result == @allows(permutation)
+
   images_on(@items, permutation) is some(images) and @chain.has(images)
 }
 
@@ -60,7 +86,13 @@ pub fn Factor.count_moved(self, permutation: Permutation<T>) -> Int {
 }
 
 pub fn Factor.generators(self) -> List<Permutation<T>> {
-  @chain.generators().map(images => @permutation_of(images))
+  claim every generator in result { @owns(generator) }
+  claim @is_made_by(result)
+
+  numbered = @chain.generators()
+  generators = numbered.map(images => @permutation_of(images))
+  proof is_generated(self, generators, numbered)
+  generators
 }
 
 pub fn Factor.has_item(self, item: T) -> Bool { point_of(@items, item) is not none }
@@ -73,8 +105,18 @@ pub fn Factor.orbits(self) -> List<List<T>> {
 }
 
 pub fn Factor.stabiliser(self, fixed: Set<T>) -> Factor<T> {
+  claim result.items == @items
+  claim every candidate: Permutation<T> {
+    result.allows(candidate)
+      == (@allows(candidate)
+        and every item in @items { not fixed.has(item) or candidate.apply(item) == item })
+  }
+
   var points = List<Point>()
   for point, item in @items {
+    invariant every chosen in points { chosen < point and fixed.has(@items[chosen]) }
+    invariant every done in 0..point { not fixed.has(@items[done]) or points.has(Point(done)) }
+
     if fixed.has(item) { points.push(Point(point)) }
   }
 
@@ -89,6 +131,9 @@ pub fn Factor.element_images(self, numbers: [Size]) -> List<T> {
 }
 
 fn Factor.permutation_of(self, images: [Point]) -> Permutation<T> {
+  proved require permutes(images, @items.size)
+  claim is_just(result, @items, images)
+
   Permutation<T>.from_images(@items, images.map(image => @items[image])) catch _ {
     panic("a chain holds only permutations of its points")
   }
@@ -122,6 +167,24 @@ fn point_of<T: Ordered + Key + Copy + Owned>(items: [T], item: T) -> Point? {
 
   at = items.partition_point(other => other < item)
   if at < items.size and items[at] == item { Point(at) } else { none }
+}
+
+// This is what `agrees_with` tests.
+pub spec fn Factor.allows(self, candidate: Permutation<T>) -> Bool {
+  images = images_of(@items, candidate)
+  acts_as(candidate, @items, images) and @chain.group().has(images)
+}
+
+// It's an element of this factor, and so moves no other's items.
+pub spec fn Factor.owns(self, candidate: Permutation<T>) -> Bool {
+  @allows(candidate) and every item: T { @items.has(item) or candidate.apply(item) == item }
+}
+
+// These generators can make each element of this factor.
+pub spec fn Factor.is_made_by(self, generators: [Permutation<T>]) -> Bool {
+  every images: Images {
+    if @chain.group().has(images) { has_recipe(generators, @items, images) }
+  }
 }
 
 pub spec fn Factor.limits(self) -> [Size] { @chain.limits() }

@@ -148,6 +148,6 @@ pub spec fn inverse_of(images: [Point]) -> [Point] {
     .map(point => as_point(images.find_where(image => image == point) else 0))
 }
 
-spec fn as_point(number: Int) -> Point {
+pub spec fn as_point(number: Int) -> Point {
   if 0 <= number < max_degree { Point(number) } else { 0 }
 }

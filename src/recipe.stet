@@ -1,0 +1,41 @@
+// What it means for generators to make a permutation of items. The claims about groups are stated
+// in these terms, and none of this is compiled.
+
+import ./permutation { Permutation }
+
+// Permutations to apply one after another.
+pub spec data Recipe<T: Ordered + Key + Copy + Owned> { steps: List<Permutation<T>> }
+
+// Some of the generators, in some order and each as often as it's wanted, send every item where the
+// candidate does.
+pub spec fn can_make<T: Ordered + Key + Copy + Owned>(
+  generators: [Permutation<T>],
+  candidate: Permutation<T>,
+) -> Bool {
+  any recipe: Recipe<T> {
+    recipe.uses_only(generators)
+      and every item: T { image_after(recipe.steps, item) == candidate.apply(item) }
+  }
+}
+
+pub spec fn Recipe.uses_only(self, generators: [Permutation<T>]) -> Bool {
+  every step in @steps { generators.has(step) }
+}
+
+pub spec fn image_after<T: Ordered + Key + Copy + Owned>(steps: [Permutation<T>], item: T) -> T {
+  last = steps.last() else return item
+  last.apply(image_after(steps[..steps.size - 1], item))
+}
+
+pub proof fn one_then_the_other<T: Ordered + Key + Copy + Owned>(
+  first: [Permutation<T>],
+  second: [Permutation<T>],
+  item: T,
+) {
+  claim image_after(first + second, item) == image_after(second, image_after(first, item))
+
+  if second.size > 0 {
+    prove (first + second)[..first.size + second.size - 1] == first + second[..second.size - 1]
+    one_then_the_other(first, second[..second.size - 1], item)
+  }
+}
