@@ -1,7 +1,7 @@
 // A group splits into factors that move different items and don't affect each other, as the blocks
 // of an experiment often do. Each has a chain of its own, so its cost doesn't depend on the others.
 
-part lemmas/factor
+part lemmas/factor, lemmas/product
 
 import graph { UnionFind }
 import ./chain { Chain, is_below }
@@ -9,29 +9,67 @@ import ./generated { Generated }
 import ./images { Images, Point, as_point, product, unmoved, max_degree, orbits_of, permutes }
 import ./orbit { longest_route_for }
 import ./permutation { Permutation }
-import ./recipe { Recipe, image_after }
+import ./recipe { Recipe, can_make, image_after, one_then_the_other }
 
 // The items are in order, and the chain's points are their positions.
 pub type Factor<T: Ordered + Key + Copy + Owned> { pub readonly items: List<T>, chain: Chain }
   claim is_rising(@items) and @chain.degree == @items.size and @chain.is_complete()
 
-// Two generators go in the same factor if they move the same item, or are linked by others that do.
 pub fn factors_of<T: Ordered + Key + Copy + Owned>(
   generators: [Permutation<T>],
 ) -> List<Factor<T>> {
+  claim are_factors_of(result, generators)
+
+  families = families_of(generators)
+  factors = families.map(family => Factor.new(family))
+  proof families_make_factors(generators, families, factors)
+  factors
+}
+
+// Two generators go in the same family if they move the same item, or are linked by others that do.
+fn families_of<T: Ordered + Key + Copy + Owned>(
+  generators: [Permutation<T>],
+) -> List<List<Permutation<T>>> {
+  claim are_families_of(result, generators)
+
   var linked = UnionFind.new(), first_mover = Map<T, Size>()
   for index, generator in generators {
-    for item in generator.moved_items() {
+    invariant every done in 0..index {
+      is_linked(linked, first_mover, done, generators[done].moved_items())
+    }
+
+    moved = generator.moved_items()
+    for at, item in moved {
+      invariant every done in 0..index {
+        is_linked(linked, first_mover, done, generators[done].moved_items())
+      }
+
+      invariant is_linked(linked, first_mover, index, moved[..at])
+
       _ = linked.union(index, first_mover.get_or_insert(item, index))
     }
   }
 
+  spec sets = linked
   var families = Map<Size, List<Permutation<T>>>()
   for index, generator in generators {
+    invariant linked.has_same_roots(sets)
+    invariant every root, family in families {
+      every member in family {
+        generators.has(member) and is_rooted(sets, first_mover, root, member)
+      }
+    }
+
+    invariant every done in 0..index {
+      families.get(sets.smallest_in_set(done)) is some(family) and family.has(generators[done])
+    }
+
+    prove is_rooted(sets, first_mover, sets.smallest_in_set(index), generator)
     families.get_or_insert(linked.find(index), []).push(generator)
   }
 
-  families.map((_, family) => Factor.new(family))
+  proof roots_keep_families_apart(sets, first_mover, families.entry_list())
+  families.values()
 }
 
 fn Factor.new(generators: [Permutation<T>]) -> Factor<T> {
@@ -185,6 +223,44 @@ pub spec fn Factor.is_made_by(self, generators: [Permutation<T>]) -> Bool {
   every images: Images {
     if @chain.group().has(images) { has_recipe(generators, @items, images) }
   }
+}
+
+// No item is in two of them.
+pub spec fn are_apart<T: Ordered + Key + Copy + Owned>(factors: [Factor<T>]) -> Bool {
+  every later in 0..factors.size {
+    every earlier in 0..later {
+      every item in factors[earlier].items { not factors[later].items.has(item) }
+    }
+  }
+}
+
+// It moves only the factors' items, and does to each factor's what one of its elements does.
+pub spec fn product_has<T: Ordered + Key + Copy + Owned>(
+  factors: [Factor<T>],
+  candidate: Permutation<T>,
+) -> Bool {
+  moves_only_items_of(factors, candidate) and every factor in factors { factor.allows(candidate) }
+}
+
+pub spec fn moves_only_items_of<T: Ordered + Key + Copy + Owned>(
+  factors: [Factor<T>],
+  candidate: Permutation<T>,
+) -> Bool {
+  every item: T {
+    candidate.apply(item) == item or any factor in factors { factor.items.has(item) }
+  }
+}
+
+// Each generator is an element of a factor, and together they can make each element of each factor.
+pub spec fn are_factors_of<T: Ordered + Key + Copy + Owned>(
+  factors: [Factor<T>],
+  generators: [Permutation<T>],
+) -> Bool {
+  are_apart(factors)
+    and (every generator in generators {
+      any factor in factors { factor.owns(generator) }
+    })
+    and every factor in factors { factor.is_made_by(generators) }
 }
 
 pub spec fn Factor.limits(self) -> [Size] { @chain.limits() }

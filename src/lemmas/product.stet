@@ -1,0 +1,297 @@
+// Factors that share no items make up the whole group between them.
+
+part of factor
+
+// The generator at this index is in the same set as the first that moves each of these items.
+spec fn is_linked<T: Ordered + Key + Copy + Owned>(
+  linked: UnionFind,
+  first_mover: Map<T, Size>,
+  index: Int,
+  items: [T],
+) -> Bool {
+  every item in items {
+    first_mover.get(item) is some(first)
+      and linked.smallest_in_set(first) == linked.smallest_in_set(index)
+  }
+}
+
+spec fn is_rooted<T: Ordered + Key + Copy + Owned>(
+  linked: UnionFind,
+  first_mover: Map<T, Size>,
+  root: Int,
+  generator: Permutation<T>,
+) -> Bool {
+  every item: T {
+    generator.apply(item) == item
+      or (first_mover.get(item) is some(first) and linked.smallest_in_set(first) == root)
+  }
+}
+
+// An item's first mover decides which family can move it.
+proof fn roots_keep_families_apart<T: Ordered + Key + Copy + Owned>(
+  linked: UnionFind,
+  first_mover: Map<T, Size>,
+  families: [MapEntry<Size, List<Permutation<T>>>],
+) {
+  require families.all_distinct(family => family.key)
+  require every family in families {
+    every member in family.value { is_rooted(linked, first_mover, family.key, member) }
+  }
+
+  claim every later in 0..families.size {
+    every earlier in 0..later {
+      share_no_item(families[earlier].value, families[later].value)
+    }
+  }
+}
+
+spec fn share_no_item<T: Ordered + Key + Copy + Owned>(
+  a: [Permutation<T>],
+  b: [Permutation<T>],
+) -> Bool {
+  opaque
+
+  every item: T { not is_moved_by(a, item) or not is_moved_by(b, item) }
+}
+
+// The families have the generators and nothing else, and no item is moved by two of them.
+spec fn are_families_of<T: Ordered + Key + Copy + Owned>(
+  families: [List<Permutation<T>>],
+  generators: [Permutation<T>],
+) -> Bool {
+  (every generator in generators {
+    any family in families { family.has(generator) }
+  })
+    and (every family in families {
+      every member in family { generators.has(member) }
+    })
+    and every later in 0..families.size {
+      every earlier in 0..later { share_no_item(families[earlier], families[later]) }
+    }
+}
+
+spec fn is_moved_by<T: Ordered + Key + Copy + Owned>(
+  generators: [Permutation<T>],
+  item: T,
+) -> Bool {
+  any generator in generators { generator.apply(item) != item }
+}
+
+proof fn families_make_factors<T: Ordered + Key + Copy + Owned>(
+  generators: [Permutation<T>],
+  families: [List<Permutation<T>>],
+  factors: [Factor<T>],
+) {
+  require are_families_of(families, generators), factors.size == families.size
+  require every at, factor in factors {
+    factor.is_made_by(families[at])
+      and (every member in families[at] { factor.owns(member) })
+      and every item in factor.items { is_moved_by(families[at], item) }
+  }
+
+  claim are_factors_of(factors, generators)
+
+  prove every at, factor in factors { factor.is_made_by(generators) } by {
+    is_made_by_more(factor, families[at], generators)
+  }
+}
+
+pub proof fn is_made_by_more<T: Ordered + Key + Copy + Owned>(
+  factor: Factor<T>,
+  few: [Permutation<T>],
+  more: [Permutation<T>],
+) {
+  require factor.is_made_by(few), every generator in few { more.has(generator) }
+  claim factor.is_made_by(more)
+
+  prove every images: Images {
+    every recipe: Recipe<T> {
+      if recipe.uses_only(few) and is_recipe_for(recipe.steps, factor.items, images) {
+        has_recipe(more, factor.items, images)
+      }
+    }
+  } by {
+    has_this_recipe(more, factor.items, images, recipe)
+  }
+}
+
+pub proof fn product_is_generated<T: Ordered + Key + Copy + Owned>(
+  factors: [Factor<T>],
+  generators: [Permutation<T>],
+  candidate: Permutation<T>,
+) {
+  require are_factors_of(factors, generators)
+  claim product_has(factors, candidate) == can_make(generators, candidate)
+
+  if product_has(factors, candidate) {
+    finishes_recipe(factors, generators, candidate, 0, Recipe<T> { steps: [] })
+  }
+
+  prove every recipe: Recipe<T> {
+    if recipe.uses_only(generators)
+        and (every item: T { image_after(recipe.steps, item) == candidate.apply(item) }) {
+      product_has(factors, candidate)
+    }
+  } by {
+    prove every step in recipe.steps { product_has(factors, step) } by {
+      has_generator(factors, generators, step)
+    }
+
+    has_what_is_made(factors, recipe.steps, candidate)
+  }
+}
+
+// A generator is an element of one factor, and is the identity on the rest.
+proof fn has_generator<T: Ordered + Key + Copy + Owned>(
+  factors: [Factor<T>],
+  generators: [Permutation<T>],
+  generator: Permutation<T>,
+) {
+  require are_factors_of(factors, generators), generators.has(generator)
+  claim product_has(factors, generator)
+
+  prove every at, factor in factors {
+    every owner in 0..factors.size {
+      if factors[owner].owns(generator) { factor.allows(generator) }
+    }
+  } by {
+    if at != owner {
+      generated.has_unmoved(factor.chain.group())
+      prove acts_as(generator, factor.items, unmoved(factor.items.size))
+    }
+  }
+}
+
+proof fn has_what_is_made<T: Ordered + Key + Copy + Owned>(
+  factors: [Factor<T>],
+  steps: [Permutation<T>],
+  candidate: Permutation<T>,
+) {
+  require every step in steps { product_has(factors, step) }
+  require every item: T { image_after(steps, item) == candidate.apply(item) }
+  claim product_has(factors, candidate)
+
+  prove every item: T {
+    candidate.apply(item) == item or any factor in factors { factor.items.has(item) }
+  } by {
+    stays_put(steps, item)
+  }
+
+  prove every factor in factors { factor.allows(candidate) } by {
+    follows_steps(factor, steps)
+    prove acts_as(candidate, factor.items, images_after(factor.items, steps))
+  }
+}
+
+proof fn stays_put<T: Ordered + Key + Copy + Owned>(steps: [Permutation<T>], item: T) {
+  require every step in steps { step.apply(item) == item }
+  claim image_after(steps, item) == item
+
+  if steps.size > 0 { stays_put(steps[..steps.size - 1], item) }
+}
+
+spec fn images_after<T: Ordered + Key + Copy + Owned>(
+  items: [T],
+  steps: [Permutation<T>],
+) -> [Point] {
+  last = steps.last() else return unmoved(items.size)
+  product(images_after(items, steps[..steps.size - 1]), images_of(items, last))
+}
+
+proof fn follows_steps<T: Ordered + Key + Copy + Owned>(
+  factor: Factor<T>,
+  steps: [Permutation<T>],
+) {
+  require every step in steps { factor.allows(step) }
+
+  spec images = images_after(factor.items, steps)
+  claim factor.chain.group().has(images)
+  claim every at, item in factor.items { factor.items.get(images[at]) == image_after(steps, item) }
+
+  if steps.last() is some(last) {
+    start = steps[..steps.size - 1]
+    follows_steps(factor, start)
+    generated.has_product(
+      factor.chain.group(),
+      images_after(factor.items, start),
+      images_of(factor.items, last),
+    )
+  } else {
+    generated.has_unmoved(factor.chain.group())
+  }
+}
+
+// These steps do what the candidate does to the first few factors, and leave the rest alone.
+spec fn does_first_factors<T: Ordered + Key + Copy + Owned>(
+  steps: [Permutation<T>],
+  factors: [Factor<T>],
+  count: Int,
+  candidate: Permutation<T>,
+) -> Bool {
+  require 0 <= count <= factors.size
+
+  every item: T {
+    image_after(steps, item)
+      == if (any at in 0..count { factors[at].items.has(item) }) {
+        candidate.apply(item)
+      } else {
+        item
+      }
+  }
+}
+
+// A recipe for the candidate is one for its part in each factor, one after another.
+proof fn finishes_recipe<T: Ordered + Key + Copy + Owned>(
+  factors: [Factor<T>],
+  generators: [Permutation<T>],
+  candidate: Permutation<T>,
+  count: Int,
+  so_far: Recipe<T>,
+) {
+  require are_factors_of(factors, generators),
+    product_has(factors, candidate),
+    0 <= count <= factors.size
+  require so_far.uses_only(generators), does_first_factors(so_far.steps, factors, count, candidate)
+  decreases factors.size - count
+  claim can_make(generators, candidate)
+
+  if factors.get(count) is some(factor) {
+    images = images_of(factor.items, candidate)
+    prove has_recipe(generators, factor.items, images)
+    prove every part: Recipe<T> {
+      if part.uses_only(generators) and is_recipe_for(part.steps, factor.items, images) {
+        can_make(generators, candidate)
+      }
+    } by {
+      does_one_more_factor(so_far.steps, part.steps, factors, count, candidate)
+      finishes_recipe(factors, generators, candidate, count + 1, Recipe<T> {
+        steps: so_far.steps + part.steps,
+      })
+    }
+  }
+}
+
+proof fn does_one_more_factor<T: Ordered + Key + Copy + Owned>(
+  so_far: [Permutation<T>],
+  part: [Permutation<T>],
+  factors: [Factor<T>],
+  count: Int,
+  candidate: Permutation<T>,
+) {
+  require are_apart(factors), product_has(factors, candidate), 0 <= count < factors.size
+  require does_first_factors(so_far, factors, count, candidate)
+  require is_recipe_for(part, factors[count].items, images_of(factors[count].items, candidate))
+  claim does_first_factors(so_far + part, factors, count + 1, candidate)
+
+  prove every item: T {
+    image_after(so_far + part, item) == image_after(part, image_after(so_far, item))
+  } by {
+    one_then_the_other(so_far, part, item)
+  }
+
+  prove every factor in factors {
+    every item in factor.items { factor.items.has(candidate.apply(item)) }
+  }
+
+  prove every item in factors[count].items { image_after(part, item) == candidate.apply(item) }
+}
