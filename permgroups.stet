@@ -4,9 +4,12 @@
 pub module
 
 import ./src/chain { is_below }
-import ./src/factor { Factor, factors_of }
+import ./src/factor {
+  Factor, are_apart, counts_agree, factors_of, is_made_by_more, product_has, product_is_generated,
+}
 import ./src/natural
 import ./src/permutation
+import ./src/recipe { can_make }
 
 pub type Natural = natural.Natural
 pub type Permutation<T: Ordered + Key + Copy + Owned> = permutation.Permutation<T>
@@ -15,6 +18,7 @@ pub type NotAPermutation = permutation.NotAPermutation
 // All the permutations that can be made by composing some generators. An item that no generator
 // moves stays where it is.
 pub type Group<T: Ordered + Key + Copy + Owned> { factors: List<Factor<T>> }
+  claim are_apart(@factors)
 
 // The source of random numbers was asked for one from 0 up to `limit`, and gave one that isn't.
 pub data BadDraw { limit: Int, number: Int }
@@ -27,7 +31,13 @@ pub BadDraw is Shown {
 
 // This does the slow work, so keep the group if you'll ask it more than one question.
 pub fn Group.new(generators: [Permutation<T>]) -> Group<T> uses nothing {
-  Group { factors: factors_of(generators) }
+  claim every candidate: Permutation<T> {
+    result.has_element(candidate) == can_make(generators, candidate)
+  }
+
+  factors = factors_of(generators)
+  proof product_is_generated(factors, generators)
+  Group { factors }
 }
 
 // Returns the exact number of elements, which books call the group's order.
@@ -42,6 +52,9 @@ pub fn Group.size(self) -> Natural {
 
 // Whether this permutation can be made from the generators.
 pub fn Group.has(self, candidate: Permutation<T>) -> Bool {
+  claim result == @has_element(candidate)
+
+  proof counts_agree(@factors, candidate, candidate.moved_items())
   moves_no_other_item =
     @factors.sum(factor => factor.count_moved(candidate)) == candidate.moved_items().size
   moves_no_other_item and @factors.all(factor => factor.agrees_with(candidate))
@@ -49,7 +62,15 @@ pub fn Group.has(self, candidate: Permutation<T>) -> Bool {
 
 // Returns permutations that generate the group. They needn't be those that it was made from.
 pub fn Group.generators(self) -> List<Permutation<T>> {
-  @factors.flat_map(factor => factor.generators())
+  claim every candidate: Permutation<T> { can_make(result, candidate) == @has_element(candidate) }
+
+  generators = @factors.flat_map(factor => factor.generators())
+  prove every factor in @factors { factor.is_made_by(generators) } by {
+    is_made_by_more(factor, factor.generators(), generators)
+  }
+
+  proof product_is_generated(@factors, generators)
+  generators
 }
 
 // Returns the items that some element sends this one to, in order. The item itself is among them.
@@ -64,6 +85,11 @@ pub fn Group.orbits(self) -> List<List<T>> { @factors.flat_map(factor => factor.
 // Returns the subgroup that leaves each of these items where it is. This can take as long as making
 // the group did, so fix several items in one call.
 pub fn Group.stabiliser(self, items: [T]) -> Group<T> uses nothing {
+  claim every candidate: Permutation<T> {
+    result.has_element(candidate)
+      == (@has_element(candidate) and every item in items { candidate.apply(item) == item })
+  }
+
   fixed = Set.of(items)
   Group { factors: @factors.map(factor => factor.stabiliser(fixed)) }
 }
@@ -97,6 +123,11 @@ fn draw<E>(limit: Size, below: fn(Int) -> Int fails E) -> Size fails BadDraw | E
   number = below(limit)
   if number < 0 or number >= limit { fail BadDraw { limit, number } }
   number
+}
+
+// What `has` tests, for claims to use.
+pub spec fn Group.has_element(self, candidate: Permutation<T>) -> Bool {
+  product_has(@factors, candidate)
 }
 
 // Each of these numbers is below the limit that `sample` asks for in its place.

@@ -120,6 +120,8 @@ pub fn Factor.agrees_with(self, permutation: Permutation<T>) -> Bool {
 
 // Returns how many of this factor's items the permutation moves.
 pub fn Factor.count_moved(self, permutation: Permutation<T>) -> Int {
+  claim result == moved_among(@items, permutation).size
+
   @items.count(item => permutation.apply(item) != item)
 }
 

@@ -139,6 +139,7 @@ pub fn Permutation.inverse(self) -> Permutation<T> {
 // Returns the items that aren't sent to themselves, in order.
 pub fn Permutation.moved_items(self) -> List<T> {
   claim every item: T { result.has(item) == (@apply(item) != item) }
+  claim has_no_repeats(result)
 
   @moves.map(move => move.item)
 }
@@ -246,7 +247,7 @@ spec fn is_bijection<T: Ordered + Key + Copy + Owned>(moves: [Move<T>]) -> Bool 
     })
 }
 
-spec fn has_no_repeats<T: Exact>(items: [T]) -> Bool { items.all_distinct(item => item) }
+pub spec fn has_no_repeats<T: Exact>(items: [T]) -> Bool { items.all_distinct(item => item) }
 
 spec fn items_of<T: Exact>(cycles: [List<T>]) -> [T] { cycles.flat_map(cycle => cycle) }
 

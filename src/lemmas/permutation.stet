@@ -11,7 +11,7 @@ proof fn every_item_is_an_image<T: Ordered + Key + Copy + Owned>(moves: [Move<T>
   pigeonhole(moves, move => move.image, moves.map(move => move.item))
 }
 
-proof fn joined_without_repeats<T: Exact + Equal>(a: [T], b: [T]) {
+pub proof fn joined_without_repeats<T: Exact + Equal>(a: [T], b: [T]) {
   require has_no_repeats(a), has_no_repeats(b), every item in b { not a.has(item) }
   claim has_no_repeats(a + b)
 }

@@ -118,6 +118,18 @@ pub proof fn is_made_by_more<T: Ordered + Key + Copy + Owned>(
 pub proof fn product_is_generated<T: Ordered + Key + Copy + Owned>(
   factors: [Factor<T>],
   generators: [Permutation<T>],
+) {
+  require are_factors_of(factors, generators)
+  claim every candidate: Permutation<T> {
+    product_has(factors, candidate) == can_make(generators, candidate)
+  } by {
+    has_just_what_is_made(factors, generators, candidate)
+  }
+}
+
+proof fn has_just_what_is_made<T: Ordered + Key + Copy + Owned>(
+  factors: [Factor<T>],
+  generators: [Permutation<T>],
   candidate: Permutation<T>,
 ) {
   require are_factors_of(factors, generators)
@@ -294,4 +306,61 @@ proof fn does_one_more_factor<T: Ordered + Key + Copy + Owned>(
   }
 
   prove every item in factors[count].items { image_after(part, item) == candidate.apply(item) }
+}
+
+// The factors account for as many moved items as there are just when they have them all.
+pub proof fn counts_agree<T: Ordered + Key + Copy + Owned>(
+  factors: [Factor<T>],
+  candidate: Permutation<T>,
+  moved: [T],
+) {
+  require are_apart(factors), moved.all_distinct(item => item)
+  require every item: T { moved.has(item) == (candidate.apply(item) != item) }
+  claim (factors.sum(factor => moved_among(factor.items, candidate).size) == moved.size)
+    == moves_only_items_of(factors, candidate)
+
+  found = moved_in(factors, candidate)
+  lists_moved_items(factors, candidate)
+  pigeonhole(found, item => item, moved)
+  if moves_only_items_of(factors, candidate) { pigeonhole(moved, item => item, found) }
+}
+
+pub spec fn moved_among<T: Ordered + Key + Copy + Owned>(
+  items: [T],
+  candidate: Permutation<T>,
+) -> [T] {
+  items.filter(item => candidate.apply(item) != item)
+}
+
+spec fn moved_in<T: Ordered + Key + Copy + Owned>(
+  factors: [Factor<T>],
+  candidate: Permutation<T>,
+) -> [T] {
+  last = factors.last() else return []
+  moved_in(factors[..factors.size - 1], candidate) + moved_among(last.items, candidate)
+}
+
+proof fn lists_moved_items<T: Ordered + Key + Copy + Owned>(
+  factors: [Factor<T>],
+  candidate: Permutation<T>,
+) {
+  require are_apart(factors)
+
+  spec found = moved_in(factors, candidate)
+  claim found.size == factors.sum(factor => moved_among(factor.items, candidate).size)
+  claim found.all_distinct(item => item)
+  claim every item: T {
+    found.has(item)
+      == (candidate.apply(item) != item and any factor in factors { factor.items.has(item) })
+  }
+
+  if factors.last() is some(last) {
+    start = factors[..factors.size - 1]
+    lists_moved_items(start, candidate)
+    prove last.items.all_distinct(item => item)
+    permutation.joined_without_repeats(
+      moved_in(start, candidate),
+      moved_among(last.items, candidate),
+    )
+  }
 }
