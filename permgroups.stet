@@ -5,7 +5,8 @@ pub module
 
 import ./src/chain { is_below }
 import ./src/factor {
-  Factor, are_apart, counts_agree, factors_of, is_made_by_more, product_has, product_is_generated,
+  Factor, are_apart, counts_agree, factors_of, is_made_by_more, is_the_picked_part,
+  numbers_tell_parts_apart, product_has, product_is_generated,
 }
 import ./src/natural
 import ./src/permutation
@@ -42,9 +43,24 @@ pub fn Group.new(generators: [Permutation<T>]) -> Group<T> uses nothing {
 
 // Returns the exact number of elements, which books call the group's order.
 pub fn Group.size(self) -> Natural {
+  // It's the number of lists that `sample` can draw, and each element is picked by just one of
+  // them.
+  claim result.value() == multiplied(@limits().flat_map(limits => limits))
+
   var size = Natural.of(1)
-  for factor in @factors {
-    for length in factor.orbit_lengths() { size = size.times(Natural.of(length)) }
+  spec var counted: [Size] = []
+  for at, factor in @factors {
+    invariant counted == @limits()[..at].flat_map(limits => limits)
+      and size.value() == multiplied(counted)
+
+    spec earlier = counted
+    for depth, length in factor.orbit_lengths() {
+      invariant counted == earlier + factor.limits()[..depth]
+        and size.value() == multiplied(counted)
+
+      size = size.times(Natural.of(length))
+      spec counted = counted + [length]
+    }
   }
 
   size
@@ -101,20 +117,54 @@ pub fn Group.sample<T: Ordered + Key + Copy + Owned, E>(
   self,
   below: fn(Int) -> Int fails E,
 ) -> Permutation<T> fails BadDraw | E uses nothing {
+  claim if succeeds { @has_element(result) }
+
   @element(@factors.map(factor => factor.orbit_lengths().map(limit => draw(limit, below))))
 }
 
 // Returns the element that these numbers pick. There's a list of them for each factor.
 fn Group.element(self, numbers: [List<Size>]) -> Permutation<T> {
-  proved require @allows(numbers)
+  proved require @is_draw(numbers)
+  claim @has_element(result) and @numbers_for(result) == numbers
 
   var items = List<T>(), images = List<T>()
+  spec var starts: [Int] = []
   for at, factor in @factors {
+    invariant items.size == images.size and starts.size == at
+    invariant every item in items {
+      any done in @factors[..at] { done.items.has(item) }
+    }
+
+    invariant every done, start in starts {
+      0 <= start <= items.size - @factors[done].items.size
+        and items[start..start + @factors[done].items.size] == @factors[done].items
+        and @factors[done].is_picked(
+          numbers[done],
+          images[start..start + @factors[done].items.size],
+        )
+    }
+
+    spec starts = starts + [items.size]
     items.extend(factor.items)
     images.append(factor.element_images(numbers[at]))
   }
 
-  Permutation<T>.from_images(items, images) catch _ { panic("factors have no items in common") }
+  element = Permutation<T>.from_images(items, images) catch _ {
+    panic("factors have no items in common")
+  }
+
+  prove every at, factor in @factors {
+    factor.allows(element) and factor.numbers_for(element) == numbers[at]
+  } by {
+    part = images[starts[at]..starts[at] + factor.items.size]
+    prove every point, item in factor.items {
+      items[starts[at] + point] == item and element.apply(item) == part[point]
+    }
+
+    is_the_picked_part(factor, numbers[at], part, element)
+  }
+
+  element
 }
 
 fn draw<E>(limit: Size, below: fn(Int) -> Int fails E) -> Size fails BadDraw | E {
@@ -130,8 +180,48 @@ pub spec fn Group.has_element(self, candidate: Permutation<T>) -> Bool {
   product_has(@factors, candidate)
 }
 
-// Each of these numbers is below the limit that `sample` asks for in its place.
-spec fn Group.allows(self, numbers: [List<Size>]) -> Bool {
-  numbers.size == @factors.size
-    and every at, factor in @factors { is_below(numbers[at], factor.limits()) }
+// The limits that `sample` asks for, a factor at a time.
+spec fn Group.limits(self) -> [List<Size>] { @factors.map(factor => factor.limits()) }
+
+// Each of these numbers is below the limit in its place.
+pub spec fn Group.is_draw(self, numbers: [List<Size>]) -> Bool {
+  numbers.size == @factors.size and every at, limits in @limits() { is_below(numbers[at], limits) }
+}
+
+// The numbers that pick this element.
+pub spec fn Group.numbers_for(self, element: Permutation<T>) -> [List<Size>] {
+  @factors.map(factor => factor.numbers_for(element))
+}
+
+spec fn multiplied(limits: [Size]) -> Int {
+  last = limits.last() else return 1
+  multiplied(limits[..limits.size - 1]) * last
+}
+
+// Each element has a draw of its own. Since `element` returns the one with the draw that it's
+// given, draws and elements pair off, which is what makes `size` exact and `sample` uniform.
+pub proof fn each_element_has_its_own_draw<T: Ordered + Key + Copy + Owned>(
+  group: Group<T>,
+  a: Permutation<T>,
+  b: Permutation<T>,
+) {
+  require group.has_element(a), group.has_element(b)
+  claim group.is_draw(group.numbers_for(a))
+  claim if group.numbers_for(a) == group.numbers_for(b) { a == b }
+
+  prove every factor in group.factors { is_below(factor.numbers_for(a), factor.limits()) } by {
+    numbers_tell_parts_apart(factor, a, b)
+  }
+
+  if group.numbers_for(a) == group.numbers_for(b) {
+    prove every at, factor in group.factors {
+      every item in factor.items { a.apply(item) == b.apply(item) }
+    } by {
+      prove group.numbers_for(a)[at] == factor.numbers_for(a)
+        and group.numbers_for(b)[at] == factor.numbers_for(b)
+      numbers_tell_parts_apart(factor, a, b)
+    }
+
+    permutation.equality_compares_images(a, b)
+  }
 }

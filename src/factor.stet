@@ -4,7 +4,7 @@
 part lemmas/factor, lemmas/product
 
 import graph { UnionFind }
-import ./chain { Chain, is_below }
+import ./chain { Chain, is_below, numbers_tell_elements_apart }
 import ./generated { Generated }
 import ./images { Images, Point, as_point, product, unmoved, max_degree, orbits_of, permutes }
 import ./orbit { longest_route_for }
@@ -166,6 +166,7 @@ pub fn Factor.stabiliser(self, fixed: Set<T>) -> Factor<T> {
 // Returns where each item is sent by the element that these numbers pick. See `Chain.element`.
 pub fn Factor.element_images(self, numbers: [Size]) -> List<T> {
   proved require is_below(numbers, @limits())
+  claim @is_picked(numbers, result)
 
   @chain.element(numbers).map(image => @items[image])
 }
@@ -266,6 +267,19 @@ pub spec fn are_factors_of<T: Ordered + Key + Copy + Owned>(
 }
 
 pub spec fn Factor.limits(self) -> [Size] { @chain.limits() }
+
+pub spec fn Factor.numbers_for(self, element: Permutation<T>) -> [Size] {
+  @chain.numbers_for(images_of(@items, element))
+}
+
+// The element that these numbers pick sends the factor's items to these.
+pub spec fn Factor.is_picked(self, numbers: [Size], destinations: [T]) -> Bool {
+  destinations.size == @items.size and any images: Images {
+    @chain.group().has(images)
+      and @chain.numbers_for(images) == numbers
+      and every at, image in images { destinations[at] == @items[image] }
+  }
+}
 
 // The permutation does to the items what the images do to their positions.
 pub spec fn acts_as<T: Ordered + Key + Copy + Owned>(

@@ -132,3 +132,35 @@ proof fn is_generated<T: Ordered + Key + Copy + Owned>(
     generated.holds_throughout(group, element, other => has_recipe(generators, items, other))
   }
 }
+
+pub proof fn is_the_picked_part<T: Ordered + Key + Copy + Owned>(
+  factor: Factor<T>,
+  numbers: [Size],
+  destinations: [T],
+  element: Permutation<T>,
+) {
+  require factor.is_picked(numbers, destinations)
+  require every at, item in factor.items { element.apply(item) == destinations[at] }
+  claim factor.allows(element) and factor.numbers_for(element) == numbers
+
+  prove every images: Images {
+    if factor.chain.group().has(images)
+        and (every at, image in images { destinations[at] == factor.items[image] }) {
+      acts_as(element, factor.items, images)
+    }
+  }
+}
+
+pub proof fn numbers_tell_parts_apart<T: Ordered + Key + Copy + Owned>(
+  factor: Factor<T>,
+  a: Permutation<T>,
+  b: Permutation<T>,
+) {
+  require factor.allows(a), factor.allows(b)
+  claim is_below(factor.numbers_for(a), factor.limits())
+  claim if factor.numbers_for(a) == factor.numbers_for(b) {
+    every item in factor.items { a.apply(item) == b.apply(item) }
+  }
+
+  numbers_tell_elements_apart(factor.chain, images_of(factor.items, a), images_of(factor.items, b))
+}
