@@ -6,8 +6,9 @@ part lemmas/factor, lemmas/product
 import graph { UnionFind }
 import ./chain { Chain, is_below, numbers_tell_elements_apart }
 import ./generated { Generated }
-import ./images { Images, Point, as_point, product, unmoved, max_degree, orbits_of, permutes }
+import ./images { Images, Point, as_point, max_degree, permutes, product, unmoved }
 import ./orbit { longest_route_for }
+import ./partition { orbits_of }
 import ./permutation { Permutation }
 import ./recipe { Recipe, can_make, image_after, one_then_the_other }
 

@@ -72,6 +72,15 @@ pub spec fn Generated.is_stabiliser(self, whole: Generated, points: [Point]) -> 
   }
 }
 
+// Some element sends the one point to the other.
+pub spec fn Generated.sends(self, start: Int, end: Int) -> Bool {
+  opaque
+
+  claim if result { 0 <= start < @degree and 0 <= end < @degree }
+
+  any element: Images { @has(element) and element.get(start) == end }
+}
+
 pub spec fn Generated.moved_points(self) -> [Int] {
   range_list(0, @degree).filter(point => not @fixes(point))
 }

@@ -2,7 +2,6 @@
 
 part lemmas/images
 
-import graph { UnionFind }
 import ./generated { Generated }
 
 // This only affects how long a chain takes to build.
@@ -77,16 +76,6 @@ pub fn commute(a: [Point], b: [Point]) -> Bool {
   }
 
   true
-}
-
-// Returns the orbits, each in order, with those of the points that never move.
-pub fn orbits_of(degree: Size, generators: [Images]) -> List<List<Point>> {
-  var linked = UnionFind.new()
-  for generator in generators {
-    for point, image in generator { _ = linked.union(point, image) }
-  }
-
-  identity(degree).group_by(point => linked.find(point)).values()
 }
 
 // Returns none for the identity.
