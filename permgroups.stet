@@ -5,11 +5,12 @@ pub module
 
 import ./src/chain { is_below }
 import ./src/factor {
-  Factor, are_apart, counts_agree, factors_of, is_made_by_more, is_the_picked_part,
-  numbers_tell_parts_apart, product_has, product_is_generated,
+  Factor, are_apart, counts_agree, factors_of, is_made_by_more, orbits_are_the_products,
+  stranger_is_alone, is_the_picked_part, numbers_tell_parts_apart, product_has,
+  product_is_generated,
 }
 import ./src/natural
-import ./src/permutation
+import ./src/permutation { has_no_repeats }
 import ./src/recipe { can_make }
 
 pub type Natural = natural.Natural
@@ -91,12 +92,44 @@ pub fn Group.generators(self) -> List<Permutation<T>> {
 
 // Returns the items that some element sends this one to, in order. The item itself is among them.
 pub fn Group.orbit(self, item: T) -> List<T> {
+  claim result.has(item) and @has_orbit(result)
+
+  proof if (every factor in @factors { not factor.items.has(item) }) {
+    stranger_is_alone(@factors, item)
+  }
+
+  proof orbits_are_the_products(@factors)
   factor = @factors.first_where(factor => factor.has_item(item)) else return [item]
   factor.orbits().first_where(orbit => orbit.has(item)) else [item]
 }
 
 // Returns the orbits of the items that some element moves. Each is in order, and so is the list.
-pub fn Group.orbits(self) -> List<List<T>> { @factors.flat_map(factor => factor.orbits()).sorted() }
+pub fn Group.orbits(self) -> List<List<T>> {
+  claim every orbit in result { orbit.size > 1 and @has_orbit(orbit) }
+  claim every item: T {
+    @has_orbit([item]) or any orbit in result { orbit.has(item) }
+  }
+
+  prove every item: T {
+    @has_orbit([item]) or any factor in @factors { factor.items.has(item) }
+  } by {
+    stranger_is_alone(@factors, item)
+  }
+
+  proof orbits_are_the_products(@factors)
+  found = @factors.flat_map(factor => factor.orbits())
+  prove every factor in @factors {
+    every item in factor.items {
+      factor.has_orbit([item]) or any orbit in found { orbit.has(item) }
+    }
+  }
+
+  prove every factor in @factors {
+    every item in factor.items { @has_orbit([item]) or not factor.has_orbit([item]) }
+  }
+
+  found.sorted()
+}
 
 // Returns the subgroup that leaves each of these items where it is. This can take as long as making
 // the group did, so fix several items in one call.
@@ -178,6 +211,16 @@ fn draw<E>(limit: Size, below: fn(Int) -> Int fails E) -> Size fails BadDraw | E
 // What `has` tests, for claims to use.
 pub spec fn Group.has_element(self, candidate: Permutation<T>) -> Bool {
   product_has(@factors, candidate)
+}
+
+// It lists, once each, just the items that some element sends any one of them to.
+pub spec fn Group.has_orbit(self, orbit: [T]) -> Bool {
+  has_no_repeats(orbit) and every start in orbit {
+    every end: T {
+      orbit.has(end)
+        == any element: Permutation<T> { @has_element(element) and element.apply(start) == end }
+    }
+  }
 }
 
 // The limits that `sample` asks for, a factor at a time.

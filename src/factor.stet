@@ -1,15 +1,15 @@
 // A group splits into factors that move different items and don't affect each other, as the blocks
 // of an experiment often do. Each has a chain of its own, so its cost doesn't depend on the others.
 
-part lemmas/factor, lemmas/product
+part lemmas/factor, lemmas/product, lemmas/orbits
 
 import graph { UnionFind }
 import ./chain { Chain, is_below, numbers_tell_elements_apart }
 import ./generated { Generated }
 import ./images { Images, Point, as_point, max_degree, permutes, product, unmoved }
 import ./orbit { longest_route_for }
-import ./partition { orbits_of }
-import ./permutation { Permutation }
+import ./partition { is_orbit, orbits_of }
+import ./permutation { Permutation, has_no_repeats, rearrangement }
 import ./recipe { Recipe, can_make, image_after, one_then_the_other }
 
 // The items are in order, and the chain's points are their positions.
@@ -136,13 +136,31 @@ pub fn Factor.generators(self) -> List<Permutation<T>> {
   generators
 }
 
-pub fn Factor.has_item(self, item: T) -> Bool { point_of(@items, item) is not none }
+pub fn Factor.has_item(self, item: T) -> Bool {
+  claim result == @items.has(item)
+
+  point_of(@items, item) is not none
+}
 
 // Returns the orbits that have more than one item, each in order.
 pub fn Factor.orbits(self) -> List<List<T>> {
-  orbits_of(@items.size, @chain.generators())
-    .filter(orbit => orbit.size > 1)
-    .map(orbit => orbit.map(point => @items[point]))
+  claim every orbit in result { orbit.size > 1 and @has_orbit(orbit) }
+  claim every item in @items {
+    @has_orbit([item]) or any orbit in result { orbit.has(item) }
+  }
+
+  numbered = orbits_of(@items.size, @chain.generators())
+  prove every orbit in numbered { @has_orbit(items_at(@items, orbit)) } by {
+    orbit_of_items(self, orbit)
+  }
+
+  prove every orbit in numbered {
+    if orbit.size == 1 { items_at(@items, orbit) == [@items[orbit[0]]] }
+  }
+
+  orbits = numbered.filter(orbit => orbit.size > 1).map(orbit => orbit.map(point => @items[point]))
+  prove every orbit in numbered { orbit.size == 1 or orbits.has(items_at(@items, orbit)) }
+  orbits
 }
 
 pub fn Factor.stabiliser(self, fixed: Set<T>) -> Factor<T> {
@@ -265,6 +283,19 @@ pub spec fn are_factors_of<T: Ordered + Key + Copy + Owned>(
       any factor in factors { factor.owns(generator) }
     })
     and every factor in factors { factor.is_made_by(generators) }
+}
+
+// It lists, once each, just the items that any one of them can be sent to.
+pub spec fn Factor.has_orbit(self, orbit: [T]) -> Bool {
+  opaque
+
+  claim if result {
+    every item in orbit { @items.has(item) }
+  }
+
+  has_no_repeats(orbit) and every start in orbit {
+    @items.has(start) and every end: T { orbit.has(end) == @sends(start, end) }
+  }
 }
 
 pub spec fn Factor.limits(self) -> [Size] { @chain.limits() }

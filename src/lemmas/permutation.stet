@@ -32,3 +32,23 @@ proof fn cycle_is_all_or_nothing<T: Ordered + Key + Copy + Owned>(
   require every item: T { set.has(item) == set.has(permutation.apply(item)) }
   claim every at in 0..cycle.size { set.has(cycle[at]) == set.has(cycle[0]) }
 }
+
+// Any rearrangement of some items is a Permutation, whether or not the program ever makes it.
+pub spec fn rearrangement<T: Ordered + Key + Copy + Owned>(
+  items: [T],
+  images: [T],
+) -> Permutation<T> {
+  require items.size == images.size, items.size <= 1 << 32
+  require every later in 0..items.size {
+    every earlier in 0..later { items[earlier] < items[later] }
+  }
+
+  require has_no_repeats(images), every image in images { items.has(image) }
+  claim every at, item in items { result.apply(item) == images[at] }
+  claim every item: T { items.has(item) or result.apply(item) == item }
+
+  moves = range_list(0, items.size).map(at => Move { item: items[at], image: images[at] })
+  prove every at, item in items { moves[at] == Move { item, image: images[at] } }
+  prove is_in_order(moves) and is_bijection(moves)
+  Permutation { moves: moves.filter(move => move.item != move.image) }
+}

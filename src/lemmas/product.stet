@@ -146,32 +146,39 @@ proof fn has_just_what_is_made<T: Ordered + Key + Copy + Owned>(
     }
   } by {
     prove every step in recipe.steps { product_has(factors, step) } by {
-      has_generator(factors, generators, step)
+      has_what_is_owned(factors, step)
     }
 
     has_what_is_made(factors, recipe.steps, candidate)
   }
 }
 
-// A generator is an element of one factor, and is the identity on the rest.
-proof fn has_generator<T: Ordered + Key + Copy + Owned>(
+// An element of one factor is the identity on the rest.
+proof fn has_what_is_owned<T: Ordered + Key + Copy + Owned>(
   factors: [Factor<T>],
-  generators: [Permutation<T>],
-  generator: Permutation<T>,
+  element: Permutation<T>,
 ) {
-  require are_factors_of(factors, generators), generators.has(generator)
-  claim product_has(factors, generator)
+  require are_apart(factors), any factor in factors { factor.owns(element) }
+  claim product_has(factors, element)
 
   prove every at, factor in factors {
     every owner in 0..factors.size {
-      if factors[owner].owns(generator) { factor.allows(generator) }
+      if factors[owner].owns(element) { factor.allows(element) }
     }
   } by {
-    if at != owner {
-      generated.has_unmoved(factor.chain.group())
-      prove acts_as(generator, factor.items, unmoved(factor.items.size))
-    }
+    if at != owner { allows_what_leaves_it_alone(factor, element) }
   }
+}
+
+proof fn allows_what_leaves_it_alone<T: Ordered + Key + Copy + Owned>(
+  factor: Factor<T>,
+  element: Permutation<T>,
+) {
+  require every item in factor.items { element.apply(item) == item }
+  claim factor.allows(element)
+
+  generated.has_unmoved(factor.chain.group())
+  prove acts_as(element, factor.items, unmoved(factor.items.size))
 }
 
 proof fn has_what_is_made<T: Ordered + Key + Copy + Owned>(
