@@ -190,9 +190,6 @@ fn Group.element(self, numbers: [List<Size>]) -> Permutation<T> {
     factor.allows(element) and factor.numbers_for(element) == numbers[at]
   } by {
     part = images[starts[at]..starts[at] + factor.items.size]
-    prove every point, item in factor.items {
-      items[starts[at] + point] == item and element.apply(item) == part[point]
-    }
 
     is_the_picked_part(factor, numbers[at], part, element)
   }
@@ -252,16 +249,10 @@ pub proof fn each_element_has_its_own_draw<T: Ordered + Key + Copy + Owned>(
   claim group.is_draw(group.numbers_for(a))
   claim if group.numbers_for(a) == group.numbers_for(b) { a == b }
 
-  prove every factor in group.factors { is_below(factor.numbers_for(a), factor.limits()) } by {
-    numbers_tell_parts_apart(factor, a, b)
-  }
-
   if group.numbers_for(a) == group.numbers_for(b) {
     prove every at, factor in group.factors {
       every item in factor.items { a.apply(item) == b.apply(item) }
     } by {
-      prove group.numbers_for(a)[at] == factor.numbers_for(a)
-        and group.numbers_for(b)[at] == factor.numbers_for(b)
       numbers_tell_parts_apart(factor, a, b)
     }
 

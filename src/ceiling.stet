@@ -29,11 +29,6 @@ pub fn Ceiling.raise(edit self, generator: [Point], commutes: Bool) {
   }
 
   for point, image in generator {
-    invariant @is_moved.size == generator.size
-    invariant every other in 0..generator.size {
-      @is_moved[other] == ((old @is_moved)[other] or (other < point and generator[other] != other))
-    }
-
     if image != point { @is_moved[point] = true }
   }
 

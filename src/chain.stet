@@ -115,7 +115,6 @@ pub fn Chain.has(self, take images: Images) -> Bool {
   proved require @is_complete()
   claim result == @group().has(images)
 
-  proof generated.has_unmoved(@group())
   @sift(0, edit images)
   first_moved(images) is none
 }
@@ -129,7 +128,6 @@ pub fn Chain.element(self, numbers: [Size]) -> Images {
   proof picked_has_its_numbers(self, 0, numbers)
   proof unmoved_changes_nothing(@picked(0, numbers), @degree)
   for depth, level in @levels {
-    invariant permutes(element, @degree)
     invariant product(element, @picked(depth, numbers)) == @picked(0, numbers)
 
     point = level.orbit.points[numbers[depth]]
@@ -137,7 +135,6 @@ pub fn Chain.element(self, numbers: [Size]) -> Images {
     level.orbit.send_home(point, edit element)
   }
 
-  proof unmoved_changes_nothing(element, @degree)
   element
 }
 
@@ -210,10 +207,8 @@ fn Chain.enlarge_by_all(edit self, depth: Size, take elements: List<Images>) -> 
   claim if result { depth < @levels.size } else { identical(self, old self) }
 
   var has_grown = false
-  for at, element in take elements {
+  for element in take elements {
     invariant @differs_only_at(old self, depth)
-    invariant @group_at(depth).has_grown_from((old self).group_at(depth), (old elements)[..at])
-    invariant if has_grown { depth < @levels.size } else { identical(self, old self) }
 
     if @enlarge(depth, element) { has_grown = true }
   }

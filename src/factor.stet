@@ -86,7 +86,6 @@ fn Factor.new(generators: [Permutation<T>]) -> Factor<T> {
     images_on(items, generator) else panic("a generator keeps to the items that it moves")
   })
 
-  prove every at, generator in generators { is_just(generator, items, numbered[at]) }
   chain = Chain.new(items.size, numbered, longest_route_for(items.size))
   factor = Factor { items, chain }
   proof is_generated(factor, generators, numbered)

@@ -24,13 +24,7 @@ pub fn inverse(images: [Point]) -> Images {
   claim if permutes(images, images.size) { result == inverse_of(images) }
 
   var sources = List.filled(images.size, Point(0))
-  for point, image in images {
-    invariant if permutes(images, images.size) {
-      every done in 0..point { sources[images[done]] == done }
-    }
-
-    sources[image] = Point(point)
-  }
+  for point, image in images { sources[image] = Point(point) }
 
   proof if permutes(images, images.size) { inverse_undoes(images, images.size) }
   sources
@@ -54,8 +48,6 @@ pub fn blend(degree: Size, generators: [Images]) -> List<Images> {
   var older = identity(degree), newer = identity(degree)
   proof generated.has_unmoved(group)
   for round in 0..generators.size + extra_blending_rounds {
-    invariant group.has(older) and group.has(newer)
-
     proof generated.has_product(group, older, newer)
     proof generated.has_one_more(group, product(older, newer), generators[round % generators.size])
     follow_with(edit older, newer)

@@ -111,15 +111,7 @@ pub fn Orbit.extend(edit self, element: [Point]) {
   first_step = u32(@steps.size)
   @steps.push(inverse(element))
   for at in 0..@points.size {
-    invariant @base == old @base
-      and @degree() == old @degree()
-      and (old @points).is_prefix_of(@points)
-    invariant @steps == old @steps + [inverse_of(element)]
     invariant (old @points)[..at].has(@base) == false or @points.has(element[@base])
-    invariant every point in old @points { @ways_home[point] == (old @ways_home)[point] }
-    invariant every point in @points {
-      (old @points).has(point) or @goes_home_by(point, inverse_of(element), old self)
-    }
 
     length = @route_from(@points[at]).length
     image = element[@points[at]]

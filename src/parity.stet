@@ -15,7 +15,6 @@ pub fn is_odd(take images: Images) -> Bool {
 
   var swaps = 0
   for point in 0..images.size {
-    invariant permutes(images, start.size) and every done in 0..point { images[done] == done }
     invariant is_even(start) == (is_even(images) == (swaps % 2 == 0))
 
     // Each swap puts one more image in its own place.
@@ -31,7 +30,6 @@ pub fn is_odd(take images: Images) -> Bool {
   }
 
   proof unmoved_is_even(start.size)
-  prove images == unmoved(start.size)
   swaps % 2 == 1
 }
 

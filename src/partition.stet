@@ -33,21 +33,16 @@ fn linked_by(degree: Size, generators: [Images]) -> UnionFind {
 
   var linked = UnionFind.new()
   proof generated.has_unmoved(group)
-  prove every point in 0..degree {
-    unmoved(degree)[point] == point and group.sends(point, point)
-  }
 
   for at, generator in generators {
+    // No set is larger than an orbit, and none is left by a generator that's done.
     invariant links_only_orbits(linked, group)
     invariant every done in generators[..at] { keeps_to_sets(done, linked) }
 
     proof generated.has_generator(group, generator)
     for point, image in generator {
       invariant links_only_orbits(linked, group)
-      invariant every done in generators[..at] { keeps_to_sets(done, linked) }
-      invariant keeps_to_sets(generator[..point], linked)
 
-      prove group.sends(point, image)
       prove every a in 0..degree {
         every b in 0..degree {
           if are_linked(linked, a, point) and are_linked(linked, image, b) {
@@ -108,7 +103,6 @@ proof fn sends_on(group: Generated, a: Int, b: Int, c: Int) {
     }
   } by {
     generated.has_product(group, first, second)
-    prove product(first, second).get(a) == c
   }
 }
 
@@ -120,7 +114,5 @@ proof fn sends_back(group: Generated, a: Int, b: Int) {
     if group.has(element) and element.get(a) == b { group.sends(b, a) }
   } by {
     generated.has_inverse(group, element)
-    inverse_undoes(element, group.degree)
-    prove inverse_of(element).get(b) == a
   }
 }

@@ -34,8 +34,5 @@ pub proof fn one_then_the_other<T: Ordered + Key + Copy + Owned>(
 ) {
   claim image_after(first + second, item) == image_after(second, image_after(first, item))
 
-  if second.size > 0 {
-    prove (first + second)[..first.size + second.size - 1] == first + second[..second.size - 1]
-    one_then_the_other(first, second[..second.size - 1], item)
-  }
+  if second.size > 0 { one_then_the_other(first, second[..second.size - 1], item) }
 }

@@ -102,6 +102,8 @@ proof fn abelian_has_no_stabiliser(level: Level, element: [Point]) {
   }
 
   orbit_is_movable(level, moved)
+
+  // The generators commute with each other, and so with whatever they make.
   prove every generator in group.generators {
     product(generator, element) == product(element, generator)
   } by {
@@ -111,7 +113,6 @@ proof fn abelian_has_no_stabiliser(level: Level, element: [Point]) {
   prove every point in level.orbit.points { element[point] == point } by {
     way_home = level.orbit.ways_home[point]
     generated.element_commutes(group, way_home, element)
-    prove product(way_home, element)[point] == level.orbit.base
     images.images_differ(way_home, group.degree, point, element[point])
   }
 }
@@ -123,9 +124,7 @@ proof fn too_few_to_move(element: [Point], degree: Int, movable: [Int], is_even_
 
   prove every point in 0..degree { element[point] == point } by {
     image = Int(element[point])
-    images.images_differ(element, degree, point, image)
     images.images_differ(element, degree, image, element[image])
-    prove movable.has(point) and movable.has(image) and movable.has(element[image])
     parity.one_swap_is_odd(element, degree, min(point, image), max(point, image))
   }
 }
@@ -139,7 +138,6 @@ proof fn count_is_stuck(chain: Chain, depth: Int, movable: [Int], factor: Int) {
 
   if chain.levels.get(depth) is some(level) {
     if level.orbit.points.size > 1 { orbit_is_movable(level, movable) }
-    prove chain.lengths_from(depth)[1..] == chain.lengths_from(depth + 1)
     count_is_stuck(chain, depth + 1, movable, factor)
   }
 }

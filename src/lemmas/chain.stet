@@ -65,10 +65,6 @@ proof fn divides_further(element: [Point], left: [Point], member: [Point], group
 proof fn empty_levels_are_complete(chain: Chain) {
   require every level in chain.levels { level.group().generators.is_empty() }
   claim chain.is_complete() and chain.has_kept_tries()
-
-  prove every depth in 0..chain.levels.size + 1 {
-    chain.group_at(depth) == Generated { degree: chain.degree, generators: [] }
-  }
 }
 
 // If these points are a complete chain's first bases, the rest of it has just what fixes them.
@@ -80,7 +76,6 @@ proof fn below_bases_is_stabiliser(chain: Chain, points: [Point]) {
   if points.last() is some(base) {
     below = chain.group_at(points.size)
     below_bases_is_stabiliser(chain, points[..points.size - 1])
-    prove chain.is_complete_at(points.size - 1)
     prove every element: Images {
       if below.has(element) { element[base] == base }
     } by {

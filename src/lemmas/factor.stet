@@ -22,8 +22,6 @@ proof fn has_one_numbering<T: Ordered + Key + Copy + Owned>(
   claim if is_rising(items) and acts_as(permutation, items, images) {
     images_of(items, permutation) == images
   }
-
-  unfold images_of(items, permutation)
 }
 
 // It acts as the images do, and moves nothing else.
@@ -85,10 +83,6 @@ proof fn one_more_step<T: Ordered + Key + Copy + Owned>(
     }
   } by {
     steps = recipe.steps + [step]
-    prove steps[..steps.size - 1] == recipe.steps
-    prove every item: T {
-      image_after(steps, item) == step.apply(image_after(recipe.steps, item))
-    }
 
     has_this_recipe(generators, items, product(so_far, images), Recipe<T> { steps })
   }
@@ -142,13 +136,6 @@ pub proof fn is_the_picked_part<T: Ordered + Key + Copy + Owned>(
   require factor.is_picked(numbers, destinations)
   require every at, item in factor.items { element.apply(item) == destinations[at] }
   claim factor.allows(element) and factor.numbers_for(element) == numbers
-
-  prove every images: Images {
-    if factor.chain.group().has(images)
-        and (every at, image in images { destinations[at] == factor.items[image] }) {
-      acts_as(element, factor.items, images)
-    }
-  }
 }
 
 pub proof fn numbers_tell_parts_apart<T: Ordered + Key + Copy + Owned>(

@@ -80,7 +80,6 @@ pub proof fn has_product(group: Generated, first: [Point], second: [Point]) {
   require group.has(first), group.has(second)
   claim group.has(product(first, second))
 
-  images.unmoved_changes_nothing(first, group.degree)
   prove every so_far: Images {
     every generator in group.generators {
       if group.has(so_far)
@@ -132,12 +131,6 @@ pub proof fn none_make_only_unmoved(group: Generated) {
   claim every element: Images {
     if group.has(element) { element == unmoved(group.degree) }
   }
-
-  prove every element: Images {
-    if group.has(element) { element == unmoved(group.degree) }
-  } by {
-    holds_throughout(group, element, other => other == unmoved(group.degree))
-  }
 }
 
 // More generators can make all that fewer could.
@@ -166,9 +159,7 @@ pub proof fn joining_grows(group: Generated, element: [Point]) {
     has_after_joining(group, [element], other)
   }
 
-  prove every generator in group.generators { group.has(generator) } by {
-    has_generator(group, generator)
-  }
+  prove every generator in group.generators { group.has(generator) }
 
   prove every bound: Generated {
     if group.is_within(bound) and bound.has(element) { larger.is_within(bound) }
@@ -243,11 +234,7 @@ proof fn has_inverse_from(group: Generated, element: [Point], point: Int) {
   claim group.has(inverse_of(element))
 
   degree = group.degree
-  if point == degree {
-    images.inverse_undoes(element, degree)
-    prove inverse_of(element) == element
-    return
-  }
+  if point == degree { return }
 
   comes_back(element, degree, point)
   prove every count in 1..degree + 1 {
@@ -255,7 +242,6 @@ proof fn has_inverse_from(group: Generated, element: [Point], point: Int) {
   } by {
     whole = power(element, count)
     all_but_one = power(element, count - 1)
-    has_power(group, element, count)
     has_power(group, element, count - 1)
     has_inverse_from(group, whole, point + 1)
     has_product(group, inverse_of(whole), all_but_one)

@@ -29,7 +29,6 @@ pub proof fn inverse_undoes(images: [Point], degree: Int) {
   claim product(images, undo) == unmoved(degree) and product(undo, images) == unmoved(degree)
 
   pigeonhole_in_range(images, image => image, 0, degree)
-  unfold inverse_of(images)
 }
 
 pub proof fn unmoved_changes_nothing(images: [Point], degree: Int) {

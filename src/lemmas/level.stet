@@ -54,7 +54,6 @@ proof fn schreiers_lemma(level: Level, below: Generated) {
     if level.fixes_base(element) { below.has(element) }
   } by {
     generated.holds_throughout(group, element, other => below.has(level.returned(other)))
-    images.unmoved_changes_nothing(element, group.degree)
   }
 }
 

@@ -42,10 +42,7 @@ proof fn picked_has_its_numbers(chain: Chain, depth: Int, numbers: [Size]) {
   claim chain.group_at(depth).has(element)
     and chain.numbers_from(depth, element) == numbers[depth..]
 
-  if depth == chain.levels.size {
-    generated.has_unmoved(chain.group_at(depth))
-    return
-  }
+  if depth == chain.levels.size { return }
 
   level = chain.levels[depth]
   point = level.orbit.points[numbers[depth]]
@@ -54,7 +51,6 @@ proof fn picked_has_its_numbers(chain: Chain, depth: Int, numbers: [Size]) {
   picked_has_its_numbers(chain, depth + 1, numbers)
   generated.has_product(level.group(), way_home, rest)
   generated.element_fixes(chain.group_at(depth + 1), rest, level.orbit.base)
-  prove element[point] == level.orbit.base
   images.images_differ(
     element,
     chain.degree,
@@ -116,14 +112,9 @@ proof fn same_numbers_same_element(chain: Chain, depth: Int, a: [Point], b: [Poi
 
   if chain.levels.get(depth) is some(level) {
     number = first_number(level, a)
-    prove chain.is_complete_at(depth)
     prove chain.numbers_from(depth, a)[0] == number and first_number(level, b) == number
     splits_at_its_way_home(level, a)
     splits_at_its_way_home(level, b)
-    prove chain.numbers_from(depth, a)[1..]
-      == chain.numbers_from(depth + 1, past_way_home(level, number, a))
-    prove chain.numbers_from(depth, b)[1..]
-      == chain.numbers_from(depth + 1, past_way_home(level, number, b))
     same_numbers_same_element(
       chain,
       depth + 1,

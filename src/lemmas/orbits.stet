@@ -17,11 +17,6 @@ spec fn items_at<T: Ordered + Key + Copy + Owned>(items: [T], points: [Point]) -
 proof fn orbit_of_items<T: Ordered + Key + Copy + Owned>(factor: Factor<T>, points: [Point]) {
   require is_orbit(factor.chain.group(), points)
   claim factor.has_orbit(items_at(factor.items, points))
-
-  orbit = items_at(factor.items, points)
-  prove every at, item in factor.items {
-    factor.items.find(item) == at and orbit.has(item) == points.has(Point(at))
-  }
 }
 
 pub proof fn orbits_are_the_products<T: Ordered + Key + Copy + Owned>(factors: [Factor<T>]) {
@@ -64,11 +59,6 @@ proof fn element_sends<T: Ordered + Key + Copy + Owned>(
 ) {
   require factor.allows(element), factor.items.has(start)
   claim factor.sends(start, element.apply(start))
-
-  images = images_of(factor.items, element)
-  from = factor.items.find(start) else 0
-  prove factor.items.find(element.apply(start)) == images[from]
-  prove factor.chain.group().sends(from, images[from])
 }
 
 proof fn some_element_sends<T: Ordered + Key + Copy + Owned>(
@@ -87,11 +77,9 @@ proof fn some_element_sends<T: Ordered + Key + Copy + Owned>(
       product_sends(factors, start, end)
     }
   } by {
-    prove images.all_distinct(image => image)
     element = rearrangement(factor.items, items_at(factor.items, images))
     prove acts_as(element, factor.items, images)
     has_what_is_owned(factors, element)
-    prove element.apply(start) == end
   }
 }
 

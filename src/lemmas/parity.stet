@@ -32,7 +32,6 @@ proof fn swapping_neighbours(list: [Point], at: Int) {
     swapping_neighbours(rest, at)
     prove after[..list.size - 1] == swapped(rest, at, at + 1)
   } else {
-    prove after[..at + 1] == list[..at] + [list[at + 1]] and rest == list[..at] + [list[at]]
     prove after[..at + 1][..at] == list[..at] and rest[..at] == list[..at]
   }
 }
@@ -47,7 +46,6 @@ proof fn a_swap_changes_parity(list: [Point], degree: Int, a: Int, b: Int) {
     if list[a] < list[b] {
       swapping_neighbours(list, a)
     } else {
-      prove swapped(swapped(list, a, b), a, b) == list
       swapping_neighbours(swapped(list, a, b), a)
     }
   } else {
@@ -56,7 +54,6 @@ proof fn a_swap_changes_parity(list: [Point], degree: Int, a: Int, b: Int) {
     a_swap_changes_parity(list, degree, b - 1, b)
     a_swap_changes_parity(first, degree, a, b - 1)
     a_swap_changes_parity(second, degree, b - 1, b)
-    prove swapped(second, b - 1, b) == swapped(list, a, b)
   }
 }
 
@@ -69,14 +66,12 @@ pub proof fn parities_add(first: [Point], second: [Point], degree: Int, sorted_u
 
   if sorted_up_to == degree {
     unmoved_is_even(degree)
-    prove first == unmoved(degree) and product(first, second) == second
   } else if first[sorted_up_to] == sorted_up_to {
     parities_add(first, second, degree, sorted_up_to + 1)
   } else {
     inverse_undoes(first, degree)
     source = inverse_of(first)[sorted_up_to]
     nearer = swapped(first, sorted_up_to, source)
-    a_swap_changes_parity(first, degree, sorted_up_to, source)
     a_swap_changes_parity(product(first, second), degree, sorted_up_to, source)
     prove product(nearer, second) == swapped(product(first, second), sorted_up_to, source)
     parities_add(nearer, second, degree, sorted_up_to + 1)
@@ -108,5 +103,4 @@ pub proof fn one_swap_is_odd(list: [Point], degree: Int, a: Int, b: Int) {
 
   unmoved_is_even(degree)
   a_swap_changes_parity(list, degree, a, b)
-  prove swapped(list, a, b) == unmoved(degree)
 }

@@ -103,16 +103,6 @@ pub proof fn is_made_by_more<T: Ordered + Key + Copy + Owned>(
 ) {
   require factor.is_made_by(few), every generator in few { more.has(generator) }
   claim factor.is_made_by(more)
-
-  prove every images: Images {
-    every recipe: Recipe<T> {
-      if recipe.uses_only(few) and is_recipe_for(recipe.steps, factor.items, images) {
-        has_recipe(more, factor.items, images)
-      }
-    }
-  } by {
-    has_this_recipe(more, factor.items, images, recipe)
-  }
 }
 
 pub proof fn product_is_generated<T: Ordered + Key + Copy + Owned>(
@@ -178,7 +168,6 @@ proof fn allows_what_leaves_it_alone<T: Ordered + Key + Copy + Owned>(
   claim factor.allows(element)
 
   generated.has_unmoved(factor.chain.group())
-  prove acts_as(element, factor.items, unmoved(factor.items.size))
 }
 
 proof fn has_what_is_made<T: Ordered + Key + Copy + Owned>(
@@ -235,8 +224,6 @@ proof fn follows_steps<T: Ordered + Key + Copy + Owned>(
       images_after(factor.items, start),
       images_of(factor.items, last),
     )
-  } else {
-    generated.has_unmoved(factor.chain.group())
   }
 }
 
@@ -311,8 +298,6 @@ proof fn does_one_more_factor<T: Ordered + Key + Copy + Owned>(
   prove every factor in factors {
     every item in factor.items { factor.items.has(candidate.apply(item)) }
   }
-
-  prove every item in factors[count].items { image_after(part, item) == candidate.apply(item) }
 }
 
 // The factors account for as many moved items as there are just when they have them all.
@@ -364,7 +349,6 @@ proof fn lists_moved_items<T: Ordered + Key + Copy + Owned>(
   if factors.last() is some(last) {
     start = factors[..factors.size - 1]
     lists_moved_items(start, candidate)
-    prove last.items.all_distinct(item => item)
     permutation.joined_without_repeats(
       moved_in(start, candidate),
       moved_among(last.items, candidate),
