@@ -5,9 +5,9 @@ pub module
 
 import ./src/chain { is_below }
 import ./src/factor {
-  Factor, are_apart, counts_agree, factors_of, is_made_by_more, orbits_are_the_products,
-  stranger_is_alone, is_the_picked_part, numbers_tell_parts_apart, product_has,
-  product_is_generated,
+  Factor, are_apart, counts_agree, factors_of, is_made_by_more, is_the_picked_part,
+  numbers_tell_parts_apart, orbits_are_the_products, product_has, product_is_generated,
+  stranger_is_alone,
 }
 import ./src/natural
 import ./src/permutation { has_no_repeats }
@@ -44,8 +44,7 @@ pub fn Group.new(generators: [Permutation<T>]) -> Group<T> uses nothing {
 
 // Returns the exact number of elements, which books call the group's order.
 pub fn Group.size(self) -> Natural {
-  // It's the number of lists that `sample` can draw, and each element is picked by just one of
-  // them.
+  // It's the number of different draws, and each element has just one.
   claim result.value() == multiplied(@limits().flat_map(limits => limits))
 
   var size = Natural.of(1)
@@ -190,7 +189,6 @@ fn Group.element(self, numbers: [List<Size>]) -> Permutation<T> {
     factor.allows(element) and factor.numbers_for(element) == numbers[at]
   } by {
     part = images[starts[at]..starts[at] + factor.items.size]
-
     is_the_picked_part(factor, numbers[at], part, element)
   }
 
@@ -223,12 +221,12 @@ pub spec fn Group.has_orbit(self, orbit: [T]) -> Bool {
 // The limits that `sample` asks for, a factor at a time.
 spec fn Group.limits(self) -> [List<Size>] { @factors.map(factor => factor.limits()) }
 
-// Each of these numbers is below the limit in its place.
+// A draw is the numbers that one sample is given. Each is below the limit in its place.
 pub spec fn Group.is_draw(self, numbers: [List<Size>]) -> Bool {
   numbers.size == @factors.size and every at, limits in @limits() { is_below(numbers[at], limits) }
 }
 
-// The numbers that pick this element.
+// The draw that picks this element.
 pub spec fn Group.numbers_for(self, element: Permutation<T>) -> [List<Size>] {
   @factors.map(factor => factor.numbers_for(element))
 }

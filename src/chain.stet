@@ -191,8 +191,9 @@ fn Chain.complete(edit self) {
 }
 
 fn Chain.has_reached_ceiling(self, depth: Size) -> Bool {
-  // A ceiling is never too low: the levels below already have every element that fixes this base.
   proved require depth < @levels.size
+
+  // A ceiling is never too low: the levels below already have every element that fixes this base.
   claim if result { @is_complete_at(depth) }
 
   proof if is_at_ceiling(@group_at(depth), @lengths_from(depth)) { ceiling_is_enough(self, depth) }

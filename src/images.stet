@@ -9,6 +9,7 @@ const extra_blending_rounds = 16
 
 pub type Point = u32
 
+// A Point can number this many.
 pub const max_degree = 1 << 32
 
 // The image of each point, at that point's position.

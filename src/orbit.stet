@@ -4,8 +4,8 @@
 // a way home is a short route of steps that other points share, which is a shallow Schreier tree.
 
 import ./images {
-  regroup, unmoved_changes_nothing, inverse_undoes, Images, Point, follow_with, identity, inverse,
-  inverse_of, max_degree, permutes, product, unmoved,
+  Images, Point, follow_with, identity, inverse, inverse_of, inverse_undoes, max_degree, permutes,
+  product, regroup, unmoved, unmoved_changes_nothing,
 }
 
 // Up to this degree, a way home is a single step, which is fastest. A chain then has at most
@@ -111,7 +111,7 @@ pub fn Orbit.extend(edit self, element: [Point]) {
   first_step = u32(@steps.size)
   @steps.push(inverse(element))
   for at in 0..@points.size {
-    invariant (old @points)[..at].has(@base) == false or @points.has(element[@base])
+    invariant if (old @points)[..at].has(@base) { @points.has(element[@base]) }
 
     length = @route_from(@points[at]).length
     image = element[@points[at]]
