@@ -150,6 +150,7 @@ pub fn Group.sample<T: Ordered + Key + Copy + Owned, E>(
   below: fn(Int) -> Int fails E,
 ) -> Permutation<T> fails BadDraw | E uses nothing {
   claim if succeeds { @has_element(result) }
+  claim if fails { draw failed _ }
 
   @element(@factors.map(factor => factor.orbit_lengths().map(limit => draw(limit, below))))
 }
@@ -219,7 +220,7 @@ pub spec fn Group.has_orbit(self, orbit: [T]) -> Bool {
 }
 
 // The limits that `sample` asks for, a factor at a time.
-spec fn Group.limits(self) -> [List<Size>] { @factors.map(factor => factor.limits()) }
+pub spec fn Group.limits(self) -> [List<Size>] { @factors.map(factor => factor.limits()) }
 
 // A draw is the numbers that one sample is given. Each is below the limit in its place.
 pub spec fn Group.is_draw(self, numbers: [List<Size>]) -> Bool {

@@ -1,5 +1,7 @@
 // This file is only here for its proofs, and the package's users can't import it.
+import ./permgroups { Group }
 import ./src/permutation { Permutation }
+import ./src/recipe { Recipe, can_make, can_make_product, image_after }
 
 pub fn rebuilt_from_its_cycles(original: Permutation<Int>) -> Permutation<Int> {
   claim succeeds and result == original
@@ -15,4 +17,60 @@ pub fn rebuilt_from_its_cycles(original: Permutation<Int>) -> Permutation<Int> {
 
   proof permutation.equality_compares_images(rebuilt, original)
   rebuilt
+}
+
+// Numbers that are in range are never refused, and are used as they're given. A claim can only
+// speak of a source that has no state, so this one works each number out from its limit.
+pub fn sampled_by_remainders(group: Group<Int>, seed: Size) -> Permutation<Int> {
+  claim succeeds and group.has_element(result)
+  claim if succeeds {
+    every at, limits in group.limits() {
+      every depth, limit in limits {
+        limit > 0 and group.numbers_for(result)[at].get(depth) == seed % limit
+      }
+    }
+  }
+
+  group.sample(limit => seed % limit)
+}
+
+// The laws from here on use only what callers see, so they'd catch a slip in `can_make` too.
+pub fn has_each_generator(generators: [Permutation<Int>], at: Size) -> Bool {
+  require at < generators.size
+  claim result
+
+  spec once = Recipe<Int> { steps: [generators[at]] }
+  prove once.makes(generators, generators[at])
+  Group<Int>.new(generators).has(generators[at])
+}
+
+pub fn has_products(
+  generators: [Permutation<Int>],
+  first: Permutation<Int>,
+  second: Permutation<Int>,
+) -> Bool {
+  claim result
+
+  group = Group<Int>.new(generators)
+  both = first.then(second)
+  proof if can_make(generators, first) and can_make(generators, second) {
+    can_make_product(generators, first, second, both)
+  }
+
+  not group.has(first) or not group.has(second) or group.has(both)
+}
+
+// No member takes an item out of its orbit, and none of its stabiliser's moves it at all.
+pub fn keeps_item_in_place(group: Group<Int>, item: Int, member: Permutation<Int>) -> Bool {
+  claim result
+
+  image = member.apply(item)
+  (not group.has(member) or group.orbit(item).has(image))
+    and (not group.stabiliser([item]).has(member) or image == item)
+}
+
+pub fn is_rebuilt_from_its_generators(group: Group<Int>, candidate: Permutation<Int>) -> Bool {
+  claim result
+
+  Group<Int>.new(group.generators()).has(candidate) == group.has(candidate)
 }

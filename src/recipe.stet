@@ -12,10 +12,11 @@ pub spec fn can_make<T: Ordered + Key + Copy + Owned>(
   generators: [Permutation<T>],
   candidate: Permutation<T>,
 ) -> Bool {
-  any recipe: Recipe<T> {
-    recipe.uses_only(generators)
-      and every item: T { image_after(recipe.steps, item) == candidate.apply(item) }
-  }
+  any recipe: Recipe<T> { recipe.makes(generators, candidate) }
+}
+
+pub spec fn Recipe.makes(self, generators: [Permutation<T>], candidate: Permutation<T>) -> Bool {
+  @uses_only(generators) and every item: T { image_after(@steps, item) == candidate.apply(item) }
 }
 
 pub spec fn Recipe.uses_only(self, generators: [Permutation<T>]) -> Bool {
@@ -35,4 +36,30 @@ pub proof fn one_then_the_other<T: Ordered + Key + Copy + Owned>(
   claim image_after(first + second, item) == image_after(second, image_after(first, item))
 
   if second.size > 0 { one_then_the_other(first, second[..second.size - 1], item) }
+}
+
+pub proof fn can_make_product<T: Ordered + Key + Copy + Owned>(
+  generators: [Permutation<T>],
+  first: Permutation<T>,
+  second: Permutation<T>,
+  both: Permutation<T>,
+) {
+  require can_make(generators, first), can_make(generators, second)
+  require every item: T { both.apply(item) == second.apply(first.apply(item)) }
+  claim can_make(generators, both)
+
+  prove every start: Recipe<T> {
+    every end: Recipe<T> {
+      if start.makes(generators, first) and end.makes(generators, second) {
+        can_make(generators, both)
+      }
+    }
+  } by {
+    whole = Recipe<T> { steps: start.steps + end.steps }
+    prove every item: T { image_after(whole.steps, item) == both.apply(item) } by {
+      one_then_the_other(start.steps, end.steps, item)
+    }
+
+    prove whole.makes(generators, both)
+  }
 }

@@ -130,10 +130,7 @@ proof fn has_just_what_is_made<T: Ordered + Key + Copy + Owned>(
   }
 
   prove every recipe: Recipe<T> {
-    if recipe.uses_only(generators)
-        and (every item: T { image_after(recipe.steps, item) == candidate.apply(item) }) {
-      product_has(factors, candidate)
-    }
+    if recipe.makes(generators, candidate) { product_has(factors, candidate) }
   } by {
     prove every step in recipe.steps { product_has(factors, step) } by {
       has_what_is_owned(factors, step)
