@@ -70,7 +70,10 @@ Generators that share no items, directly or through others, get separate chains,
 are cheap. Blocks that trade places are among the slowest kinds, and 50 blocks of 10 take about 45 s.
 
 ## What's proved
-The proofs about permutations are checked for items that are Ints, and cover the calls that return.
+The proofs are checked for items that are Ints, and cover the calls that return. They don't show
+that a call finishes, or that it never panics.
+
+**Permutations**
 - A permutation never loses or duplicates an item, and `==` holds exactly when two send every item
   to the same place.
 - `from_images` and `from_cycles` accept exactly the valid inputs, send each item where they were
@@ -79,14 +82,38 @@ The proofs about permutations are checked for items that are Ints, and cover the
 - `cycles` lists each moved item once, and `from_cycles` turns that back into the same permutation.
 - A `Natural`'s products, comparisons and conversions from and to Int are exact.
 
-## What's only tested
-- **Everything about groups.** Sizes, members, orbits and stabilisers are compared with a listing of
-  every element, for generated groups on six items. Chains are also compared on every pair of
-  generators on four points, and on generated groups on eight. Larger groups, such as Rubik's cube
-  and the Mathieu group M24, are compared with their known sizes.
-- **Uniform sampling.** On the listed groups, trying every list of random numbers gives each element
-  exactly once.
-- Printing, and the order in which cycles and items are listed.
+**Groups,** on any number of items and generators
+- `has` is true exactly when the generators, applied one after another in some order, make the
+  permutation. That covers the shortcuts too, such as ending a level at its ceiling.
+- `stabiliser` has just the elements that leave each chosen item alone, and what `generators`
+  returns makes the same group again.
+- `orbit` lists, once each, just the items that some element sends this one to. `orbits` lists every
+  orbit of two or more items, and nothing that isn't one.
+- A sample is picked by a list of numbers, each below its limit. Each such list picks a member, and
+  each member is picked by just one list.
+- `size` is the product of those limits. That's how many lists there are, and so how many elements.
 
-That a sample or a generator is a valid permutation is checked on every call. The polynomial bound
-on building is argued in src/chain.stet and timed by the benchmark, but isn't proved.
+The claims are in permgroups.stet and proved.stet, and src/recipe.stet defines what generators can
+make. The lemmas are in src/lemmas/.
+
+## What's only tested
+- **That `sample` asks `below` once for each limit, and uses the answers as they are.** Uniform
+  sampling rests on that. It's proved only for one source, which works each number out from its
+  limit. On the listed groups, trying every list of answers gives each element exactly once, and no
+  limit is below 2.
+- **That a size is an orbit's length times its stabiliser's size.** It follows from what's proved of
+  each, but no claim states it.
+- **Other types of item.** Groups of Texts, tuples, lists and records are compared with a listing.
+- **Speed.** The polynomial bound on building is argued in src/chain.stet. Tests count the
+  generators that a chain keeps and tries, and check that unlinked generators get separate chains.
+  test/large.sh holds three large groups to loose time limits.
+- **That samples repeat,** within a run and from one run to the next. The compiler also checks that
+  `new`, `stabiliser` and `sample` use no clock or random numbers of their own.
+- Printing, the order in which cycles, items and orbits are listed, and that no orbit is listed
+  twice.
+
+The tests also check the proved answers against a listing of every element: for generated groups on
+6, 8 and 625 items, every pair of generators on 4, and some groups on 503. Larger groups, such as
+Rubik's cube and the Mathieu group M24, are compared with their known sizes.
+
+That a number from `below` is in range is checked on every call.
