@@ -24,3 +24,5 @@
 - The same generators, in the same order, and the same random numbers give the same sample. Other
   generators of the same group may give another, and so may another version of this package.
 - A sample only calls `below(n)` with an n of 2 or more, and never for a group of one element.
+- A program that imports the package doesn't have to prove any of its claims again, whatever its
+  items are.

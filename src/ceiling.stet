@@ -20,7 +20,7 @@ pub fn Ceiling.new(degree: Size) -> Ceiling {
 }
 
 // `commutes` says whether the generator commutes with all of the earlier ones.
-pub fn Ceiling.raise(edit self, generator: [Point], commutes: Bool) {
+internal fn Ceiling.raise(edit self, generator: [Point], commutes: Bool) {
   proved require permutes(generator, @is_moved.size)
   claim every group: Generated {
     if (old self).describes(group) and (not commutes or group.commutes_with(generator)) {

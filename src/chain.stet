@@ -22,7 +22,7 @@ pub type Chain { pub readonly degree: Size, longest_route: u8, levels: List<Leve
   // Each level's group is inside the one above, and fixes that one's base.
   claim every depth, level in @levels { level.is_above(group_at(@levels, @degree, depth + 1)) }
 
-pub fn Chain.new(degree: Size, generators: [Images], longest_route: u8) -> Chain {
+internal fn Chain.new(degree: Size, generators: [Images], longest_route: u8) -> Chain {
   require longest_route >= 1, degree <= max_degree
   proved require every generator in generators { permutes(generator, degree) }
   claim result.degree == degree and result.group().is_same_as(Generated { degree, generators })
@@ -41,7 +41,7 @@ pub fn Chain.generators(self) -> List<Images> {
 }
 
 // Returns a chain for the subgroup that fixes each of these points.
-pub fn Chain.stabiliser(self, points: [Point]) -> Chain {
+internal fn Chain.stabiliser(self, points: [Point]) -> Chain {
   proved require @is_complete()
   claim result.degree == @degree and result.is_complete()
   claim result.group().is_stabiliser(@group(), points)
@@ -110,7 +110,7 @@ pub fn Chain.orbit_lengths(self) -> List<Size> {
   @levels.map(level => level.orbit.points.size)
 }
 
-pub fn Chain.has(self, take images: Images) -> Bool {
+internal fn Chain.has(self, take images: Images) -> Bool {
   proved require permutes(images, @degree)
   proved require @is_complete()
   claim result == @group().has(images)
@@ -119,8 +119,16 @@ pub fn Chain.has(self, take images: Images) -> Bool {
   first_moved(images) is none
 }
 
+// Whether there's a number for each level, and it's below the length of that level's orbit.
+pub fn Chain.accepts(self, numbers: [Size]) -> Bool {
+  claim result == is_below(numbers, @limits())
+
+  numbers.size == @levels.size
+    and every depth, level in @levels { numbers[depth] < level.orbit.points.size }
+}
+
 // Returns the product of one way home from each level, which that level's number picks.
-pub fn Chain.element(self, numbers: [Size]) -> Images {
+internal fn Chain.element(self, numbers: [Size]) -> Images {
   proved require is_below(numbers, @limits())
   claim @group().has(result) and @numbers_for(result) == numbers
 

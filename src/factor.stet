@@ -183,7 +183,7 @@ pub fn Factor.stabiliser(self, fixed: Set<T>) -> Factor<T> {
 
 // Returns where each item is sent by the element that these numbers pick. See `Chain.element`.
 pub fn Factor.element_images(self, numbers: [Size]) -> List<T> {
-  proved require is_below(numbers, @limits())
+  require @chain.accepts(numbers)
   claim @is_picked(numbers, result)
 
   @chain.element(numbers).map(image => @items[image])

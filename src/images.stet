@@ -40,7 +40,7 @@ pub fn follow_with(edit images: [Point], next: [Point]) {
 
 // Returns two long products of the generators, which usually generate most of their group. Each
 // round multiplies in the other product, so their lengths grow as the Fibonacci numbers do.
-pub fn blend(degree: Size, generators: [Images]) -> List<Images> {
+internal fn blend(degree: Size, generators: [Images]) -> List<Images> {
   spec group = Generated { degree, generators }
   proved require every generator in generators { permutes(generator, degree) }
   claim every element in result { group.has(element) }

@@ -25,7 +25,7 @@ pub type Level {
   claim @ceiling.describes(group_of(@generators, @orbit.degree()))
 
 // Returns the level of a group that has only the identity.
-pub fn Level.new(degree: Size, base: Point, longest_route: u8) -> Level {
+internal fn Level.new(degree: Size, base: Point, longest_route: u8) -> Level {
   proved require degree <= max_degree, longest_route >= 1
   claim result.group() == Generated { degree, generators: [] } and result.orbit.base == base
   claim every below: Generated { result.has_tried_only(below) }
@@ -45,7 +45,7 @@ pub fn Level.generator_images(self) -> List<Images> {
 }
 
 // Adds a generator, and extends the orbit until every generator keeps to it.
-pub fn Level.add_generator(edit self, take images: Images) {
+internal fn Level.add_generator(edit self, take images: Images) {
   spec group = (old self).group().joined_by([old images])
   proved require permutes(images, @orbit.degree())
   claim @group() == group and @orbit.base == old @orbit.base

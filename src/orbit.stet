@@ -44,7 +44,7 @@ pub fn longest_route_for(degree: Size) -> u8 {
   if degree <= max_degree_for_single_steps { 1 } else { u8(degree.bit_width()) }
 }
 
-pub fn Orbit.new(degree: Size, base: Point, longest_route: u8) -> Orbit {
+internal fn Orbit.new(degree: Size, base: Point, longest_route: u8) -> Orbit {
   proved require degree <= max_degree, longest_route >= 1
   claim result.base == base and result.points == [base] and result.degree() == degree
 
@@ -63,7 +63,7 @@ pub fn Orbit.has(self, point: Point) -> Bool {
 }
 
 // Follows a permutation with the element that sends this point of the orbit to the base.
-pub fn Orbit.send_home(self, point: Point, edit images: [Point]) {
+internal fn Orbit.send_home(self, point: Point, edit images: [Point]) {
   proved require @points.has(point), permutes(images, @degree())
   claim images == product(old images, @ways_home[point])
 
@@ -84,7 +84,7 @@ pub fn Orbit.send_home(self, point: Point, edit images: [Point]) {
 }
 
 // Returns the element that sends the base out to a point of the orbit, and then applies `next`.
-pub fn Orbit.way_out(self, point: Point, next: [Point]) -> Images {
+internal fn Orbit.way_out(self, point: Point, next: [Point]) -> Images {
   proved require @points.has(point), permutes(next, @degree())
   claim result == product(inverse_of(@ways_home[point]), next)
   claim permutes(result, @degree()) and result[@base] == next[point]
@@ -100,7 +100,7 @@ pub fn Orbit.way_out(self, point: Point, next: [Point]) -> Images {
 
 // Adds the point that this element sends the base to, which has to be new. The element's inverse is
 // a new step, which may give a route to other new points too.
-pub fn Orbit.extend(edit self, element: [Point]) {
+internal fn Orbit.extend(edit self, element: [Point]) {
   proved require permutes(element, @degree())
   claim @has_grown_from(old self) and @points.has(element[@base])
   claim every point in @points {

@@ -8,7 +8,7 @@ import ./images {
 }
 
 // Whether it takes an odd number of swaps to make.
-pub fn is_odd(take images: Images) -> Bool {
+internal fn is_odd(take images: Images) -> Bool {
   spec start = old images
   proved require permutes(images, images.size)
   claim result == not is_even(start)

@@ -7,7 +7,7 @@ import ./images {
 }
 
 // Returns the orbits, each in order, with those of the points that never move.
-pub fn orbits_of(degree: Size, generators: [Images]) -> List<List<Point>> {
+internal fn orbits_of(degree: Size, generators: [Images]) -> List<List<Point>> {
   spec group = Generated { degree, generators }
   proved require degree <= max_degree, every generator in generators { permutes(generator, degree) }
   claim every orbit in result { is_orbit(group, orbit) }
