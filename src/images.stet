@@ -47,7 +47,6 @@ internal fn blend(degree: Size, generators: [Images]) -> List<Images> {
 
   if generators.is_empty() { return [] }
   var older = identity(degree), newer = identity(degree)
-  proof generated.has_unmoved(group)
   for round in 0..generators.size + extra_blending_rounds {
     proof generated.has_product(group, older, newer)
     proof generated.has_one_more(group, product(older, newer), generators[round % generators.size])

@@ -30,7 +30,6 @@ internal fn Level.new(degree: Size, base: Point, longest_route: u8) -> Level {
   claim result.group() == Generated { degree, generators: [] } and result.orbit.base == base
   claim every below: Generated { result.has_tried_only(below) }
 
-  proof generated.has_unmoved(group_of([], degree))
   Level {
     orbit: Orbit.new(degree, base, longest_route),
     ceiling: Ceiling.new(degree),

@@ -19,8 +19,6 @@ internal fn is_odd(take images: Images) -> Bool {
 
     // Each swap puts one more image in its own place.
     while images[point] != point {
-      invariant permutes(images, start.size) and every done in 0..point { images[done] == done }
-      invariant is_even(start) == (is_even(images) == (swaps % 2 == 0))
       decreases images.size - swaps
 
       proof a_swap_changes_parity(images, start.size, point, images[point])

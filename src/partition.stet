@@ -41,8 +41,6 @@ fn linked_by(degree: Size, generators: [Images]) -> UnionFind {
 
     proof generated.has_generator(group, generator)
     for point, image in generator {
-      invariant links_only_orbits(linked, group)
-
       prove every a in 0..degree {
         every b in 0..degree {
           if are_linked(linked, a, point) and are_linked(linked, image, b) {

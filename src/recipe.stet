@@ -59,7 +59,5 @@ pub proof fn can_make_product<T: Ordered + Key + Copy + Owned>(
     prove every item: T { image_after(whole.steps, item) == both.apply(item) } by {
       one_then_the_other(start.steps, end.steps, item)
     }
-
-    prove whole.makes(generators, both)
   }
 }

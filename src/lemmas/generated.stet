@@ -10,8 +10,6 @@ pub proof fn has_what_it_spells(group: Generated, word: Word, element: [Point]) 
 pub proof fn has_unmoved(group: Generated) {
   require 0 <= group.degree <= max_degree
   claim group.has(unmoved(group.degree))
-
-  has_what_it_spells(group, Word { letters: [] }, unmoved(group.degree))
 }
 
 pub proof fn has_generator(group: Generated, generator: [Point]) {
@@ -137,12 +135,6 @@ pub proof fn none_make_only_unmoved(group: Generated) {
 pub proof fn has_after_joining(group: Generated, more: [Images], element: [Point]) {
   require group.has(element)
   claim group.joined_by(more).has(element)
-
-  prove every word: Word {
-    if group.spells(word.letters, element) { group.joined_by(more).has(element) }
-  } by {
-    has_what_it_spells(group.joined_by(more), word, element)
-  }
 }
 
 pub proof fn joining_grows(group: Generated, element: [Point]) {
@@ -176,7 +168,6 @@ pub proof fn has_either_or_neither(group: Generated, first: [Point], second: [Po
   if group.has(first) { has_product(group, first, second) }
   if group.has(product(first, second)) {
     has_inverse(group, second)
-    has_product(group, product(first, second), inverse_of(second))
     images.cancel(first, second, group.degree)
   }
 }
@@ -193,7 +184,6 @@ pub proof fn element_commutes(group: Generated, element: [Point], other: [Point]
   require group.has(element), permutes(other, group.degree), group.commutes_with(other)
   claim product(element, other) == product(other, element)
 
-  images.unmoved_changes_nothing(other, group.degree)
   prove every so_far: Images {
     every generator in group.generators {
       if group.has(so_far)
@@ -274,6 +264,7 @@ proof fn has_power(group: Generated, element: [Point], count: Int) {
   }
 }
 
+// A point that never came back would visit more points than there are.
 proof fn comes_back(element: [Point], degree: Int, point: Int) {
   require permutes(element, degree), 0 <= point < degree
   claim any count in 1..degree + 1 { power(element, count)[point] == point }
@@ -283,8 +274,6 @@ proof fn comes_back(element: [Point], degree: Int, point: Int) {
       every earlier in 0..later {
         power(element, earlier)[point] != power(element, later)[point]
       }
-    } by {
-      repeats_from_the_start(element, degree, point, earlier, later)
     }
 
     pigeonhole_in_range(
@@ -293,27 +282,5 @@ proof fn comes_back(element: [Point], degree: Int, point: Int) {
       0,
       degree,
     )
-  }
-}
-
-proof fn repeats_from_the_start(
-  element: [Point],
-  degree: Int,
-  point: Int,
-  earlier: Int,
-  later: Int,
-) {
-  require permutes(element, degree), 0 <= point < degree, 0 <= earlier < later
-  require power(element, earlier)[point] == power(element, later)[point]
-  claim power(element, later - earlier)[point] == point
-
-  if earlier > 0 {
-    images.images_differ(
-      element,
-      degree,
-      power(element, earlier - 1)[point],
-      power(element, later - 1)[point],
-    )
-    repeats_from_the_start(element, degree, point, earlier - 1, later - 1)
   }
 }

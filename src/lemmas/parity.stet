@@ -73,7 +73,6 @@ pub proof fn parities_add(first: [Point], second: [Point], degree: Int, sorted_u
     source = inverse_of(first)[sorted_up_to]
     nearer = swapped(first, sorted_up_to, source)
     a_swap_changes_parity(product(first, second), degree, sorted_up_to, source)
-    prove product(nearer, second) == swapped(product(first, second), sorted_up_to, source)
     parities_add(nearer, second, degree, sorted_up_to + 1)
   }
 }
