@@ -13,6 +13,14 @@ fn cycle(start: Int, count: Size) -> Permutation<Int> {
   Permutation<Int>.from_cycles([List.filled_by(count, at => start + at)])
 }
 
+// Moves each cell of a square grid down by one, or across by one, and wraps around at the edge.
+fn shifts(side: Size) -> List<Permutation<Int>> {
+  lines = List.filled_by(side, line => line)
+  columns = lines.map(column => lines.map(row => row * side + column))
+  rows = lines.map(row => lines.map(column => row * side + column))
+  [Permutation<Int>.from_cycles(columns), Permutation<Int>.from_cycles(rows)]
+}
+
 fn check(name: Str, generators: [Permutation<Int>], outsider: Permutation<Int>) {
   start = Clock.monotonic()
   group = Group<Int>.new(generators)
@@ -33,6 +41,16 @@ fn check(name: Str, generators: [Permutation<Int>], outsider: Permutation<Int>) 
   if Clock.monotonic() - sampled > time_for_ten_tests {
     fail Failure { group: name, problem: "slow to test" }
   }
+
+  tested = Clock.monotonic()
+  stabiliser = group.stabiliser([1])
+  if Clock.monotonic() - tested > time_to_build {
+    fail Failure { group: name, problem: "slow to stabilise" }
+  }
+
+  if stabiliser.has(member) != (member.apply(1) == 1) {
+    fail Failure { group: name, problem: "wrong stabiliser" }
+  }
 }
 
 fn main() {
@@ -40,4 +58,6 @@ fn main() {
   check("fixed blocks", blocks.flat_map(start => [cycle(start, 10), cycle(start, 2)]), cycle(9, 2))
   check("even orders", [cycle(0, 301), cycle(0, 3)], cycle(0, 2))
   check("rotations", [cycle(0, 200_000)], cycle(0, 3))
+  check("rotations with many subgroups", [cycle(0, 720_720)], cycle(0, 3))
+  check("shifts of a grid", shifts(500), cycle(0, 3))
 }

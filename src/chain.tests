@@ -112,6 +112,18 @@ test "the rotations of a cycle need no Schreier generators" {
   expect schreier_generators_tried(Chain.new(60, [cycle(60, 0, 60)], 1)) == 0
 }
 
+test "nor do the shifts of a grid that wraps around" {
+  down = mapping(900, cell => (cell + 30) % 900)
+  across = mapping(900, cell => cell / 30 * 30 + (cell + 1) % 30)
+  expect schreier_generators_tried(Chain.new(900, [down, across], 1)) == 0
+}
+
+// A blend of these swaps keeps the points in two sets that never mix.
+test "every order of 123 points takes a few tries for each level too" {
+  swaps = List.filled_by(122, first => cycle(123, first, 2))
+  expect schreier_generators_tried(Chain.new(123, swaps, 1)) <= 20 * 123
+}
+
 // That's what keeps the work polynomial, since a level tries each generator once for each point.
 test "a level takes at most two generators for each time that its group doubles" (
   seed: u32,
