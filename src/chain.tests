@@ -124,6 +124,78 @@ test "every order of 123 points takes a few tries for each level too" {
   expect schreier_generators_tried(Chain.new(123, swaps, 1)) <= 20 * 123
 }
 
+type Side = Int where 2 <= it <= 6
+type Sides = List<Side> where 1 <= it.size <= 3
+
+// Shifts a grid that wraps around, by a distance along each of its sides.
+fn shift(sides: [Side], distances: [Size]) -> Listed {
+  var images: Listed = [0]
+  for at, side in sides {
+    images =
+      images.flat_map(image => mapping(side, cell => image * side + (cell + distances[at]) % side))
+  }
+
+  images
+}
+
+test "no grid's shifts need Schreier generators, whatever its sides and however they're given" (
+  sides: Sides,
+  seed: u32,
+) {
+  var rng = random.new(seed)
+  var shifts = List.filled_by(sides.size, axis => {
+    shift(sides, List.filled_by(sides.size, at => Int(at == axis)))
+  })
+
+  for _ in 0..rng.below(4) {
+    shifts.push(shift(sides, sides.map(side => rng.below(side))))
+  }
+
+  rng.shuffle(edit shifts)
+  chain = Chain.new(shifts[0].size, shifts, u8(1 + rng.below(3)))
+  expect size_of(chain) == chain.degree and schreier_generators_tried(chain) == 0
+
+  // A stabiliser starts from these, and drops the level that would show its work.
+  expect schreier_generators_tried(Chain.new(chain.degree, chain.generators(), 1)) == 0
+}
+
+type DeckSize = Int where 30 <= it <= 70
+type Shuffles = cut_and_swap | neighbours | with_the_top | tree_of_swaps | flips
+
+fn swapping(degree: Size, first: Size, second: Size) -> Listed {
+  var images = listing.unmoved(degree)
+  images.swap(first, second)
+  images
+}
+
+fn every_order(degree: Size, shuffles: Shuffles, edit rng: random.Rng) -> List<Listed> {
+  match shuffles {
+    :cut_and_swap => [cycle(degree, 0, degree), cycle(degree, rng.below(degree - 1), 2)]
+    :neighbours => List.filled_by(degree - 1, at => swapping(degree, at + 1, at))
+    :with_the_top => List.filled_by(degree - 1, at => swapping(degree, at + 1, 0))
+    :tree_of_swaps => List.filled_by(degree - 1, at => swapping(degree, at + 1, rng.below(at + 1)))
+    :flips => [degree, degree - 1, degree - 2].map(count => {
+      mapping(degree, point => if point < count { count - 1 - point } else { point })
+    })
+  }
+}
+
+test "every order takes a few tries for each level, at any size, as do its stabilisers" (
+  degree: DeckSize,
+  shuffles: Shuffles,
+  seed: u32,
+) {
+  set_time_limit(120s)
+  var rng = random.new(seed), points = listing.unmoved(degree)
+  rng.shuffle(edit points)
+  chain = Chain.new(degree, every_order(degree, shuffles, edit rng), u8(1 + rng.below(3)))
+  expect chain.orbit_lengths().size == degree - 1
+  expect schreier_generators_tried(chain) <= 20 * degree
+  for count in [1, 2, degree / 3] {
+    expect schreier_generators_tried(chain.stabiliser(points[..count])) <= 20 * degree
+  }
+}
+
 // That's what keeps the work polynomial, since a level tries each generator once for each point.
 test "a level takes at most two generators for each time that its group doubles" (
   seed: u32,
