@@ -155,7 +155,7 @@ fn Chain.add_generators(edit self, generators: [Images]) {
 
   proof empty_levels_are_complete(self)
   proof generated.is_subgroup(@group(), wanted)
-  if @enlarge_by_all(0, blend(@degree, generators)) { @complete() }
+  if @enlarge_by_some(0, blend(@degree, generators) + generators) { @complete() }
   for at, generator in generators {
     invariant @keeps_bases(old self) and @group().is_within(wanted)
     invariant every done in generators[..at] { @group().has(done) }
@@ -185,7 +185,7 @@ fn Chain.complete(edit self) {
     if has_grown {
       // The answers don't depend on this step. Without it, a level's group grows a little at a
       // time, and ends with about as many generators as it has points.
-      has_grown = @enlarge_by_all(depth + 1, @levels[depth].stabiliser_blend())
+      has_grown = @enlarge_by_some(depth + 1, @levels[depth].stabiliser_blend())
     } else if @has_reached_ceiling(depth) {
       depth -= 1
     } else if @levels[depth].next_schreier_generator() is some(element) {
@@ -208,21 +208,49 @@ fn Chain.has_reached_ceiling(self, depth: Size) -> Bool {
   @levels[depth].ceiling.is_reached_by(@levels[depth..].map(level => level.orbit.points.size))
 }
 
-// Returns whether any of them was added.
-fn Chain.enlarge_by_all(edit self, depth: Size, take elements: List<Images>) -> Bool {
-  proved require depth <= @levels.size, every element in elements { @can_take(depth, element) }
+// Adds the first two candidates, and then any that the level's orbit is too short for. Returns
+// whether any was added.
+//
+// Two are usually enough, and each generator makes a level slower to complete. But a group whose
+// orbit is too short seldom reaches a ceiling, so completing it can take a thousand times as long
+// as completing the whole group would.
+fn Chain.enlarge_by_some(edit self, depth: Size, candidates: [Images]) -> Bool {
+  proved require depth <= @levels.size, every element in candidates { @can_take(depth, element) }
   claim @differs_only_at(old self, depth)
-  claim @group_at(depth).has_grown_from((old self).group_at(depth), elements)
+  claim @group_at(depth).has_grown_at_most_by((old self).group_at(depth), candidates)
   claim if result { depth < @levels.size } else { identical(self, old self) }
 
   var has_grown = false
-  for element in take elements {
+  for element in candidates.first_items(2) {
     invariant @differs_only_at(old self, depth)
 
     if @enlarge(depth, element) { has_grown = true }
   }
 
+  while candidates.first_where(element => @leaves_orbit(depth, element)) is some(element) {
+    invariant @differs_only_at(old self, depth)
+
+    has_grown = @enlarge(depth, element)
+
+    // So the loop never picks the same one twice.
+    prove has_grown
+  }
+
   has_grown
+}
+
+// Whether the element takes a point out of the orbit at this depth. Past the last level, every
+// point is an orbit of its own.
+fn Chain.leaves_orbit(self, depth: Size, element: [Point]) -> Bool {
+  claim if result { not @group_at(depth).has(element) }
+
+  proof generated.none_make_only_unmoved(@group_at(@levels.size))
+  level = @levels.get(depth) else return first_moved(element) is not none
+  proof if level.group().has(element) {
+    generated.element_keeps_to(level.group(), element, level.orbit.points)
+  }
+
+  level.orbit.points.any(point => not level.orbit.has(element[point]))
 }
 
 // Adds an element to the group at this depth, unless sifting shows it to be a member. Returns

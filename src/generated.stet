@@ -51,13 +51,16 @@ pub spec fn Generated.is_same_as(self, other: Generated) -> Bool {
 
 // This is the least group that has the smaller one and these elements.
 pub spec fn Generated.has_grown_from(self, smaller: Generated, added: [Images]) -> Bool {
-  smaller.is_within(self)
-    and (every element in added { @has(element) })
-    and every bound: Generated {
-      if smaller.is_within(bound) and (every element in added { bound.has(element) }) {
-        @is_within(bound)
-      }
+  @has_grown_at_most_by(smaller, added) and every element in added { @has(element) }
+}
+
+// It has the smaller group, and nothing that can't be made from that and these elements.
+pub spec fn Generated.has_grown_at_most_by(self, smaller: Generated, added: [Images]) -> Bool {
+  smaller.is_within(self) and every bound: Generated {
+    if smaller.is_within(bound) and (every element in added { bound.has(element) }) {
+      @is_within(bound)
     }
+  }
 }
 
 // Whether every generator, and so every element, leaves this point where it is.

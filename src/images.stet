@@ -4,8 +4,9 @@ part lemmas/images
 
 import ./generated { Generated }
 
-// This only affects how long a chain takes to build.
-const extra_blending_rounds = 16
+// These only affect how long a chain takes to build.
+const extra_blending_rounds = 20
+const products_per_blend = 6
 
 pub type Point = u32
 
@@ -38,24 +39,26 @@ pub fn follow_with(edit images: [Point], next: [Point]) {
   for edit image in images { image = next[image] }
 }
 
-// Returns two long products of the generators, which usually generate most of their group. Each
-// round multiplies in the other product, so their lengths grow as the Fibonacci numbers do.
+// Returns a few long products of the generators, any two of which usually generate most of their
+// group. Each round multiplies the last two, so their lengths grow as the Fibonacci numbers do.
 internal fn blend(degree: Size, generators: [Images]) -> List<Images> {
   spec group = Generated { degree, generators }
   proved require every generator in generators { permutes(generator, degree) }
   claim every element in result { group.has(element) }
 
   if generators.is_empty() { return [] }
-  var older = identity(degree), newer = identity(degree)
-  for round in 0..generators.size + extra_blending_rounds {
+  rounds = generators.size + extra_blending_rounds
+  var older = identity(degree), newer = identity(degree), products = List<Images>()
+  for round in 0..rounds {
     proof generated.has_product(group, older, newer)
     proof generated.has_one_more(group, product(older, newer), generators[round % generators.size])
     follow_with(edit older, newer)
     follow_with(edit older, generators[round % generators.size])
     swap(edit older, edit newer)
+    if rounds - round <= products_per_blend { products.push(newer) }
   }
 
-  [older, newer]
+  products
 }
 
 pub fn commute(a: [Point], b: [Point]) -> Bool {
