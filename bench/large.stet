@@ -1,11 +1,13 @@
-// Asks large groups about their members, and fails if an answer is wrong or far too slow. Each
-// takes under a second, and would take minutes or never finish without the shortcut that it's there
-// for.
+// Asks large groups about their members, and fails if an answer is wrong or costs far too much.
+// Each takes seconds at most, and would take minutes or gigabytes without the shortcut that it's
+// there for.
 import permgroups { Group, Permutation }
 import random
+import tasks
 
 const time_to_build = 30s
 const time_for_ten_tests = 10s
+const memory_for_blocks = 600 << 20
 
 data Failure { group: Text, problem: Text }
 
@@ -53,6 +55,17 @@ fn check(name: Str, generators: [Permutation<Int>], outsider: Permutation<Int>) 
   }
 }
 
+// Single steps would take 180 MB for each of these blocks.
+fn check_memory() {
+  blocks = List.filled_by(12, block => 450 * block)
+  generators = blocks.flat_map(start => [cycle(start, 450), cycle(start, 2)])
+  limits = tasks.Limits { memory: memory_for_blocks }
+  orbits = tasks.isolated(limits: limits, () => Group<Int>.new(generators).orbits())
+  if orbits.size != blocks.size {
+    fail Failure { group: "wide blocks", problem: "wrong orbits" }
+  }
+}
+
 fn main() {
   blocks = List.filled_by(10_000, block => 10 * block)
   check("fixed blocks", blocks.flat_map(start => [cycle(start, 10), cycle(start, 2)]), cycle(9, 2))
@@ -60,4 +73,5 @@ fn main() {
   check("rotations", [cycle(0, 200_000)], cycle(0, 3))
   check("rotations with many subgroups", [cycle(0, 720_720)], cycle(0, 3))
   check("shifts of a grid", shifts(500), cycle(0, 3))
+  check_memory()
 }
