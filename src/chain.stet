@@ -16,7 +16,7 @@ import ./images {
 import ./level { Level, goes_home }
 import ./parity { is_even }
 
-pub type Chain { pub readonly degree: Size, longest_route: u8, levels: List<Level> }
+pub type Chain { pub readonly degree: Size, longest_route: u8, pub readonly levels: List<Level> }
   claim @degree <= max_degree and @longest_route >= 1
   claim every level in @levels { level.orbit.degree() == @degree }
   // Each level's group is inside the one above, and fixes that one's base.

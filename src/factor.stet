@@ -7,7 +7,7 @@ import graph { UnionFind }
 import ./chain { Chain, is_below, numbers_tell_elements_apart }
 import ./generated { Generated }
 import ./images { Images, Point, as_point, max_degree, permutes, product, unmoved }
-import ./orbit { longest_route_for }
+import ./orbit { longest_route_for, single_step_budget }
 import ./partition { is_orbit, orbits_of }
 import ./permutation { Permutation, has_no_repeats, rearrangement }
 import ./recipe { Recipe, can_make, image_after, one_then_the_other }
@@ -18,11 +18,12 @@ pub type Factor<T: Ordered + Key + Copy + Owned> { pub readonly items: List<T>, 
 
 pub fn factors_of<T: Ordered + Key + Copy + Owned>(
   generators: [Permutation<T>],
+  budget: Size = single_step_budget,
 ) -> List<Factor<T>> {
   claim are_factors_of(result, generators)
 
   families = families_of(generators)
-  factors = families.map(family => Factor.new(family))
+  factors = families.map(family => Factor.new(family, budget))
   proof families_make_factors(generators, families, factors)
   factors
 }
@@ -73,7 +74,7 @@ fn families_of<T: Ordered + Key + Copy + Owned>(
   families.values()
 }
 
-fn Factor.new(generators: [Permutation<T>]) -> Factor<T> {
+fn Factor.new(generators: [Permutation<T>], budget: Size) -> Factor<T> {
   claim every item: T {
     result.items.has(item) == any generator in generators { generator.apply(item) != item }
   }
@@ -86,7 +87,7 @@ fn Factor.new(generators: [Permutation<T>]) -> Factor<T> {
     images_on(items, generator) else panic("a generator keeps to the items that it moves")
   })
 
-  chain = Chain.new(items.size, numbered, longest_route_for(items.size))
+  chain = Chain.new(items.size, numbered, longest_route_for(items.size, budget))
   factor = Factor { items, chain }
   proof is_generated(factor, generators, numbered)
   factor

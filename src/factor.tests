@@ -27,3 +27,34 @@ test "items share a factor only if generators link them" (pairs: Pairs) {
 
   expect items_by_factor(swaps.map(((first, second)) => cycle([first, second]))) == linked.sorted()
 }
+
+type Width = Int where 2 <= it <= 100
+type Widths = List<Width> where it.size <= 6
+
+fn images_kept(factor: Factor<Int>) -> Int {
+  factor.chain.levels.sum(level => level.orbit.steps.sum(step => step.size))
+}
+
+// With routes, each of a block's levels has a few steps for each time that its orbit doubles.
+fn images_for_routes(width: Width) -> Int { 2 * width.bit_width() * width * width }
+
+test "however many blocks a group has, it keeps at most one budget more than routes need" (
+  widths: Widths,
+) {
+  set_time_limit(120s)
+  var generators = List<Permutation<Int>>()
+  for block, width in widths {
+    items = List.filled_by(width, at => 100 * block + at)
+    generators.extend([cycle(items), cycle(items[..2])])
+  }
+
+  // Any one of the blocks could have single steps.
+  budget = (widths.max() else 0).pow(3) / 2
+  expect factors_of(generators, budget).sum(images_kept) <= budget + widths.sum(images_for_routes)
+}
+
+test "a factor that's alone has single steps if they fit in the budget" {
+  items = List.filled_by(40, at => at)
+  generators = [cycle(items), cycle(items[..2])]
+  expect factors_of(generators, 40.pow(3) / 2).sum(images_kept) == 40 * (39 * 40 / 2)
+}

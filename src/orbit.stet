@@ -8,9 +8,9 @@ import ./images {
   product, regroup, unmoved, unmoved_changes_nothing,
 }
 
-// Up to this degree, a way home is a single step, which is fastest. A chain then has at most
-// degree^3 / 2 images, or about 250 MB.
-const max_degree_for_single_steps = 500
+// A group may keep this many images, or about 250 MB, so that each way home is a single step, which
+// is fastest. That's enough for every order of 500 items.
+pub const single_step_budget = 500 * 500 * 500 / 2
 
 // The base's route has a length of 0, and no first step.
 type Route { length: u8, first_step: u32 }
@@ -22,7 +22,7 @@ pub type Orbit {
   pub readonly points: List<Point>,
   longest_route: u8,
   routes: List<Route?>,
-  steps: List<Images>,
+  pub readonly steps: List<Images>,
   // What each point's route multiplies out to.
   pub readonly ways_home: ProofOnly<List<Images>>,
 }
@@ -40,8 +40,8 @@ pub type Orbit {
   claim every point in @points { is_routed(point, @routes, @steps, @ways_home) }
 
 // Routes are long enough for an orbit that doubles with each new step, as a cycle's does.
-pub fn longest_route_for(degree: Size) -> u8 {
-  if degree <= max_degree_for_single_steps { 1 } else { u8(degree.bit_width()) }
+pub fn longest_route_for(degree: Size, budget: Size) -> u8 {
+  if i128(degree) * degree * degree / 2 <= budget { 1 } else { u8(degree.bit_width()) }
 }
 
 internal fn Orbit.new(degree: Size, base: Point, longest_route: u8) -> Orbit {
