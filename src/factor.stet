@@ -22,8 +22,10 @@ pub fn factors_of<T: Ordered + Key + Copy + Owned>(
 ) -> List<Factor<T>> {
   claim are_factors_of(result, generators)
 
+  // The factors share the budget, by how many items they have.
+  budget_per_item = budget / max(items_moved_by(generators).size, 1)
   families = families_of(generators)
-  factors = families.map(family => Factor.new(family, budget))
+  factors = families.map(family => Factor.new(family, budget_per_item))
   proof families_make_factors(generators, families, factors)
   factors
 }
@@ -74,7 +76,7 @@ fn families_of<T: Ordered + Key + Copy + Owned>(
   families.values()
 }
 
-fn Factor.new(generators: [Permutation<T>], budget: Size) -> Factor<T> {
+fn Factor.new(generators: [Permutation<T>], budget_per_item: Size) -> Factor<T> {
   claim every item: T {
     result.items.has(item) == any generator in generators { generator.apply(item) != item }
   }
@@ -87,7 +89,7 @@ fn Factor.new(generators: [Permutation<T>], budget: Size) -> Factor<T> {
     images_on(items, generator) else panic("a generator keeps to the items that it moves")
   })
 
-  chain = Chain.new(items.size, numbered, longest_route_for(items.size, budget))
+  chain = Chain.new(items.size, numbered, longest_route_for(items.size, budget_per_item))
   factor = Factor { items, chain }
   proof is_generated(factor, generators, numbered)
   factor

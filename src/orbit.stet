@@ -39,9 +39,10 @@ pub type Orbit {
   claim @routes[@base] is some(route) and route.length == 0 and @longest_route >= 1
   claim every point in @points { is_routed(point, @routes, @steps, @ways_home) }
 
-// Routes are long enough for an orbit that doubles with each new step, as a cycle's does.
-pub fn longest_route_for(degree: Size, budget: Size) -> u8 {
-  if i128(degree) * degree * degree / 2 <= budget { 1 } else { u8(degree.bit_width()) }
+// With single steps, a chain keeps at most degree^2 / 2 images for each point. If that's too many,
+// routes are long enough for an orbit that doubles with each new step, as a cycle's does.
+pub fn longest_route_for(degree: Size, budget_per_point: Size) -> u8 {
+  if i128(degree) * degree / 2 <= budget_per_point { 1 } else { u8(degree.bit_width()) }
 }
 
 internal fn Orbit.new(degree: Size, base: Point, longest_route: u8) -> Orbit {

@@ -1,4 +1,4 @@
-// Compares groups on over 500 items with a listing. Only there do routes have several steps.
+// Compares groups on over 500 items with a listing. Routes have several steps there.
 import permgroups { Group, Permutation }
 import random
 import ../src/listing { Listed }
