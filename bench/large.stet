@@ -7,6 +7,7 @@ import tasks
 
 const time_to_build = 30s
 const time_for_ten_tests = 10s
+const time_to_count = 20s
 const memory_for_blocks = 600 << 20
 
 data Failure { group: Text, problem: Text }
@@ -66,6 +67,22 @@ fn check_memory() {
   }
 }
 
+// The size is 2 to the power of a million.
+fn check_size() {
+  pairs = Group<Int>.new(List.filled_by(1_000_000, pair => cycle(2 * pair, 2)))
+  start = Clock.monotonic()
+  digits = "{pairs.size()}"
+  if Clock.monotonic() - start > time_to_count {
+    fail Failure { group: "pairs", problem: "slow to count" }
+  }
+
+  if digits.size != 301_030
+      or not digits.starts_with("9900656")
+      or not digits.ends_with("7109376") {
+    fail Failure { group: "pairs", problem: "wrong size" }
+  }
+}
+
 fn main() {
   blocks = List.filled_by(10_000, block => 10 * block)
   check("fixed blocks", blocks.flat_map(start => [cycle(start, 10), cycle(start, 2)]), cycle(9, 2))
@@ -74,4 +91,5 @@ fn main() {
   check("rotations with many subgroups", [cycle(0, 720_720)], cycle(0, 3))
   check("shifts of a grid", shifts(500), cycle(0, 3))
   check_memory()
+  check_size()
 }
