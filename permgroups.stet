@@ -46,6 +46,8 @@ pub fn Group.new(generators: [Permutation<T>]) -> Group<T> uses nothing {
 pub fn Group.size(self) -> Natural {
   // It's the number of different draws, and each element has just one.
   claim result.value() == multiplied(@limits().flat_map(limits => limits))
+  // A long multiplication is slow, so there's at most one for each nine digits of the answer.
+  claim if succeeds { natural.weight(Natural.times.calls.size - 1) <= result.value() }
 
   var size = Natural.of(1)
   spec var counted: [Size] = []

@@ -134,7 +134,7 @@ spec fn value_from(limbs: [Limb], at: Int) -> Int {
 }
 
 // What a 1 is worth at this position.
-spec fn weight(at: Int) -> Int {
+pub spec fn weight(at: Int) -> Int {
   if at <= 0 { 1 } else { radix * weight(at - 1) }
 }
 
