@@ -9,7 +9,7 @@ import ./src/factor {
   numbers_tell_parts_apart, orbits_are_the_products, product_has, product_is_generated,
   stranger_is_alone,
 }
-import ./src/natural
+import ./src/natural { multiplied }
 import ./src/permutation { has_no_repeats }
 import ./src/recipe { can_make }
 
@@ -46,26 +46,15 @@ pub fn Group.new(generators: [Permutation<T>]) -> Group<T> uses nothing {
 pub fn Group.size(self) -> Natural {
   // It's the number of different draws, and each element has just one.
   claim result.value() == multiplied(@limits().flat_map(limits => limits))
+
   // A long multiplication is slow, so there's at most one for each nine digits of the answer.
-  claim if succeeds { natural.weight(Natural.times.calls.size - 1) <= result.value() }
-
-  var size = Natural.of(1)
-  spec var counted: [Size] = []
-  for at, factor in @factors {
-    invariant counted == @limits()[..at].flat_map(limits => limits)
-      and size.value() == multiplied(counted)
-
-    spec earlier = counted
-    for depth, length in factor.orbit_lengths() {
-      invariant counted == earlier + factor.limits()[..depth]
-        and size.value() == multiplied(counted)
-
-      size = size.times(Natural.of(length))
-      spec counted = counted + [length]
-    }
+  claim if succeeds {
+    natural.weight(Natural.times.calls.size - 1) <= result.value()
   }
 
-  size
+  lengths = @factors.map(factor => factor.orbit_lengths())
+  prove lengths == @limits()
+  natural.product_of(lengths.flat_map(limits => limits))
 }
 
 // Whether this permutation can be made from the generators.
@@ -232,11 +221,6 @@ pub spec fn Group.is_draw(self, numbers: [List<Size>]) -> Bool {
 // The draw that picks this element.
 pub spec fn Group.numbers_for(self, element: Permutation<T>) -> [List<Size>] {
   @factors.map(factor => factor.numbers_for(element))
-}
-
-spec fn multiplied(limits: [Size]) -> Int {
-  last = limits.last() else return 1
-  multiplied(limits[..limits.size - 1]) * last
 }
 
 // Each element has a draw of its own. Since `element` returns the one with the draw that it's

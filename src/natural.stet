@@ -5,6 +5,9 @@
 const radix = 1_000_000_000
 const digits_per_limb = 9
 
+// A batch that has no room for a factor this large is at least `radix`.
+const max_factor = 1 << 32
+
 type Limb = Int where 0 <= it < radix
 
 // A whole number that's zero or more. Its limbs are its digits in base `radix`, lowest first.
@@ -59,6 +62,28 @@ pub fn Natural.times(self, other: Natural) -> Natural {
   }
 
   trimmed(total)
+}
+
+// Multiplies as many factors as fit in an Int before each long multiplication.
+pub fn product_of(factors: [Size]) -> Natural {
+  require every factor in factors { 1 <= factor <= max_factor }
+  claim result.value() == multiplied(factors)
+  claim if succeeds { weight(Natural.times.calls.size - 1) <= result.value() }
+
+  var total = Natural.of(1), batch = 1
+  for at, factor in factors {
+    invariant batch >= 1 and total.value() * batch == multiplied(factors[..at])
+    invariant weight(Natural.times.calls.size) <= total.value()
+
+    if batch.checked_mul(factor) is some(larger) {
+      batch = larger
+    } else {
+      total = total.times(Natural.of(batch))
+      batch = factor
+    }
+  }
+
+  total.times(Natural.of(batch))
 }
 
 pub fn Natural.is_less_than(self, other: Natural) -> Bool {
@@ -119,6 +144,11 @@ fn trimmed(take limbs: List<Limb>) -> Natural {
 
 // The number that this stands for, in the exact arithmetic of claims.
 pub spec fn Natural.value(self) -> Int { value_of(@limbs) }
+
+pub spec fn multiplied(factors: [Size]) -> Int {
+  last = factors.last() else return 1
+  multiplied(factors[..factors.size - 1]) * last
+}
 
 spec fn value_of(limbs: [Limb]) -> Int {
   claim result >= 0

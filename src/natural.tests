@@ -38,3 +38,15 @@ test "products and comparisons agree with the reference" (left: List<Factor>, ri
   expect product(left).is_less_than(product(right)) == (order < 0)
   expect (product(left) == product(right)) == (order == 0)
 }
+
+type Length = Int where 1 <= it <= max_factor
+
+test "a product in batches agrees with the reference" (lengths: List<Length>) {
+  expect "{product_of(lengths.map(length => Size(length)))}"
+    == reference_product(lengths.map(length => Factor(length))).decimal()
+}
+
+test "a batch can be as full as an Int, or overflow by one" {
+  expect product_of([49, 73, 127, 337, 92_737, 649_657]) == Natural.of(Int.max_value())
+  expect "{product_of([1 << 31, 1 << 32, 3])}" == "27670116110564327424"
+}
