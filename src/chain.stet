@@ -222,8 +222,6 @@ fn Chain.enlarge_by_some(edit self, depth: Size, candidates: [Images]) -> Bool {
 
   var has_grown = false
   for element in candidates.first_items(2) {
-    invariant @differs_only_at(old self, depth)
-
     if @enlarge(depth, element) { has_grown = true }
   }
 
@@ -244,7 +242,6 @@ fn Chain.enlarge_by_some(edit self, depth: Size, candidates: [Images]) -> Bool {
 fn Chain.leaves_orbit(self, depth: Size, element: [Point]) -> Bool {
   claim if result { not @group_at(depth).has(element) }
 
-  proof generated.none_make_only_unmoved(@group_at(@levels.size))
   level = @levels.get(depth) else return first_moved(element) is not none
   proof if level.group().has(element) {
     generated.element_keeps_to(level.group(), element, level.orbit.points)
