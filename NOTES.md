@@ -6,6 +6,12 @@
   Floats are ruled out at compile time, since NaN has no place in their order.
 - "The subgroup fixing chosen items" is taken to mean that each of them stays where it is, and not
   that they're rearranged among themselves.
+- Is polynomial time enough? Some designs that a statistics program could have, such as blocks that
+  trade places, take minutes to build (README.md, "Speed"). They're left so. The alternatives are
+  more shortcuts, each with a proof, or a randomised chain, which could be wrong and which the spec
+  rules out.
+- Should a program that says `must not panic` be able to use the package? It can't be released
+  today, since the package's run-time checks aren't proved never to fail.
 
 ## Rules that must always hold
 1. A group's size is exactly the number of elements that I'd get by listing them, however large.
@@ -25,4 +31,6 @@
   generators of the same group may give another, and so may another version of this package.
 - A sample only calls `below(n)` with an n of 2 or more, and never for a group of one element.
 - A program that imports the package doesn't have to prove any of its claims again, whatever its
-  items are.
+  items are, unless it says `must not panic`.
+- A group spends at most about 250 MB on making itself faster, however many blocks it has. That's on
+  top of what its chains need, and a stabiliser is a group of its own.

@@ -47,7 +47,7 @@ mention. Permutations can be compared with `==`, sorted and used as keys, and th
 | `g.has(p)` | Whether p is an element |
 | `g.orbit(item)` | Everywhere that the item can go, in order, including where it is |
 | `g.orbits()` | The orbits of two or more items |
-| `g.stabiliser(items)` | The subgroup that leaves each of these items where it is. It can take as long as `new` |
+| `g.stabiliser(items)` | The subgroup that leaves each of these items where it is. It takes about as long as `new`, or many times that for many items that move together |
 | `g.generators()` | Some permutations that generate g |
 | `g.sample(below)` | A random element. `below(n)` has to return a number from 0 to n - 1, or the call fails with `BadDraw`. For repeatable samples, pass `n => rng.below(n)` |
 
@@ -64,10 +64,23 @@ These times are from one core of a server. To measure your own, run
 | Every order of 1,000 items | 6 s | 5 ms |
 | Every order within each of 10,000 blocks of 10 | 0.2 s | 16 ms |
 | 20 blocks of 10 that can also trade places | 0.8 s | 0.03 ms |
-| The rotations of a million items | 0.4 s | 100 ms |
+| The rotations of a million items, or the shifts of a 1,000 by 1,000 grid | 0.6 s | 150 ms |
 
-Generators that share no items, directly or through others, get separate chains, so fixed blocks
-are cheap. Blocks that trade places are among the slowest kinds, and 50 blocks of 10 take about 45 s.
+Generators that share no items, directly or through others, get separate chains, so the costs of
+fixed blocks just add up. Fifty blocks of 500 take 20 s and 1.6 GB. `size` takes seconds once it has
+hundreds of thousands of digits.
+
+Three kinds of group have a shortcut: every order of some items, every even order, and commuting
+generators with one orbit, such as rotations. Any other large group can take minutes to build:
+
+| Group | Building |
+|-|-|
+| 50 blocks of 10 that can also trade places | 30 s |
+| 5 blocks of 100 that can also trade places | 1 min |
+| 300 blocks of 10 that only trade places whole | 2 min |
+| Every order of the rows and of the columns of a 100 by 100 grid | 3 min |
+| Two rings of 50,000 items that turn together | 1 min |
+| The rotations and reflections of 100,000 items, or the powers of one shuffle of them | over 5 min |
 
 ## What's proved
 The proofs are checked for items that are Ints, and cover the calls that return. They don't show
@@ -92,6 +105,7 @@ that a call finishes, or that it never panics.
 - A sample is picked by a list of numbers, each below its limit. Each such list picks a member, and
   each member is picked by just one list.
 - `size` is the product of those limits. That's how many lists there are, and so how many elements.
+  It takes at most one long multiplication for each nine digits.
 
 The claims are in permgroups.stet and proved.stet, and src/recipe.stet defines what generators can
 make. The lemmas are in src/lemmas/.
@@ -104,13 +118,14 @@ make. The lemmas are in src/lemmas/.
 - **That a size is an orbit's length times its stabiliser's size.** It follows from what's proved of
   each, but no claim states it.
 - **Other types of item.** Groups of Texts, tuples, lists and records are compared with a listing.
-- **Speed.** The polynomial bound on building is argued in src/chain.stet. Tests count the
-  generators that a chain keeps and tries, and check that unlinked generators get separate chains.
-  test/large.sh holds three large groups to loose time limits.
+- **Speed and memory.** The polynomial bound on building is argued in src/chain.stet. Tests count
+  the generators that a chain keeps and tries, and the memory that blocks take, at drawn sizes. They
+  check that unlinked generators get separate chains. test/large.sh holds some large groups to loose
+  limits.
 - **That samples repeat,** within a run and from one run to the next. The compiler also checks that
   `new`, `stabiliser` and `sample` use no clock or random numbers of their own.
-- Printing, the order in which cycles, items and orbits are listed, and that no orbit is listed
-  twice.
+- Printing, which mistake `NotAPermutation` names, the order in which cycles, items and orbits are
+  listed, and that no orbit is listed twice.
 
 The tests also check the proved answers against a listing of every element: for generated groups on
 6, 8 and 625 items, every pair of generators on 4, and some groups on 503. Larger groups, such as

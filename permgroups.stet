@@ -121,8 +121,8 @@ pub fn Group.orbits(self) -> List<List<T>> {
   found.sorted()
 }
 
-// Returns the subgroup that leaves each of these items where it is. This can take as long as making
-// the group did, so fix several items in one call.
+// Returns the subgroup that leaves each of these items where it is. This takes about as long as
+// making the group did, so fix several items in one call. Many that move together take longer.
 pub fn Group.stabiliser(self, items: [T]) -> Group<T> uses nothing {
   claim every candidate: Permutation<T> {
     result.has_element(candidate)
