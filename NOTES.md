@@ -1,17 +1,9 @@
 # Notes
 
 ## Open questions about the spec
-- "Any items the user can order" is taken to mean any type that has `<`. There's no way to pass a
-  comparison function, so an item with some other order has to be given by a key, such as its name.
-  Floats are ruled out at compile time, since NaN has no place in their order.
-- "The subgroup fixing chosen items" is taken to mean that each of them stays where it is, and not
-  that they're rearranged among themselves.
-- Is polynomial time enough? Some designs that a statistics program could have, such as blocks that
-  trade places, take minutes to build (README.md, "Speed"). They're left so. The alternatives are
-  more shortcuts, each with a proof, or a randomised chain, which could be wrong and which the spec
-  rules out.
-- Should a program that says `must not panic` be able to use the package? It can't be released
-  today, since the package's run-time checks aren't proved never to fail.
+- "Too long" is taken to be about the answer that was found, as the ticket words it. So a puzzle
+  whose moves are hard to combine can get it for a goal that has a shorter answer.
+- A step's count is an Int, so "any count, however large" is taken to mean any Int.
 
 ## Rules that must always hold
 1. A group's size is exactly the number of elements that I'd get by listing them, however large.
@@ -23,8 +15,13 @@
    inverse undoes it, and its cycles give the same permutation back.
 6. Building a group takes polynomial time in its items and generators, and a membership test is
    cheap afterward. Neither lists the elements.
+7. If I play an answer from its position, I reach my goal.
+8. A goal is called unsolvable exactly when no sequence of moves reaches it.
+9. Preparing and solving a puzzle take polynomial time, and never need a list of the group's
+   elements.
 
 ## Other rules
+- Items are ordered by their own `<`. There's no way to pass a comparison function.
 - Choosing an item twice for a stabiliser, or one that the group never moves, is allowed and changes
   nothing.
 - The same generators, in the same order, and the same random numbers give the same sample. Other
@@ -34,3 +31,18 @@
   items are, unless it says `must not panic`.
 - A group spends at most about 250 MB on making itself faster, however many blocks it has. That's on
   top of what its chains need, and a stabiliser is a group of its own.
+- A puzzle may have no moves, and a move may do nothing or equal another. Any text is a name, and
+  names are compared exactly. If several names are repeated or unknown, the first is the one refused.
+- An item may be chosen twice for a goal, or be one that no move touches. A goal that's already met,
+  as it is when no item is chosen, gets no steps.
+- In an answer, no two neighbouring steps name the same move. Each count is the nearest to zero that
+  makes the same permutation, positive in a tie, and never 0.
+- An answer has at most a million turns. If the one found has more, the result is "too long".
+- With at most 20 moves, a goal that can be reached in four turns or fewer gets a shortest answer.
+- The same moves in the same order, with the same position and goal, give the same answer on every
+  run, whatever was asked before. Another version of this package may give another.
+- Answers for sampled positions have at most 250 turns on Rubik's cube, and 150 on average, whether
+  for everything or for the 20 stickers that U moves. They have at most 1,000 on the 4 x 4 x 4 cube,
+  2,000 on 30 items with a cut and a swap, and 5,000 on a 10 x 10 board whose rows and columns shift.
+- Each of those puzzles, and a gear with a cycle of each prime length below 100, is prepared within
+  10 seconds. A position of Rubik's cube is then solved within 20 ms, or 100 ms for chosen items.
