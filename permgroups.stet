@@ -1,7 +1,10 @@
 // Permutation groups over any items that can be ordered. A group is made from a few generators, and
-// answers questions about all that they generate without listing it.
+// answers questions about all that they generate without listing it. A puzzle, in src/puzzle.stet,
+// also gives the moves that solve a position.
 
 pub module
+
+part src/puzzle
 
 import ./src/chain { is_below }
 import ./src/factor {
@@ -10,7 +13,7 @@ import ./src/factor {
   stranger_is_alone,
 }
 import ./src/natural { multiplied }
-import ./src/permutation { has_no_repeats }
+import ./src/permutation { has_no_repeats, repeated }
 import ./src/recipe { can_make }
 
 pub type Natural = natural.Natural

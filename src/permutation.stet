@@ -198,6 +198,24 @@ fn Permutation.cycle_from(self, start: T) -> List<T> {
   cycle
 }
 
+// Returns the permutation applied `count` times, backwards if that's negative. Each cycle turns in
+// one go, so the time doesn't depend on the count.
+pub fn repeated<T: Ordered + Key + Copy + Owned>(
+  permutation: Permutation<T>,
+  count: Int,
+) -> Permutation<T> {
+  cycles = permutation.cycles()
+  images = cycles.flat_map(cycle => rotated(cycle, count))
+  Permutation<T>.from_images(cycles.flatten(), images) catch _ {
+    panic("cycles have no items in common")
+  }
+}
+
+fn rotated<T: Copy + Owned>(cycle: [T], count: Int) -> List<T> {
+  shift = count.floor_mod(cycle.size)
+  cycle[shift..] + cycle[..shift]
+}
+
 // Returns the position of the first item that equals an earlier one.
 fn find_repeat<T: Key + Copy + Owned>(items: [T]) -> Int? {
   claim (result is none) == has_no_repeats(items)

@@ -1,0 +1,31 @@
+// The puzzles that the other tests use.
+import permgroups { Move, Permutation, Puzzle, Step }
+import ./famous { from_cycles, numbers }
+
+pub fn steps(pairs: [(Str, Int)]) -> List<Step> {
+  pairs.map(((name, count)) => Step { name, count })
+}
+
+// Each word is a cycle of its letters.
+pub fn letters(cycles: Str) -> Permutation<Text> {
+  Permutation<Text>.from_cycles(cycles.words().map(word => word.char_list().map(char => "{char}")))
+}
+
+pub fn square() -> Puzzle<Text> {
+  Puzzle<Text>.new([
+    Move { name: "turn", permutation: letters("abcd") },
+    Move { name: "flip", permutation: letters("bd") },
+  ])
+}
+
+// A cycle of each prime length below 100, on the items from 1 to 1,060.
+pub fn gear_move() -> Permutation<Int> {
+  primes = numbers(2, 99).filter(number => numbers(2, number - 1).all(less => number % less != 0))
+  from_cycles(List.filled_by(primes.size, at => {
+    numbers(primes[..at].sum() + 1, primes[..at + 1].sum())
+  }))
+}
+
+pub fn gear() -> Puzzle<Int> {
+  Puzzle<Int>.new([Move { name: "gear", permutation: gear_move() }])
+}
