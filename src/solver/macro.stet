@@ -1,0 +1,28 @@
+// A macro is a permutation of a puzzle's points, together with a word that makes it.
+
+import ../images { Images, Point, follow_with, inverse }
+import ./word { Word }
+
+pub data Macro { images: Images, word: Word }
+
+pub fn Macro.of_move(move: Size, images: [Point]) -> Macro {
+  Macro { images, word: Word.of_move(move, images) }
+}
+
+// Returns one that starts from these images, so its word will have just what it's followed with.
+pub fn Macro.starting_at(take images: Images) -> Macro { Macro { images, word: Word.empty() } }
+
+pub fn Macro.inverse(self) -> Macro { Macro { images: inverse(@images), word: @word.inverse() } }
+
+// Goes on to apply `next` a number of times. The images are squared, so a long cycle is cheap.
+pub fn Macro.follow_with(edit self, next: Macro, times: Size = 1) {
+  for _ in 0..times { @word.append(next.word) }
+  follow_with_power(edit @images, next.images, times)
+}
+
+fn follow_with_power(edit images: [Point], next: [Point], times: Size) {
+  if times % 2 == 1 { follow_with(edit images, next) }
+  if times > 1 {
+    follow_with_power(edit images, next.map(image => next[image]), times / 2)
+  }
+}
