@@ -1,0 +1,75 @@
+// A plan solves a position a stage at a time, as people do. Each stage brings one more item home,
+// with macros that leave the earlier stages' items where they are.
+//
+// It's a stabiliser chain, but not a Chain. A Chain is built from long products, which makes it
+// quick to build, and would make answers astronomically long.
+
+import ../images { first_moved }
+import ../natural { Natural, product_of }
+import ./macro { Macro }
+import ./stage { Stage }
+import ./word { Word }
+
+pub type Plan { stages: List<Stage> = [] }
+
+// Returns a plan for every position that the moves can make. `size` is how many there are.
+pub fn Plan.new(moves: [Macro], size: Natural) -> Plan {
+  var plan = Plan {}
+  plan.complete(moves, size)
+  plan
+}
+
+// Follows a macro with a way home from each stage. It stops at a stage that doesn't have one, and
+// returns how many it got through.
+pub fn Plan.follow(self, edit macro: Macro) -> Size {
+  for depth, stage in @stages {
+    if not stage.has(macro.images[stage.base]) { return depth }
+    stage.bring_home(edit macro)
+  }
+
+  @stages.size
+}
+
+// By Schreier's lemma, a plan solves everything once it solves the moves, and each stage's ways out
+// followed by the macros from there on. So each pass adds a point to some stage, and there are
+// fewer passes than the square of the degree.
+fn Plan.complete(edit self, moves: [Macro], size: Natural) {
+  for move in moves { _ = @learn(move) }
+
+  while @size() != size {
+    var has_grown = false
+    for depth in 0..@stages.size {
+      for macro in @stages[depth..].flat_map(stage => stage.macros()) {
+        for point in copy @stages[depth].points {
+          if not @learn(@stages[depth].way_out(point, macro)) { continue }
+          if @size() == size { return }
+          has_grown = true
+        }
+      }
+    }
+
+    if not has_grown { panic("a plan that can't grow solves the whole group") }
+  }
+}
+
+// If the plan gets stuck on this macro's position, the stage where it does gains what's left of the
+// macro. Returns whether it did.
+fn Plan.learn(edit self, take macro: Macro) -> Bool {
+  // Most are solved already, and that's quicker to find out without writing a word.
+  var trial = Macro { images: macro.images, word: Word.too_long() }
+  _ = @follow(edit trial)
+  moved = first_moved(trial.images) else return false
+
+  depth = @follow(edit macro)
+  degree = macro.images.size
+  if depth == @stages.size {
+    @stages.push(Stage.new(degree, moved, [macro]))
+  } else {
+    @stages[depth] = Stage.new(degree, @stages[depth].base, @stages[depth].macros() + [macro])
+  }
+
+  true
+}
+
+// The number of positions that it solves.
+fn Plan.size(self) -> Natural { product_of(@stages.map(stage => stage.points.size)) }

@@ -1,0 +1,43 @@
+import ../listing { Listed, SmallGenerators, elements, from_swaps, small_degree, unmoved }
+
+fn macros_of(moves: [Listed]) -> List<Macro> {
+  List.filled_by(moves.size, move => Macro.of_move(move, moves[move]))
+}
+
+// Makes one turn at a time, and only forward.
+fn played(start: Listed, moves: [Listed], word: Word) -> Listed {
+  var images = start
+  for run in word.runs {
+    for _ in 0..run.count.floor_mod(run.order) {
+      images = images.map(image => moves[run.move][image])
+    }
+  }
+
+  images
+}
+
+test "a plan that starts with no stages grows to solve every position" (swaps: SmallGenerators) {
+  moves = swaps.map(from_swaps)
+  positions = elements(small_degree, moves)
+  var plan = Plan {}
+  plan.complete(macros_of(moves), Natural.of(positions.size))
+  for position in positions {
+    var macro = Macro.starting_at(position)
+    expect plan.follow(edit macro) == plan.stages.size
+    expect played(position, moves, macro.word) == unmoved(small_degree)
+  }
+}
+
+test "a stage takes the shorter way around a ring" {
+  ring = List.filled_by(9, point => u32((point + 1) % 9))
+  stage = Stage.new(9, 0, macros_of([ring]))
+  var position = unmoved(9), counts = List<Int>()
+  for _ in 1..9 {
+    position = position.map(image => ring[image])
+    var macro = Macro.starting_at(position)
+    stage.bring_home(edit macro)
+    counts.extend(macro.word.runs.map(run => run.count))
+  }
+
+  expect counts == [-1, -2, -3, -4, 4, 3, 2, 1]
+}
