@@ -15,6 +15,9 @@ import ./src/factor {
 import ./src/natural { multiplied }
 import ./src/permutation { has_no_repeats, repeated }
 import ./src/recipe { can_make }
+import ./src/solver/macro { Macro }
+import ./src/solver/solver { Solver }
+import ./src/solver/word { Word, max_turns }
 
 pub type Natural = natural.Natural
 pub type Permutation<T: Ordered + Key + Copy + Owned> = permutation.Permutation<T>

@@ -121,6 +121,11 @@ pub fn Factor.agrees_with(self, permutation: Permutation<T>) -> Bool {
   images_on(@items, permutation) is some(images) and @chain.has(images)
 }
 
+// Returns what an element of the whole group does to this factor's points.
+pub fn Factor.images_for(self, element: Permutation<T>) -> Images {
+  images_on(@items, element) else panic("an element keeps each factor's items among themselves")
+}
+
 // Returns how many of this factor's items the permutation moves.
 pub fn Factor.count_moved(self, permutation: Permutation<T>) -> Int {
   claim result == moved_among(@items, permutation).size

@@ -7,6 +7,9 @@ pub data Move<T: Ordered + Key + Copy + Owned> { name: Text, permutation: Permut
 // Plays the move with this name `count` times, backwards if that's negative.
 pub data Step { name: Text, count: Int }
 
+// `too_long` means that the goal can be reached, but the answer found has over a million turns.
+pub type Solution = steps(List<Step>) | unsolvable | too_long
+
 pub data RepeatedName { name: Text }
 pub data UnknownName { name: Text }
 
@@ -20,7 +23,11 @@ pub UnknownName is Shown {
 
 pub type Puzzle<T: Ordered + Key + Copy + Owned> {
   moves: Map<Text, Permutation<T>>,
+  // A word knows a move by its position here.
+  names: List<Text>,
   group: Group<T>,
+  // There's one for each of the group's factors.
+  solvers: List<Solver>,
 }
 
 // This does the slow work, so keep the puzzle.
@@ -31,7 +38,32 @@ pub fn Puzzle.new(moves: [Move<T>]) -> Puzzle<T> fails RepeatedName uses nothing
     by_name[move.name] = move.permutation
   }
 
-  Puzzle { moves: by_name, group: Group<T>.new(moves.map(move => move.permutation)) }
+  generators = moves.map(move => move.permutation)
+  group = Group<T>.new(generators)
+  solvers = solvers_for(group.factors, generators)
+  Puzzle { moves: by_name, names: moves.map(move => move.name), group, solvers }
+}
+
+fn solvers_for<T: Ordered + Key + Copy + Owned>(
+  factors: [Factor<T>],
+  moves: [Permutation<T>],
+) -> List<Solver> {
+  var factor_with = Map<T, Size>()
+  for at, factor in factors {
+    for item in factor.items { factor_with[item] = at }
+  }
+
+  var macros = List.filled(factors.size, List<Macro>())
+  for number, move in moves {
+    moved = move.moved_items()
+    item = moved.first() else continue
+    at = factor_with.get(item) else panic("each item that moves is in a factor")
+    macros[at].push(Macro.of_move(number, factors[at].images_for(move)))
+  }
+
+  List.filled_by(factors.size, at => {
+    Solver.new(macros[at], natural.product_of(factors[at].orbit_lengths()))
+  })
 }
 
 // Returns the group that the moves generate. Its elements are the positions that can be solved.
@@ -48,4 +80,19 @@ pub fn Puzzle.play(self, steps: [Step]) -> Permutation<T> fails UnknownName {
   step = steps.first() else return Permutation<T>.identity()
   move = @moves.get(step.name) else fail UnknownName { name: step.name }
   repeated(move, step.count)
+}
+
+// Returns steps that leave every item at home. A position sends each item from its home to where it
+// is now.
+pub fn Puzzle.solve(self, position: Permutation<T>) -> Solution uses nothing {
+  if not @group.has(position) { return :unsolvable }
+
+  var word = Word.empty()
+  for at, factor in @group.factors { word.append(@solvers[at].solve(factor.images_for(position))) }
+  if word.turns > max_turns { return :too_long }
+
+  steps = word.runs.map(run => Step { name: @names[run.move], count: run.count })
+  played = @play(steps) catch _ { panic("an answer has only the puzzle's moves") }
+  if position.then(played) != Permutation<T>.identity() { panic("an answer reaches its goal") }
+  :steps(steps)
 }

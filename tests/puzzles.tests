@@ -18,6 +18,18 @@ pub fn square() -> Puzzle<Text> {
   ])
 }
 
+// The moves are named A, B, C and so on.
+pub fn lettered(permutations: [Permutation<Int>]) -> List<Move<Int>> {
+  List.filled_by(permutations.size, at => {
+    Move { name: "{Char(u8(65 + at))}", permutation: permutations[at] }
+  })
+}
+
+pub fn eight_puzzle() -> Puzzle<Int> {
+  loops: List<List<Int>> = [[5, 6, 8], [2, 3, 6, 8, 5], [4, 5, 6, 8, 7], [1, 2, 3, 6, 8, 7, 4]]
+  Puzzle<Int>.new(lettered(loops.map(tiles => from_cycles([tiles]))))
+}
+
 // A cycle of each prime length below 100, on the items from 1 to 1,060.
 pub fn gear_move() -> Permutation<Int> {
   primes = numbers(2, 99).filter(number => numbers(2, number - 1).all(less => number % less != 0))

@@ -34,10 +34,14 @@ pub fn Plan.follow(self, edit macro: Macro) -> Size {
 // followed by the macros from there on. So each pass adds a point to some stage, and there are
 // fewer passes than the square of the degree.
 fn Plan.complete(edit self, moves: [Macro], size: Natural) {
-  for move in moves { _ = @learn(move) }
-
   while @size() != size {
+    // A stage that grows may drop a macro, so each pass has to try the moves again.
     var has_grown = false
+    for move in moves {
+      if @learn(move) { has_grown = true }
+    }
+
+    if @size() == size { return }
     for depth in 0..@stages.size {
       for macro in @stages[depth..].flat_map(stage => stage.macros()) {
         for point in copy @stages[depth].points {

@@ -1,4 +1,4 @@
-import ../listing { Listed, SmallGenerators, elements, from_swaps, small_degree, unmoved }
+import ../listing { Listed, SmallGenerators, Swaps, elements, from_swaps, small_degree, unmoved }
 
 fn macros_of(moves: [Listed]) -> List<Macro> {
   List.filled_by(moves.size, move => Macro.of_move(move, moves[move]))
@@ -26,6 +26,14 @@ test "a plan that starts with no stages grows to solve every position" (swaps: S
     expect plan.follow(edit macro) == plan.stages.size
     expect played(position, moves, macro.word) == unmoved(small_degree)
   }
+}
+
+test "a plan still grows after a stage has dropped a macro that a move needed" {
+  swaps: List<Swaps> = [[(0, 2), (0, 1)], [(1, 0)], [(2, 3), (2, 1)]]
+  moves = swaps.map(from_swaps)
+  var plan = Plan {}
+  plan.complete(macros_of(moves), Natural.of(24))
+  expect plan.stages.map(stage => stage.points.size) == [4, 3, 2]
 }
 
 test "a stage takes the shorter way around a ring" {

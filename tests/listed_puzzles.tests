@@ -1,0 +1,46 @@
+// Compares small puzzles with a listing of how far each position is from the goal.
+import permgroups { Move, Permutation, Puzzle }
+import ../src/listing { Listed, SmallGenerators, all_permutations, from_swaps, small_degree }
+import ./answers { Referee }
+import ./compare { permutation_of }
+import ./famous { numbers }
+import ./puzzles { lettered }
+
+fn permutation(images: Listed) -> Permutation<Int> {
+  permutation_of(numbers(0, images.size - 1), images)
+}
+
+// Returns the fewest turns that bring the items home, from each list of places where that's
+// possible.
+fn distances(moves: [Listed], items: Listed) -> Map<Listed, Int> {
+  undone = moves.map(move => List.filled_by(move.size, at => u32(move.find(u32(at)) else 0)))
+  var found = Map.of_pairs([(items, 0)]), waiting = Deque<(Listed, Int)>()
+  waiting.push_back((items, 0))
+  while waiting.pop_front() is some((places, turns)) {
+    for turn in moves + undone {
+      next = places.map(place => turn[place])
+      if found.has(next) { continue }
+      found[next] = turns + 1
+      waiting.push_back((next, turns + 1))
+    }
+  }
+
+  found
+}
+
+test "every position of a small puzzle is solved just if the listing has it" (
+  swaps: SmallGenerators,
+) {
+  set_time_limit(120s)
+  listed = swaps.map(from_swaps)
+  moves = lettered(listed.map(permutation))
+  puzzle = Puzzle<Int>.new(moves)
+  referee = Referee.new(moves)
+  fewest = distances(listed, listing.unmoved(small_degree))
+  for images in all_permutations(small_degree) {
+    solution = puzzle.solve(permutation(images))
+    expect (solution == :unsolvable) == not fewest.has(images)
+    if solution == :unsolvable { continue }
+    referee.expect_answer(solution, permutation(images), numbers(0, small_degree - 1))
+  }
+}

@@ -1,0 +1,44 @@
+// The ticket's small cases.
+import permgroups { Move, Permutation, Puzzle, Solution }
+import ./famous { from_cycles, numbers }
+import ./puzzles { eight_puzzle, gear, letters, square, steps }
+
+fn answer(pairs: [(Str, Int)]) -> Solution { :steps(steps(pairs)) }
+
+test "the square is solved" {
+  puzzle = square()
+  expect puzzle.solve(letters("")) == answer([])
+  expect puzzle.solve(letters("abcd")) == answer([("turn", -1)])
+  expect puzzle.solve(letters("ac bd")) == answer([("turn", 2)])
+  expect puzzle.solve(letters("bd")) == answer([("flip", 1)])
+  either = [answer([("turn", 1), ("flip", 1)]), answer([("flip", 1), ("turn", -1)])]
+  expect either.has(puzzle.solve(letters("ad bc")))
+  expect puzzle.solve(letters("ab")) == :unsolvable
+}
+
+test "a puzzle with no moves solves only the identity" {
+  puzzle = Puzzle<Text>.new([])
+  expect puzzle.solve(letters("")) == answer([])
+  expect puzzle.solve(letters("ab")) == :unsolvable
+}
+
+test "the eight puzzle can't swap two tiles, or move what isn't a tile" {
+  puzzle = eight_puzzle()
+  expect puzzle.solve(from_cycles([[1, 2]])) == :unsolvable
+  expect puzzle.solve(from_cycles([[1, 9]])) == :unsolvable
+  expect puzzle.solve(from_cycles([[5, 6, 8], [9, 10]])) == :unsolvable
+}
+
+test "a gear is turned back, unless that takes over a million turns" {
+  puzzle = gear()
+  for count in [3, -3, 5, 1000, -123_456, 1_000_000, -1_000_000] {
+    expect puzzle.solve(puzzle.play(steps([("gear", count)]))) == answer([("gear", -count)])
+  }
+
+  for count in [1_000_001, -1_000_001, Int.max_value()] {
+    expect puzzle.solve(puzzle.play(steps([("gear", count)]))) == :too_long
+  }
+
+  expect puzzle.solve(from_cycles([[1, 2]])) == :too_long
+  expect puzzle.solve(from_cycles([[3, 4]])) == :unsolvable
+}
