@@ -1,7 +1,7 @@
 // Compares small puzzles with a listing of how far each position is from the goal.
 import permgroups { Move, Permutation, Puzzle }
 import ../src/listing { Listed, SmallGenerators, all_permutations, from_swaps, small_degree }
-import ./answers { Referee }
+import ./answers { Referee, turns_of }
 import ./compare { permutation_of }
 import ./famous { numbers }
 import ./puzzles { lettered }
@@ -28,7 +28,7 @@ fn distances(moves: [Listed], items: Listed) -> Map<Listed, Int> {
   found
 }
 
-test "every position of a small puzzle is solved just if the listing has it" (
+test "every position of a small puzzle is solved if it can be, and a near one in the fewest turns" (
   swaps: SmallGenerators,
 ) {
   set_time_limit(120s)
@@ -40,7 +40,8 @@ test "every position of a small puzzle is solved just if the listing has it" (
   for images in all_permutations(small_degree) {
     solution = puzzle.solve(permutation(images))
     expect (solution == :unsolvable) == not fewest.has(images)
-    if solution == :unsolvable { continue }
+    turns = fewest.get(images) else continue
     referee.expect_answer(solution, permutation(images), numbers(0, small_degree - 1))
+    if turns <= 4 { expect turns_of(solution) == turns }
   }
 }

@@ -1,6 +1,6 @@
 // The puzzles that the other tests use.
 import permgroups { Move, Permutation, Puzzle, Step }
-import ./famous { from_cycles, numbers }
+import ./famous { cube_turns, from_cycles, numbers }
 
 pub fn steps(pairs: [(Str, Int)]) -> List<Step> {
   pairs.map(((name, count)) => Step { name, count })
@@ -28,6 +28,19 @@ pub fn lettered(permutations: [Permutation<Int>]) -> List<Move<Int>> {
 pub fn eight_puzzle() -> Puzzle<Int> {
   loops: List<List<Int>> = [[5, 6, 8], [2, 3, 6, 8, 5], [4, 5, 6, 8, 7], [1, 2, 3, 6, 8, 7, 4]]
   Puzzle<Int>.new(lettered(loops.map(tiles => from_cycles([tiles]))))
+}
+
+pub fn cube_moves() -> List<Move<Int>> {
+  turns = cube_turns()
+  List.filled_by(6, at => Move { name: ["U", "L", "F", "R", "B", "D"][at], permutation: turns[at] })
+}
+
+// Each move shifts one row or one column of a square board around by one place.
+pub fn board_moves(side: Size) -> List<Move<Int>> {
+  lines = numbers(0, side - 1)
+  rows = lines.map(row => from_cycles([lines.map(column => row * side + column)]))
+  columns = lines.map(column => from_cycles([lines.map(row => row * side + column)]))
+  lettered(rows + columns)
 }
 
 // A cycle of each prime length below 100, on the items from 1 to 1,060.

@@ -1,7 +1,7 @@
 // The ticket's small cases.
 import permgroups { Move, Permutation, Puzzle, Solution }
 import ./famous { from_cycles, numbers }
-import ./puzzles { eight_puzzle, gear, letters, square, steps }
+import ./puzzles { cube_moves, eight_puzzle, gear, letters, square, steps }
 
 fn answer(pairs: [(Str, Int)]) -> Solution { :steps(steps(pairs)) }
 
@@ -27,6 +27,12 @@ test "the eight puzzle can't swap two tiles, or move what isn't a tile" {
   expect puzzle.solve(from_cycles([[1, 2]])) == :unsolvable
   expect puzzle.solve(from_cycles([[1, 9]])) == :unsolvable
   expect puzzle.solve(from_cycles([[5, 6, 8], [9, 10]])) == :unsolvable
+}
+
+test "a slip on Rubik's cube is taken back" {
+  cube = Puzzle<Int>.new(cube_moves())
+  slip = cube.play(steps([("R", 1), ("U", 1), ("R", -1), ("U", -1)]))
+  expect cube.solve(slip) == answer([("U", 1), ("R", 1), ("U", -1), ("R", -1)])
 }
 
 test "a gear is turned back, unless that takes over a million turns" {

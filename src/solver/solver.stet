@@ -1,21 +1,24 @@
 // Finds words for the positions of one factor of a puzzle's group. Nothing in this folder decides
 // whether a goal can be reached, and the puzzle checks each answer by playing it.
 
-import ../images { Images }
+import ../images { Images, identity }
 import ../natural { Natural }
 import ./macro { Macro }
+import ./nearby { shortest_word }
 import ./plan { Plan }
 import ./word { Word }
 
-pub type Solver { plan: Plan }
+pub type Solver { moves: List<Macro>, plan: Plan }
 
 // `size` is the number of positions that the moves can make.
 pub fn Solver.new(moves: [Macro], size: Natural) -> Solver {
-  Solver { plan: Plan.new(moves, size) }
+  Solver { moves, plan: Plan.new(moves, size) }
 }
 
 // Returns a word that undoes the position, which the moves have to be able to make.
 pub fn Solver.solve(self, take position: Images) -> Word {
+  if shortest_word(@moves, position, identity(position.size)) is some(word) { return word }
+
   var macro = Macro.starting_at(position)
   _ = @plan.follow(edit macro)
   macro.word
