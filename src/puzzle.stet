@@ -62,7 +62,7 @@ fn solvers_for<T: Ordered + Key + Copy + Owned>(
   }
 
   List.filled_by(factors.size, at => {
-    Solver.new(macros[at], natural.product_of(factors[at].orbit_lengths()))
+    Solver.new(factors[at].items.size, macros[at], natural.product_of(factors[at].orbit_lengths()))
   })
 }
 

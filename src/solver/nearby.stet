@@ -43,7 +43,8 @@ fn paths_up_to(length: Size, turn_count: Size) -> List<Path> {
   [Path()] + longer
 }
 
-fn places_after(path: [Size], turns: [Macro], take places: List<Point>) -> List<Point> {
+fn places_after(path: [Size], turns: [Macro], starts: [Point]) -> List<Point> {
+  var places = copy starts
   for turn in path {
     for edit place in places { place = turns[turn].images[place] }
   }

@@ -4,17 +4,21 @@
 // It's a stabiliser chain, but not a Chain. A Chain is built from long products, which makes it
 // quick to build, and would make answers astronomically long.
 
-import ../images { first_moved }
+import ../images { first_moved, identity }
 import ../natural { Natural, product_of }
+import ./kit { draft_stages }
 import ./macro { Macro }
 import ./stage { Stage }
 import ./word { Word }
 
+// A larger kit than this takes longer to prepare, and hardly shortens the answers.
+const max_effort = 100
+
 pub type Plan { stages: List<Stage> = [] }
 
 // Returns a plan for every position that the moves can make. `size` is how many there are.
-pub fn Plan.new(moves: [Macro], size: Natural) -> Plan {
-  var plan = Plan {}
+pub fn Plan.new(degree: Size, moves: [Macro], size: Natural) -> Plan {
+  var plan = Plan { stages: draft_stages(degree, moves, identity(degree), min(degree, max_effort)) }
   plan.complete(moves, size)
   plan
 }
@@ -30,6 +34,8 @@ pub fn Plan.follow(self, edit macro: Macro) -> Size {
   @stages.size
 }
 
+// A draft is often complete already, and seldom lacks more than a few macros.
+//
 // By Schreier's lemma, a plan solves everything once it solves the moves, and each stage's ways out
 // followed by the macros from there on. So each pass adds a point to some stage, and there are
 // fewer passes than the square of the degree.

@@ -11,8 +11,8 @@ import ./word { Word }
 pub type Solver { moves: List<Macro>, plan: Plan }
 
 // `size` is the number of positions that the moves can make.
-pub fn Solver.new(moves: [Macro], size: Natural) -> Solver {
-  Solver { moves, plan: Plan.new(moves, size) }
+pub fn Solver.new(degree: Size, moves: [Macro], size: Natural) -> Solver {
+  Solver { moves, plan: Plan.new(degree, moves, size) }
 }
 
 // Returns a word that undoes the position, which the moves have to be able to make.

@@ -54,6 +54,14 @@ fn is_nearer(a: (F64, Point), b: (F64, Point)) -> Bool { a.0 < b.0 }
 
 pub fn Stage.has(self, point: Point) -> Bool { @links[point] is not none }
 
+pub fn Stage.turns_from(self, point: Point) -> F64 { @link_from(point).turns }
+
+// Whether one of the two points starts for home by this macro's hop between them.
+pub fn Stage.goes_by(self, macro: Size, point: Point, image: Point) -> Bool {
+  @link_from(point).first_hop == Hop { macro, is_backward: false }
+    or @link_from(image).first_hop == Hop { macro, is_backward: true }
+}
+
 // Returns the macros that the ways home are made of.
 pub fn Stage.macros(self) -> List<Macro> { @hops.values() }
 

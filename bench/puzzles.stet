@@ -1,0 +1,110 @@
+// Prepares puzzles of several sizes and solves sampled positions. It prints the times and lengths,
+// and fails if one is over its limit.
+import permgroups { Move, Permutation, Puzzle, Solution }
+import random
+
+const time_to_prepare = 10s
+
+data Limits { most_turns: Int = 1_000_000, mean_turns: Int = 1_000_000, time: Duration = 10s }
+data Failure { puzzle: Text, problem: Text }
+
+// The middle of a sticker, in half pieces from the middle of the cube.
+type Sticker = (Int, Int, Int)
+
+fn span(start: Int, count: Size) -> List<Int> { List.filled_by(count, at => start + at) }
+
+fn cycle(items: [Int]) -> Permutation<Int> { Permutation<Int>.from_cycles([items]) }
+
+// A quarter turn of each layer. An odd cube's middle layers stay still, as Rubik's cube's do.
+fn cube(side: Size) -> List<Permutation<Int>> {
+  layers = span(0, side).map(layer => 2 * layer + 1 - side)
+  across = layers.flat_map(x => layers.flat_map(y => [(x, y, Int(side)), (x, y, -side)]))
+  stickers = span(0, 3).flat_map(axis => across.map(sticker => tipped(sticker, axis)))
+  items = span(0, stickers.size)
+  span(0, 3).flat_map(axis => layers.filter(layer => layer != 0).map(layer => {
+    Permutation<Int>.from_images(items, stickers.map(sticker => {
+      (x, y, z) = tipped(sticker, axis)
+      turned = if z.clamp(1 - side, side - 1) == layer { (-y, x, z) } else { (x, y, z) }
+      stickers.find(tipped(turned, 3 - axis)) else panic("a turn keeps to the stickers")
+    }))
+  }))
+}
+
+// Each time puts another axis last, and three change nothing.
+fn tipped(sticker: Sticker, times: Int) -> Sticker {
+  if times == 0 { sticker } else { tipped((sticker.1, sticker.2, sticker.0), times - 1) }
+}
+
+fn cut_and_swap(start: Int, count: Size) -> List<Permutation<Int>> {
+  [cycle(span(start, count)), cycle(span(start, 2))]
+}
+
+fn board(side: Size) -> List<Permutation<Int>> {
+  lines = span(0, side)
+  lines.map(row => cycle(span(row * side, side)))
+    + lines.map(column => cycle(lines.map(row => row * side + column)))
+}
+
+fn gear() -> List<Permutation<Int>> {
+  primes = span(2, 98).filter(number => span(2, number - 2).all(less => number % less != 0))
+  cycles = List.filled_by(primes.size, at => span(primes[..at].sum() + 1, primes[at]))
+  [Permutation<Int>.from_cycles(cycles)]
+}
+
+fn prepare(name: Str, turns: [Permutation<Int>]) -> Puzzle<Int> {
+  moves = List.filled_by(turns.size, at => Move { name: "move {at}", permutation: turns[at] })
+  start = Clock.monotonic()
+  puzzle = Puzzle<Int>.new(moves)
+  time = Clock.monotonic() - start
+  Console.print("{name}: prepared in {time}")
+  if time > time_to_prepare { fail Failure { puzzle: name, problem: "slow to prepare" } }
+  puzzle
+}
+
+// A busy machine can stall any one call, so one that seems slow is timed up to twice more.
+fn timed(limit: Duration, solve: fn() -> Solution) -> (Solution, Duration) {
+  var tries = 0
+  loop {
+    start = Clock.monotonic()
+    solution = solve()
+    time = Clock.monotonic() - start
+    tries += 1
+    if time <= limit or tries == 3 { return (solution, time) }
+  }
+}
+
+fn measure(name: Str, puzzle: Puzzle<Int>, count: Size, limits: Limits) {
+  items = puzzle.group().orbits().flatten()
+  var rng = random.new(1), lengths = List<Int>(), total_time = 0s
+  for _ in 0..count {
+    position = puzzle.group().sample(limit => rng.below(limit))
+    (solution, time) = timed(limits.time, () => puzzle.solve(position))
+    if time > limits.time { fail Failure { puzzle: name, problem: "slow to solve" } }
+    :steps(steps) = solution else fail Failure { puzzle: name, problem: "{solution}" }
+    end = position.then(puzzle.play(steps))
+    if items.any(item => end.apply(item) != item) {
+      fail Failure { puzzle: name, problem: "wrong answer" }
+    }
+
+    lengths.push(steps.sum(step => step.count.abs()))
+    total_time += time
+  }
+
+  most = lengths.max() else 0
+  Console.print("  {total_time / count} a position, {lengths.sum() / count} turns, at most {most}")
+  if most > limits.most_turns or lengths.sum() > limits.mean_turns * count {
+    fail Failure { puzzle: name, problem: "long answers" }
+  }
+}
+
+fn check(name: Str, turns: [Permutation<Int>], count: Size, limits: Limits = Limits {}) {
+  measure(name, prepare(name, turns), count, limits)
+}
+
+fn main() {
+  check("Rubik's cube", cube(3), 1000, Limits { most_turns: 250, mean_turns: 150, time: 20ms })
+  check("4 x 4 x 4 cube", cube(4), 100, Limits { most_turns: 1000 })
+  check("30 items, by a cut and a swap", cut_and_swap(1, 30), 100, Limits { most_turns: 2000 })
+  check("10 x 10 board", board(10), 100, Limits { most_turns: 5000 })
+  _ = prepare("gear", gear())
+}

@@ -1,0 +1,99 @@
+// Drafts a plan's stages so that their words are short.
+//
+// It carries a kit of good macros down the plan. Each stage takes the item that the kit needs
+// least. The next kit is chosen from the macros that leave that item alone, and from the shortest
+// of the stage's Schreier generators. Keeping only the best can lose part of the group, which a
+// plan then has to make up for.
+
+import ../images { Images, Point, inverse }
+import ./macro { Macro }
+import ./stage { Stage }
+
+// These only affect how short the words are, and how long they take to find.
+const trials_per_effort = 40
+const work_per_stage = 4_000_000
+
+// Returns stages for those of these points that the macros move. A kit has about `effort` macros
+// that move each point.
+pub fn draft_stages(degree: Size, macros: [Macro], points: [Point], effort: Size) -> List<Stage> {
+  var stages = List<Stage>(), kit = best_of(degree, macros, effort)
+  while least_needed(degree, kit, points) is some(base) {
+    stage = Stage.new(degree, base, kit)
+    found = short_schreier_generators(stage, kit, trials_per_effort * effort)
+    kit.retain(macro => macro.images[base] == base)
+    kit.append(found)
+    kit = best_of(degree, kit, effort)
+    stages.push(stage)
+  }
+
+  stages
+}
+
+// A macro is good if it's short and moves few points, since then it lasts for many stages. Each
+// point has its own share, or the easiest kind of piece would crowd out the others.
+fn best_of(degree: Size, take macros: List<Macro>, share: Size) -> List<Macro> {
+  costs = macros.map(macro => F64(macro.word.turns) * F64(moved_points(macro).size))
+  var kit = List<Macro>(), seen = Set<Images>(), movers = List.filled(degree, 0)
+  for at in List.filled_by(macros.size, at => at).sorted_by(at => costs[at]) {
+    macro = macros[at]
+    moved = moved_points(macro)
+    if moved.all(point => movers[point] >= share) or seen.has(macro.images) { continue }
+    for point in moved { movers[point] += 1 }
+    seen.extend([macro.images, inverse(macro.images)])
+    kit.push(macro)
+  }
+
+  kit
+}
+
+// Returns the point that costs the kit least to fix, if it moves any of them.
+fn least_needed(degree: Size, kit: [Macro], points: [Point]) -> Point? {
+  var needs = List.filled(degree, 0.0)
+  for macro in kit {
+    worth = 1.0 / F64(macro.word.turns).powi(2)
+    for point in moved_points(macro) { needs[point] += worth }
+  }
+
+  moving = points.filter(point => needs[point] > 0.0)
+  moving.min_by(point => needs[point])
+}
+
+fn moved_points(macro: Macro) -> List<Point> {
+  var moved = List<Point>()
+  for point, image in macro.images {
+    if image != point { moved.push(Point(point)) }
+  }
+
+  moved
+}
+
+// A Schreier generator that hasn't been made yet: out to a point, a macro of the kit, and home.
+data Trial { turns: F64, macro: Size, point: Point }
+
+fn is_sooner(a: Trial, b: Trial) -> Bool {
+  if a.turns != b.turns { a.turns < b.turns } else { (a.macro, a.point) < (b.macro, b.point) }
+}
+
+// Returns at most `count` of them, and fewer if they're large. The stage is made from the kit.
+fn short_schreier_generators(stage: Stage, kit: [Macro], count: Size) -> List<Macro> {
+  var trials = List<Trial>()
+  for at, macro in kit {
+    for point in stage.points {
+      image = macro.images[point]
+      is_kept_anyway = point == stage.base and image == stage.base
+      if is_kept_anyway or stage.goes_by(at, point, image) { continue }
+      turns = stage.turns_from(point) + F64(macro.word.turns) + stage.turns_from(image)
+      trials.push(Trial { turns, macro: at, point })
+    }
+  }
+
+  var waiting = Heap.of(trials, is_sooner), found = List<Macro>(), work = 0
+  while found.size < count and work < work_per_stage and waiting.pop(is_sooner) is some(trial) {
+    var macro = stage.way_out(trial.point, kit[trial.macro])
+    stage.bring_home(edit macro)
+    work += macro.images.size + macro.word.runs.size
+    found.push(macro)
+  }
+
+  found
+}
