@@ -9,9 +9,10 @@ part src/puzzle
 import ./src/chain { is_below }
 import ./src/factor {
   Factor, are_apart, counts_agree, factors_of, is_made_by_more, is_the_picked_part,
-  numbers_tell_parts_apart, orbits_are_the_products, product_has, product_is_generated,
-  stranger_is_alone,
+  moves_only_items_of, numbers_tell_parts_apart, orbits_are_the_products, product_has,
+  product_is_generated, stranger_is_alone,
 }
+import ./src/images { Point, identity }
 import ./src/natural { multiplied }
 import ./src/permutation { has_no_repeats, repeated }
 import ./src/recipe { can_make }
@@ -157,6 +158,37 @@ fn Group.element(self, numbers: [List<Size>]) -> Permutation<T> {
   proved require @is_draw(numbers)
   claim @has_element(result) and @numbers_for(result) == numbers
 
+  parts = List.filled_by(@factors.size, at => @factors[at].element_images(numbers[at]))
+  element = @joined(parts)
+  prove every at, factor in @factors {
+    factor.allows(element) and factor.numbers_for(element) == numbers[at]
+  } by {
+    is_the_picked_part(factor, numbers[at], parts[at], element)
+  }
+
+  element
+}
+
+// Returns an element that brings these items home from the position, if there is one.
+fn Group.way_home(self, position: Permutation<T>, items: [T]) -> Permutation<T>? {
+  chosen = Set.of(items)
+  var parts = List<List<T>>()
+  for factor in @factors { parts.push(try factor.way_home(position, chosen)) }
+
+  // An item that's in no factor has to be at home already.
+  element = @joined(parts)
+  if items.all(item => element.apply(position.apply(item)) == item) { element } else { none }
+}
+
+// Returns the permutation that sends each factor's items to those in its part.
+fn Group.joined(self, parts: [List<T>]) -> Permutation<T> {
+  proved require parts.size == @factors.size
+  proved require every at, factor in @factors { parts[at].size == factor.items.size }
+  claim moves_only_items_of(@factors, result)
+  claim every at, factor in @factors {
+    every point, item in factor.items { result.apply(item) == parts[at][point] }
+  }
+
   var items = List<T>(), images = List<T>()
   spec var starts: [Int] = []
   for at, factor in @factors {
@@ -166,31 +198,17 @@ fn Group.element(self, numbers: [List<Size>]) -> Permutation<T> {
     }
 
     invariant every done, start in starts {
-      0 <= start <= items.size - @factors[done].items.size
-        and items[start..start + @factors[done].items.size] == @factors[done].items
-        and @factors[done].is_picked(
-          numbers[done],
-          images[start..start + @factors[done].items.size],
-        )
+      0 <= start <= items.size - parts[done].size
+        and items[start..start + parts[done].size] == @factors[done].items
+        and images[start..start + parts[done].size] == parts[done]
     }
 
     spec starts = starts + [items.size]
     items.extend(factor.items)
-    images.append(factor.element_images(numbers[at]))
+    images.extend(parts[at])
   }
 
-  element = Permutation<T>.from_images(items, images) catch _ {
-    panic("factors have no items in common")
-  }
-
-  prove every at, factor in @factors {
-    factor.allows(element) and factor.numbers_for(element) == numbers[at]
-  } by {
-    part = images[starts[at]..starts[at] + factor.items.size]
-    is_the_picked_part(factor, numbers[at], part, element)
-  }
-
-  element
+  Permutation<T>.from_images(items, images) catch _ { panic("factors have no items in common") }
 }
 
 fn draw<E>(limit: Size, below: fn(Int) -> Int fails E) -> Size fails BadDraw | E {

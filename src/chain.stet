@@ -22,6 +22,9 @@ pub type Chain { pub readonly degree: Size, longest_route: u8, pub readonly leve
   // Each level's group is inside the one above, and fixes that one's base.
   claim every depth, level in @levels { level.is_above(group_at(@levels, @degree, depth + 1)) }
 
+// A point that has to be brought home from where it is.
+pub data Stray { place: Point, home: Point }
+
 internal fn Chain.new(degree: Size, generators: [Images], longest_route: u8) -> Chain {
   require longest_route >= 1, degree <= max_degree
   proved require every generator in generators { permutes(generator, degree) }
@@ -70,6 +73,36 @@ internal fn Chain.stabiliser(self, points: [Point]) -> Chain {
   subgroup
 }
 
+// Returns an element that brings each of the strays home, if there is one.
+internal fn Chain.way_home(self, strays: [Stray]) -> Images? {
+  var subgroup = self
+  var element = identity(@degree)
+  var left = strays.filter(stray => @moves(stray.home))
+  while not left.is_empty() {
+    // As for a stabiliser, a few often decide where all the rest go.
+    batch = left.first_items(subgroup.levels.size)
+    rebased = subgroup.rebased(batch.map(stray => stray.home))
+    if not rebased.bring_to_bases(batch, edit element) { return none }
+    subgroup = rebased.below(batch.size)
+    left.retain(stray => subgroup.moves(stray.home))
+  }
+
+  if strays.all(stray => element[stray.place] == stray.home) { element } else { none }
+}
+
+// Follows an element with a way home for each stray, whose homes are the first bases. Returns false
+// if one of them is outside its level's orbit.
+fn Chain.bring_to_bases(self, strays: [Stray], edit element: [Point]) -> Bool {
+  for depth, stray in strays {
+    orbit = @levels[depth].orbit
+    point = element[stray.place]
+    if not orbit.has(point) { return false }
+    orbit.send_home(point, edit element)
+  }
+
+  true
+}
+
 fn Chain.moves(self, point: Point) -> Bool {
   claim every element: Images {
     if not result and @group().has(element) { fixes_all(element, [point]) }
@@ -91,17 +124,34 @@ fn Chain.below_bases(self, points: [Point]) -> Chain {
   claim result.degree == @degree and result.is_complete()
   claim result.group().is_stabiliser(@group(), points)
 
+  rebased = @rebased(points)
+  proof below_bases_is_stabiliser(rebased, points)
+  rebased.below(points.size)
+}
+
+fn Chain.rebased(self, points: [Point]) -> Chain {
+  claim result.degree == @degree and result.is_complete() and result.group().is_same_as(@group())
+  claim points.size <= result.levels.size
+  claim every at, point in points { result.levels[at].orbit.base == point }
+
   levels = points.map(point => Level.new(@degree, point, @longest_route))
   var rebased = Chain { degree: @degree, longest_route: @longest_route, levels }
   rebased.add_generators(@generators())
-  spec whole = rebased
-  proof below_bases_is_stabiliser(rebased, points)
-  rebased.levels.remove_range(0, points.size)
-  prove every depth in 0..rebased.levels.size + 1 {
-    group_at(rebased.levels, @degree, depth) == whole.group_at(depth + points.size)
+  rebased
+}
+
+// Drops the levels above this depth.
+fn Chain.below(take self, depth: Size) -> Chain {
+  proved require depth <= @levels.size, @is_complete()
+  claim result.degree == old @degree and result.is_complete()
+  claim result.group() == (old self).group_at(depth)
+
+  @levels.remove_range(0, depth)
+  prove every at in 0..@levels.size + 1 {
+    group_at(@levels, @degree, at) == (old self).group_at(at + depth)
   }
 
-  rebased
+  self
 }
 
 pub fn Chain.orbit_lengths(self) -> List<Size> {

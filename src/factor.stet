@@ -4,7 +4,7 @@
 part lemmas/factor, lemmas/product, lemmas/orbits
 
 import graph { UnionFind }
-import ./chain { Chain, is_below, numbers_tell_elements_apart }
+import ./chain { Chain, Stray, is_below, numbers_tell_elements_apart }
 import ./generated { Generated }
 import ./images { Images, Point, as_point, max_degree, permutes, product, unmoved }
 import ./orbit { longest_route_for, single_step_budget }
@@ -178,15 +178,35 @@ pub fn Factor.stabiliser(self, fixed: Set<T>) -> Factor<T> {
         and every item in @items { not fixed.has(item) or candidate.apply(item) == item })
   }
 
+  Factor { items: @items, chain: @chain.stabiliser(@points_among(fixed)) }
+}
+
+// Returns the points of those of its items that are in the set, in order.
+pub fn Factor.points_among(self, chosen: Set<T>) -> List<Point> {
+  claim every point in result { point < @items.size and chosen.has(@items[point]) }
+  claim every point, item in @items { not chosen.has(item) or result.has(as_point(point)) }
+
   var points = List<Point>()
   for point, item in @items {
-    invariant every chosen in points { chosen < point and fixed.has(@items[chosen]) }
-    invariant every done in 0..point { not fixed.has(@items[done]) or points.has(Point(done)) }
+    invariant every kept in points { kept < point and chosen.has(@items[kept]) }
+    invariant every done in 0..point { not chosen.has(@items[done]) or points.has(Point(done)) }
 
-    if fixed.has(item) { points.push(Point(point)) }
+    if chosen.has(item) { points.push(Point(point)) }
   }
 
-  Factor { items: @items, chain: @chain.stabiliser(points) }
+  points
+}
+
+// Returns where each item is sent by an element that brings the chosen ones home from the position,
+// if there is one.
+pub fn Factor.way_home(self, position: Permutation<T>, chosen: Set<T>) -> List<T>? {
+  var strays = List<Stray>()
+  for home in @points_among(chosen) {
+    strays.push(Stray { place: try point_of(@items, position.apply(@items[home])), home })
+  }
+
+  images = try @chain.way_home(strays)
+  images.map(image => @items[image])
 }
 
 // Returns where each item is sent by the element that these numbers pick. See `Chain.element`.

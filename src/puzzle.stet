@@ -87,12 +87,42 @@ pub fn Puzzle.play(self, steps: [Step]) -> Permutation<T> fails UnknownName {
 pub fn Puzzle.solve(self, position: Permutation<T>) -> Solution uses nothing {
   if not @group.has(position) { return :unsolvable }
 
-  var word = Word.empty()
-  for at, factor in @group.factors { word.append(@solvers[at].solve(factor.images_for(position))) }
-  if word.turns > max_turns { return :too_long }
-
-  steps = word.runs.map(run => Step { name: @names[run.move], count: run.count })
-  played = @play(steps) catch _ { panic("an answer has only the puzzle's moves") }
-  if position.then(played) != Permutation<T>.identity() { panic("an answer reaches its goal") }
+  steps = @steps_for(position, factor => identity(factor.items.size)) else return :too_long
+  end = position.then(@replay(steps))
+  if end != Permutation<T>.identity() { panic("an answer reaches its goal") }
   :steps(steps)
+}
+
+// Returns steps that leave these items at home, and the rest anywhere. This does more work than
+// `solve`, since it has to plan for the items that are chosen.
+pub fn Puzzle.solve_items(self, position: Permutation<T>, items: [T]) -> Solution uses nothing {
+  way_home = @group.way_home(position, items) else return :unsolvable
+
+  // The moves may not be able to make the position, but they make this, which has the chosen items
+  // in the same places.
+  lookalike = way_home.inverse()
+  chosen = Set.of(items)
+  steps = @steps_for(lookalike, factor => factor.points_among(chosen)) else return :too_long
+  end = position.then(@replay(steps))
+  if items.any(item => end.apply(item) != item) { panic("an answer reaches its goal") }
+  :steps(steps)
+}
+
+// Solves an element of the group a factor at a time. Returns none if the answer is too long.
+fn Puzzle.steps_for(
+  self,
+  element: Permutation<T>,
+  homes_in: fn(Factor<T>) -> List<Point>,
+) -> List<Step>? {
+  var word = Word.empty()
+  for at, factor in @group.factors {
+    word.append(@solvers[at].solve(factor.images_for(element), homes_in(factor)))
+    if word.turns > max_turns { return none }
+  }
+
+  word.runs.map(run => Step { name: @names[run.move], count: run.count })
+}
+
+fn Puzzle.replay(self, answer: [Step]) -> Permutation<T> {
+  @play(answer) catch _ { panic("an answer has only the puzzle's moves") }
 }

@@ -1,5 +1,6 @@
 // Compares small puzzles with a listing of how far each position is from the goal.
 import permgroups { Move, Permutation, Puzzle }
+import random
 import ../src/listing { Listed, SmallGenerators, all_permutations, from_swaps, small_degree }
 import ./answers { Referee, turns_of }
 import ./compare { permutation_of }
@@ -42,6 +43,35 @@ test "every position of a small puzzle is solved if it can be, and a near one in
     expect (solution == :unsolvable) == not fewest.has(images)
     turns = fewest.get(images) else continue
     referee.expect_answer(solution, permutation(images), numbers(0, small_degree - 1))
+    if turns <= 4 { expect turns_of(solution) == turns }
+  }
+}
+
+// No move touches the last two of these.
+type Item = Int where 0 <= it < small_degree + 2
+type Chosen = List<Item> where it.size <= 8
+
+test "chosen items are brought home if they can be, and near ones in the fewest turns" (
+  swaps: SmallGenerators,
+  chosen: Chosen,
+  seed: u64,
+) {
+  set_time_limit(120s)
+  listed = swaps.map(each => from_swaps(each) + [u32(small_degree), u32(small_degree + 1)])
+  moves = lettered(listed.map(permutation))
+  puzzle = Puzzle<Int>.new(moves)
+  referee = Referee.new(moves)
+  items = chosen.map(item => Int(item))
+  fewest = distances(listed, chosen.map(item => u32(item)))
+  var rng = random.new(seed)
+  for _ in 0..40 {
+    var images = listing.unmoved(small_degree + 2)
+    rng.shuffle(edit images[..small_degree + rng.below(3)])
+    solution = puzzle.solve_items(permutation(images), items)
+    places = items.map(item => images[item])
+    expect (solution == :unsolvable) == not fewest.has(places)
+    turns = fewest.get(places) else continue
+    referee.expect_answer(solution, permutation(images), items)
     if turns <= 4 { expect turns_of(solution) == turns }
   }
 }

@@ -1,5 +1,6 @@
 // The ticket's small cases.
 import permgroups { Move, Permutation, Puzzle, Solution }
+import ./answers { Referee, turns_of }
 import ./famous { from_cycles, numbers }
 import ./puzzles { cube_moves, eight_puzzle, gear, letters, square, steps }
 
@@ -29,6 +30,36 @@ test "the eight puzzle can't swap two tiles, or move what isn't a tile" {
   expect puzzle.solve(from_cycles([[5, 6, 8], [9, 10]])) == :unsolvable
 }
 
+test "some of the eight puzzle's tiles can be brought home when all of them can't" {
+  puzzle = eight_puzzle()
+  swapped = from_cycles([[1, 2]])
+  expect puzzle.solve_items(swapped, numbers(1, 7)) == :unsolvable
+  expect turns_of(puzzle.solve_items(swapped, numbers(1, 6))) == 4
+  expect turns_of(puzzle.solve_items(swapped, numbers(1, 3))) == 3
+  expect puzzle.solve_items(swapped, [3]) == answer([])
+  expect puzzle.solve_items(swapped, []) == answer([])
+}
+
+test "an item that no move touches only matters if it's chosen, or is in a chosen one's way" {
+  puzzle = eight_puzzle()
+  expect puzzle.solve_items(from_cycles([[1, 9]]), [1]) == :unsolvable
+  expect puzzle.solve_items(from_cycles([[1, 9]]), [9]) == :unsolvable
+  expect puzzle.solve_items(from_cycles([[1, 9]]), [2]) == answer([])
+  expect puzzle.solve_items(from_cycles([[5, 6, 8], [9, 10]]), [5, 5, 6, 8, 11])
+    == answer([("A", -1)])
+}
+
+test "a flipped edge can be brought home with the corners, but not with everything" {
+  cube = Puzzle<Int>.new(cube_moves())
+  flipped = from_cycles([[2, 34]])
+  expect cube.solve(flipped) == :unsolvable
+  expect cube.solve_items(flipped, numbers(1, 48)) == :unsolvable
+
+  items = [2, 34] + cube.group().orbit(1)
+  expect items.size == 26
+  Referee.new(cube_moves()).expect_answer(cube.solve_items(flipped, items), flipped, items)
+}
+
 test "a slip on Rubik's cube is taken back" {
   cube = Puzzle<Int>.new(cube_moves())
   slip = cube.play(steps([("R", 1), ("U", 1), ("R", -1), ("U", -1)]))
@@ -46,5 +77,6 @@ test "a gear is turned back, unless that takes over a million turns" {
   }
 
   expect puzzle.solve(from_cycles([[1, 2]])) == :too_long
+  expect turns_of(puzzle.solve_items(from_cycles([[1, 2]]), [1, 2])) == 1
   expect puzzle.solve(from_cycles([[3, 4]])) == :unsolvable
 }

@@ -1,7 +1,7 @@
 // Finds words for the positions of one factor of a puzzle's group. Nothing in this folder decides
 // whether a goal can be reached, and the puzzle checks each answer by playing it.
 
-import ../images { Images, identity }
+import ../images { Images, Point }
 import ../natural { Natural }
 import ./macro { Macro }
 import ./nearby { shortest_word }
@@ -15,9 +15,10 @@ pub fn Solver.new(degree: Size, moves: [Macro], size: Natural) -> Solver {
   Solver { moves, plan: Plan.new(degree, moves, size) }
 }
 
-// Returns a word that undoes the position, which the moves have to be able to make.
-pub fn Solver.solve(self, take position: Images) -> Word {
-  if shortest_word(@moves, position, identity(position.size)) is some(word) { return word }
+// Returns a word that brings these points home from the position, which the moves have to be able
+// to make.
+pub fn Solver.solve(self, take position: Images, homes: [Point]) -> Word {
+  if shortest_word(@moves, position, homes) is some(word) { return word }
 
   var macro = Macro.starting_at(position)
   _ = @plan.follow(edit macro)
