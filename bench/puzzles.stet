@@ -73,12 +73,16 @@ fn timed(limit: Duration, solve: fn() -> Solution) -> (Solution, Duration) {
   }
 }
 
-fn measure(name: Str, puzzle: Puzzle<Int>, count: Size, limits: Limits) {
-  items = puzzle.group().orbits().flatten()
+// With no items chosen, the goal is everything.
+fn measure(name: Str, puzzle: Puzzle<Int>, chosen: [Int], count: Size, limits: Limits) {
+  items = if chosen.is_empty() { puzzle.group().orbits().flatten() } else { copy chosen }
   var rng = random.new(1), lengths = List<Int>(), total_time = 0s
   for _ in 0..count {
     position = puzzle.group().sample(limit => rng.below(limit))
-    (solution, time) = timed(limits.time, () => puzzle.solve(position))
+    (solution, time) = timed(limits.time, () => {
+      if chosen.is_empty() { puzzle.solve(position) } else { puzzle.solve_items(position, chosen) }
+    })
+
     if time > limits.time { fail Failure { puzzle: name, problem: "slow to solve" } }
     :steps(steps) = solution else fail Failure { puzzle: name, problem: "{solution}" }
     end = position.then(puzzle.play(steps))
@@ -91,18 +95,34 @@ fn measure(name: Str, puzzle: Puzzle<Int>, count: Size, limits: Limits) {
   }
 
   most = lengths.max() else 0
-  Console.print("  {total_time / count} a position, {lengths.sum() / count} turns, at most {most}")
+  mean = lengths.sum() / count
+  Console.print("  {items.size} items in {total_time / count}: {mean} turns, and at most {most}")
   if most > limits.most_turns or lengths.sum() > limits.mean_turns * count {
     fail Failure { puzzle: name, problem: "long answers" }
   }
 }
 
 fn check(name: Str, turns: [Permutation<Int>], count: Size, limits: Limits = Limits {}) {
-  measure(name, prepare(name, turns), count, limits)
+  measure(name, prepare(name, turns), [], count, limits)
+}
+
+fn check_rubiks_cube() {
+  name = "Rubik's cube"
+  faces = cube(3)
+  puzzle = prepare(name, faces)
+  limits = Limits { most_turns: 250, mean_turns: 150, time: 20ms }
+  measure(name, puzzle, [], 1000, limits)
+  measure(name, puzzle, faces[0].moved_items(), 1000, Limits { ..limits, time: 100ms })
+
+  // This is the most work, since it plans for every piece again.
+  measure(name, puzzle, puzzle.group().orbits().flatten()[1..], 100, Limits {
+    ..limits,
+    time: 100ms,
+  })
 }
 
 fn main() {
-  check("Rubik's cube", cube(3), 1000, Limits { most_turns: 250, mean_turns: 150, time: 20ms })
+  check_rubiks_cube()
   check("4 x 4 x 4 cube", cube(4), 100, Limits { most_turns: 1000 })
   check("30 items, by a cut and a swap", cut_and_swap(1, 30), 100, Limits { most_turns: 2000 })
   check("10 x 10 board", board(10), 100, Limits { most_turns: 5000 })

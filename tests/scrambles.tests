@@ -1,10 +1,10 @@
 // Solves sampled positions of larger puzzles, with their items and moves in drawn orders. The
 // ticket's full counts and times are in bench/puzzles.stet.
-import permgroups { Move, Permutation, Puzzle }
+import permgroups { Move, Permutation, Puzzle, Step }
 import random
 import ./answers { Referee, turns_of }
 import ./famous { from_cycles, numbers }
-import ./puzzles { cube_moves, lettered }
+import ./puzzles { board_moves, cube_moves, lettered }
 
 // Returns the same puzzle with its items, from 1 to `count`, and its moves in other orders.
 fn shuffled(moves: [Move<Int>], count: Size, edit rng: random.Rng) -> List<Move<Int>> {
@@ -43,4 +43,32 @@ test "a cut and a swap sort 30 items in 2,000 turns, however they're numbered" (
   set_time_limit(120s)
   moves = lettered([from_cycles([numbers(1, 30)]), from_cycles([[1, 2]])])
   expect sampled_turns(moves, 30, seed).all(count => count <= 2000)
+}
+
+test "an answer doesn't depend on what was asked before" {
+  used = Puzzle<Int>.new(cube_moves())
+  var rng = random.new(1)
+  positions = List.filled_by(3, _ => used.group().sample(limit => rng.below(limit)))
+  for position in positions + positions {
+    fresh = Puzzle<Int>.new(cube_moves())
+    expect used.solve_items(position, numbers(1, 8)) == fresh.solve_items(position, numbers(1, 8))
+    expect used.solve(position) == Puzzle<Int>.new(cube_moves()).solve(position)
+  }
+}
+
+test "with 20 moves, a slip of up to four turns takes no more to mend" {
+  // These are a board's ten moves, and each of them twice over.
+  once = board_moves(5).map(move => move.permutation)
+  moves = lettered(once + once.map(shift => shift.then(shift)))
+  puzzle = Puzzle<Int>.new(moves)
+  var rng = random.new(1)
+  for trial in 0..100 {
+    slip = List.filled_by(1 + trial % 4, _ => {
+      Step { name: moves[rng.below(20)].name, count: 2 * rng.below(2) - 1 }
+    })
+
+    position = puzzle.play(slip)
+    expect turns_of(puzzle.solve(position)) <= slip.size
+    expect turns_of(puzzle.solve_items(position, numbers(0, rng.below(24)))) <= slip.size
+  }
 }

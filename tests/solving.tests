@@ -66,6 +66,14 @@ test "a slip on Rubik's cube is taken back" {
   expect cube.solve(slip) == answer([("U", 1), ("R", 1), ("U", -1), ("R", -1)])
 }
 
+test "one of a gear's cycles is brought home without the rest, which would take too long" {
+  puzzle = gear()
+  far = puzzle.play(steps([("gear", 97 * 89 * 1_000_000_007 + 30)]))
+  expect puzzle.solve(far) == :too_long
+  expect puzzle.solve_items(far, [1060]) == answer([("gear", -30)])
+  expect puzzle.solve_items(far, [1060, 900]) == answer([("gear", -30)])
+}
+
 test "a gear is turned back, unless that takes over a million turns" {
   puzzle = gear()
   for count in [3, -3, 5, 1000, -123_456, 1_000_000, -1_000_000] {

@@ -4,7 +4,7 @@
 // It's a stabiliser chain, but not a Chain. A Chain is built from long products, which makes it
 // quick to build, and would make answers astronomically long.
 
-import ../images { first_moved, identity }
+import ../images { Point, first_moved, identity }
 import ../natural { Natural, product_of }
 import ./kit { draft_stages }
 import ./macro { Macro }
@@ -13,6 +13,7 @@ import ./word { Word }
 
 // A larger kit than this takes longer to prepare, and hardly shortens the answers.
 const max_effort = 100
+const max_effort_while_solving = 15
 
 pub type Plan { stages: List<Stage> = [] }
 
@@ -21,6 +22,13 @@ pub fn Plan.new(degree: Size, moves: [Macro], size: Natural) -> Plan {
   var plan = Plan { stages: draft_stages(degree, moves, identity(degree), min(degree, max_effort)) }
   plan.complete(moves, size)
   plan
+}
+
+// Returns a plan for just these points, which is usually much shorter but may get stuck. It's made
+// while a player waits, so it has a small kit, and starts with what this plan has found.
+pub fn Plan.draft_for(self, degree: Size, moves: [Macro], points: [Point]) -> Plan {
+  macros = moves + @stages.flat_map(stage => stage.macros())
+  Plan { stages: draft_stages(degree, macros, points, min(degree, max_effort_while_solving)) }
 }
 
 // Follows a macro with a way home from each stage. It stops at a stage that doesn't have one, and
