@@ -45,6 +45,14 @@ fn board(side: Size) -> List<Permutation<Int>> {
     + lines.map(column => cycle(lines.map(row => row * side + column)))
 }
 
+fn two_shuffles(count: Size) -> List<Permutation<Int>> {
+  var rng = random.new(1), images = span(0, count)
+  List.filled_by(2, _ => {
+    rng.shuffle(edit images)
+    Permutation<Int>.from_images(span(0, count), images)
+  })
+}
+
 fn gear() -> List<Permutation<Int>> {
   primes = span(2, 98).filter(number => span(2, number - 2).all(less => number % less != 0))
   cycles = List.filled_by(primes.size, at => span(primes[..at].sum() + 1, primes[at]))
@@ -126,5 +134,6 @@ fn main() {
   check("4 x 4 x 4 cube", cube(4), 100, Limits { most_turns: 1000 })
   check("30 items, by a cut and a swap", cut_and_swap(1, 30), 100, Limits { most_turns: 2000 })
   check("10 x 10 board", board(10), 100, Limits { most_turns: 5000 })
+  check("50 items, by two shuffles", two_shuffles(50), 20, Limits { most_turns: 20_000 })
   _ = prepare("gear", gear())
 }

@@ -15,7 +15,12 @@ const work_per_stage = 4_000_000
 
 // Returns stages for those of these points that the macros move. A kit has about `effort` macros
 // that move each point.
-pub fn draft_stages(degree: Size, macros: [Macro], points: [Point], effort: Size) -> List<Stage> {
+pub fn draft_stages(
+  degree: Size,
+  macros: [Frozen<Macro>],
+  points: [Point],
+  effort: Size,
+) -> List<Stage> {
   var stages = List<Stage>(), kit = best_of(degree, macros, effort)
   while least_needed(degree, kit, points) is some(base) {
     stage = Stage.new(degree, base, kit)
@@ -29,11 +34,10 @@ pub fn draft_stages(degree: Size, macros: [Macro], points: [Point], effort: Size
   stages
 }
 
-// A macro is good if it's short and moves few points, since then it lasts for many stages. Each
-// point has its own share, or the easiest kind of piece would crowd out the others.
-fn best_of(degree: Size, take macros: List<Macro>, share: Size) -> List<Macro> {
-  costs = macros.map(macro => F64(macro.word.turns) * F64(moved_points(macro).size))
-  var kit = List<Macro>(), seen = Set<Images>(), movers = List.filled(degree, 0)
+// Each point has its own share, or the easiest kind of piece would crowd out the others.
+fn best_of(degree: Size, macros: [Frozen<Macro>], share: Size) -> List<Frozen<Macro>> {
+  costs = macros.map(macro => cost_of(macro))
+  var kit = List<Frozen<Macro>>(), seen = Set<Images>(), movers = List.filled(degree, 0)
   for at in List.filled_by(macros.size, at => at).sorted_by(at => costs[at]) {
     macro = macros[at]
     moved = moved_points(macro)
@@ -46,8 +50,15 @@ fn best_of(degree: Size, take macros: List<Macro>, share: Size) -> List<Macro> {
   kit
 }
 
+// A macro is good if it's short and moves few points, since then it lasts for many stages. A higher
+// power of the points lengthens a cube's answers, and a lower one loses what `small_powers` finds.
+fn cost_of(macro: Macro) -> F64 {
+  points = F64(moved_points(macro).size)
+  F64(macro.word.turns) * points * points.sqrt()
+}
+
 // Returns the point that costs the kit least to fix, if it moves any of them.
-fn least_needed(degree: Size, kit: [Macro], points: [Point]) -> Point? {
+fn least_needed(degree: Size, kit: [Frozen<Macro>], points: [Point]) -> Point? {
   var needs = List.filled(degree, 0.0)
   for macro in kit {
     worth = 1.0 / F64(macro.word.turns).powi(2)
@@ -75,7 +86,11 @@ fn is_sooner(a: Trial, b: Trial) -> Bool {
 }
 
 // Returns at most `count` of them, and fewer if they're large. The stage is made from the kit.
-fn short_schreier_generators(stage: Stage, kit: [Macro], count: Size) -> List<Macro> {
+fn short_schreier_generators(
+  stage: Stage,
+  kit: [Frozen<Macro>],
+  count: Size,
+) -> List<Frozen<Macro>> {
   var trials = List<Trial>()
   for at, macro in kit {
     for point in stage.points {
@@ -87,12 +102,12 @@ fn short_schreier_generators(stage: Stage, kit: [Macro], count: Size) -> List<Ma
     }
   }
 
-  var waiting = Heap.of(trials, is_sooner), found = List<Macro>(), work = 0
+  var waiting = Heap.of(trials, is_sooner), found = List<Frozen<Macro>>(), work = 0
   while found.size < count and work < work_per_stage and waiting.pop(is_sooner) is some(trial) {
     var macro = stage.way_out(trial.point, kit[trial.macro])
     stage.bring_home(edit macro)
     work += macro.images.size + macro.word.runs.size
-    found.push(macro)
+    found.push(Frozen.of(macro))
   }
 
   found

@@ -8,6 +8,7 @@ import ../images { Point, first_moved, identity }
 import ../natural { Natural, product_of }
 import ./kit { draft_stages }
 import ./macro { Macro }
+import ./powers { small_powers }
 import ./stage { Stage }
 import ./word { Word }
 
@@ -19,7 +20,11 @@ pub type Plan { stages: List<Stage> = [] }
 
 // Returns a plan for every position that the moves can make. `size` is how many there are.
 pub fn Plan.new(degree: Size, moves: [Macro], size: Natural) -> Plan {
-  var plan = Plan { stages: draft_stages(degree, moves, identity(degree), min(degree, max_effort)) }
+  macros = (moves + small_powers(degree, moves)).map(macro => Frozen.of(macro))
+  var plan = Plan {
+    stages: draft_stages(degree, macros, identity(degree), min(degree, max_effort)),
+  }
+
   plan.complete(moves, size)
   plan
 }
@@ -27,7 +32,7 @@ pub fn Plan.new(degree: Size, moves: [Macro], size: Natural) -> Plan {
 // Returns a plan for just these points, which is usually much shorter but may get stuck. It's made
 // while a player waits, so it has a small kit, and starts with what this plan has found.
 pub fn Plan.draft_for(self, degree: Size, moves: [Macro], points: [Point]) -> Plan {
-  macros = moves + @stages.flat_map(stage => stage.macros())
+  macros = moves.map(move => Frozen.of(move)) + @stages.flat_map(stage => stage.macros())
   Plan { stages: draft_stages(degree, macros, points, min(degree, max_effort_while_solving)) }
 }
 
@@ -81,9 +86,10 @@ fn Plan.learn(edit self, take macro: Macro) -> Bool {
   depth = @follow(edit macro)
   degree = macro.images.size
   if depth == @stages.size {
-    @stages.push(Stage.new(degree, moved, [macro]))
+    @stages.push(Stage.new(degree, moved, [Frozen.of(macro)]))
   } else {
-    @stages[depth] = Stage.new(degree, @stages[depth].base, @stages[depth].macros() + [macro])
+    @stages[depth] =
+      Stage.new(degree, @stages[depth].base, @stages[depth].macros() + [Frozen.of(macro)])
   }
 
   true

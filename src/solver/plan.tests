@@ -38,7 +38,7 @@ test "a plan still grows after a stage has dropped a macro that a move needed" {
 
 test "a stage takes the shorter way around a ring" {
   ring = List.filled_by(9, point => u32((point + 1) % 9))
-  stage = Stage.new(9, 0, macros_of([ring]))
+  stage = Stage.new(9, 0, [Frozen.of(Macro.of_move(0, ring))])
   var position = unmoved(9), counts = List<Int>()
   for _ in 1..9 {
     position = position.map(image => ring[image])

@@ -1,7 +1,7 @@
 // A stage of a plan brings one item home, from anywhere that its macros can take it. It's a level
 // of a stabiliser chain whose ways home are words, and as short as those macros allow.
 
-import ../images { Point, identity }
+import ../images { Point, identity, inverse }
 import ./macro { Macro }
 
 // One use of a macro, by its position among those that the stage was made from.
@@ -15,13 +15,13 @@ pub type Stage {
   pub readonly base: Point,
   pub readonly points: List<Point>,
   links: List<Link?>,
-  // Only the macros that some way uses are kept.
-  hops: Map<Hop, Macro>,
+  // Only the macros that some way uses are kept. They're shared, since their words can be long.
+  hops: Map<Hop, Frozen<Macro>>,
 }
 
 // Finds the ways with the fewest turns, by Dijkstra's algorithm.
-pub fn Stage.new(degree: Size, base: Point, macros: [Macro]) -> Stage {
-  inverses = macros.map(macro => macro.inverse())
+pub fn Stage.new(degree: Size, base: Point, macros: [Frozen<Macro>]) -> Stage {
+  inverses = macros.map(macro => inverse(macro.images))
   var stage = Stage { base, points: [], links: List<Link?>.filled(degree, none), hops: Map() }
   var waiting = Heap<(F64, Point)>()
   stage.links[base] = Link { first_hop: none, turns: 0.0 }
@@ -31,15 +31,13 @@ pub fn Stage.new(degree: Size, base: Point, macros: [Macro]) -> Stage {
     if link.turns < turns { continue }
     stage.points.push(point)
     if link.first_hop is some(hop) and not stage.hops.has(hop) {
-      stage.hops[hop] = if hop.is_backward { inverses[hop.macro] } else { macros[hop.macro] }
+      macro = macros[hop.macro]
+      stage.hops[hop] = if hop.is_backward { Frozen.of(macro.inverse()) } else { macro }
     }
 
     for at, macro in macros {
       further = turns + F64(macro.word.turns)
-      for (source, is_backward) in [
-        (inverses[at].images[point], false),
-        (macro.images[point], true),
-      ] {
+      for (source, is_backward) in [(inverses[at][point], false), (macro.images[point], true)] {
         if stage.links[source] is some(known) and known.turns <= further { continue }
         stage.links[source] = Link { first_hop: Hop { macro: at, is_backward }, turns: further }
         waiting.push((further, source), is_nearer)
@@ -63,7 +61,7 @@ pub fn Stage.goes_by(self, macro: Size, point: Point, image: Point) -> Bool {
 }
 
 // Returns the macros that the ways home are made of.
-pub fn Stage.macros(self) -> List<Macro> { @hops.values() }
+pub fn Stage.macros(self) -> List<Frozen<Macro>> { @hops.values() }
 
 // Follows a macro with the way home from where it sends the base, which the stage has to have.
 pub fn Stage.bring_home(self, edit macro: Macro) { @follow_way(macro.images[@base], edit macro) }

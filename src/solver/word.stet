@@ -63,9 +63,17 @@ fn nearest_to_zero(count: Int, order: Int) -> Int {
 // An order that doesn't fit in an Int is given as the largest that does. Neither of them would
 // change a count that a word can have.
 fn order_of(images: [Point]) -> Int {
-  var order = 1, is_seen = List.filled(images.size, false)
+  var order = 1
+  for length in cycle_lengths(images) {
+    order = order.checked_mul(length / length.gcd(order)) else return Int.max_value()
+  }
+
+  order
+}
+
+pub fn cycle_lengths(images: [Point]) -> List<Size> {
+  var lengths = List<Size>(), is_seen = List.filled(images.size, false)
   for start in 0..images.size {
-    if is_seen[start] { continue }
     var point = start, length = 0
     while not is_seen[point] {
       is_seen[point] = true
@@ -73,8 +81,8 @@ fn order_of(images: [Point]) -> Int {
       length += 1
     }
 
-    order = order.checked_mul(length / length.gcd(order)) else return Int.max_value()
+    if length > 0 { lengths.push(length) }
   }
 
-  order
+  lengths
 }
