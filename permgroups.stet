@@ -8,9 +8,9 @@ part src/puzzle
 
 import ./src/chain { is_below }
 import ./src/factor {
-  Factor, are_apart, counts_agree, factors_of, is_made_by_more, is_the_picked_part,
-  moves_only_items_of, numbers_tell_parts_apart, orbits_are_the_products, product_has,
-  product_is_generated, stranger_is_alone,
+  Factor, are_apart, counts_agree, factors_of, has_identity, has_one_then_the_other, has_turns,
+  is_made_by_more, is_the_picked_part, moves_only_items_of, numbers_tell_parts_apart,
+  orbits_are_the_products, product_has, product_is_generated, stranger_is_alone,
 }
 import ./src/images { Point, identity }
 import ./src/natural { multiplied }
@@ -171,12 +171,32 @@ fn Group.element(self, numbers: [List<Size>]) -> Permutation<T> {
 
 // Returns an element that brings these items home from the position, if there is one.
 fn Group.way_home(self, position: Permutation<T>, items: [T]) -> Permutation<T>? {
+  claim if result is some(element) {
+    @has_element(element) and sends_home(element, position, items)
+  }
+
+  claim (result is none) == not @can_send_home(position, items)
+
   chosen = Set.of(items)
   var parts = List<List<T>>()
-  for factor in @factors { parts.push(try factor.way_home(position, chosen)) }
+  for at, factor in @factors {
+    invariant parts.size == at
+    invariant every done, part in parts { @factors[done].is_solved_by(part, position, chosen) }
+
+    parts.push(try factor.way_home(position, chosen))
+  }
+
+  element = @joined(parts)
+  prove every factor in @factors { factor.solves(element, position, chosen) }
+  prove every other: Permutation<T> {
+    if @has_element(other) and sends_home(other, position, items) {
+      sends_home(element, position, items)
+    }
+  } by {
+    permutation.is_one_to_one(other)
+  }
 
   // An item that's in no factor has to be at home already.
-  element = @joined(parts)
   if items.all(item => element.apply(position.apply(item)) == item) { element } else { none }
 }
 
@@ -222,6 +242,22 @@ fn draw<E>(limit: Size, below: fn(Int) -> Int fails E) -> Size fails BadDraw | E
 // What `has` tests, for claims to use.
 pub spec fn Group.has_element(self, candidate: Permutation<T>) -> Bool {
   product_has(@factors, candidate)
+}
+
+// Some element brings these items home from the position.
+pub spec fn Group.can_send_home(self, position: Permutation<T>, items: [T]) -> Bool {
+  any element: Permutation<T> {
+    @has_element(element) and sends_home(element, position, items)
+  }
+}
+
+// The position, and then the element, leave these items where they started.
+pub spec fn sends_home<T: Ordered + Key + Copy + Owned>(
+  element: Permutation<T>,
+  position: Permutation<T>,
+  items: [T],
+) -> Bool {
+  every item in items { element.apply(position.apply(item)) == item }
 }
 
 // It lists, once each, just the items that some element sends any one of them to.

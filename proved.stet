@@ -1,5 +1,5 @@
 // This file is only here for its proofs, and the package's users can't import it.
-import ./permgroups { Group }
+import ./permgroups { Group, Puzzle, Step }
 import ./src/permutation { Permutation }
 import ./src/recipe { Recipe, can_make, can_make_product, image_after }
 
@@ -73,4 +73,49 @@ pub fn is_rebuilt_from_its_generators(group: Group<Int>, candidate: Permutation<
   claim result
 
   Group<Int>.new(group.generators()).has(candidate) == group.has(candidate)
+}
+
+// A player who follows an answer is never refused, and never left short of the goal.
+pub fn is_solved_by_its_answer(puzzle: Puzzle<Int>, position: Permutation<Int>, item: Int) -> Bool {
+  claim succeeds and result
+
+  :steps(steps) = puzzle.solve(position) else return true
+  position.then(puzzle.play(steps)).apply(item) == item
+}
+
+pub fn has_items_solved_by_its_answer(
+  puzzle: Puzzle<Int>,
+  position: Permutation<Int>,
+  items: [Int],
+) -> Bool {
+  claim succeeds and result
+
+  :steps(steps) = puzzle.solve_items(position, items) else return true
+  end = position.then(puzzle.play(steps))
+  items.all(item => end.apply(item) == item)
+}
+
+// A player who can reach the goal, by any steps at all, is never told to give up.
+pub fn is_solvable_if_steps_solve_it(
+  puzzle: Puzzle<Int>,
+  position: Permutation<Int>,
+  steps: [Step],
+) -> Bool {
+  claim if succeeds { result }
+
+  end = position.then(puzzle.play(steps))
+  end != Permutation<Int>.identity() or puzzle.solve(position) is not :unsolvable
+}
+
+pub fn has_solvable_items_if_steps_solve_them(
+  puzzle: Puzzle<Int>,
+  position: Permutation<Int>,
+  items: [Int],
+  steps: [Step],
+) -> Bool {
+  claim if succeeds { result }
+
+  end = position.then(puzzle.play(steps))
+  items.any(item => end.apply(item) != item)
+    or puzzle.solve_items(position, items) is not :unsolvable
 }

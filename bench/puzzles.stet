@@ -32,7 +32,8 @@ fn cube(side: Size) -> List<Permutation<Int>> {
 
 // Each time puts another axis last, and three change nothing.
 fn tipped(sticker: Sticker, times: Int) -> Sticker {
-  if times == 0 { sticker } else { tipped((sticker.1, sticker.2, sticker.0), times - 1) }
+  axes = [sticker.0, sticker.1, sticker.2]
+  (axes[times % 3], axes[(times + 1) % 3], axes[(times + 2) % 3])
 }
 
 fn cut_and_swap(start: Int, count: Size) -> List<Permutation<Int>> {

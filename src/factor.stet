@@ -4,7 +4,7 @@
 part lemmas/factor, lemmas/product, lemmas/orbits
 
 import graph { UnionFind }
-import ./chain { Chain, Stray, is_below, numbers_tell_elements_apart }
+import ./chain { Chain, Stray, are_below, brings_home, is_below, numbers_tell_elements_apart }
 import ./generated { Generated }
 import ./images { Images, Point, as_point, max_degree, permutes, product, unmoved }
 import ./orbit { longest_route_for, single_step_budget }
@@ -200,12 +200,43 @@ pub fn Factor.points_among(self, chosen: Set<T>) -> List<Point> {
 // Returns where each item is sent by an element that brings the chosen ones home from the position,
 // if there is one.
 pub fn Factor.way_home(self, position: Permutation<T>, chosen: Set<T>) -> List<T>? {
+  claim if result is some(destinations) { @is_solved_by(destinations, position, chosen) }
+  claim if result is none {
+    every candidate: Permutation<T> { not @solves(candidate, position, chosen) }
+  }
+
+  prove every candidate: Permutation<T> {
+    every item: T {
+      if @allows(candidate) and @items.has(candidate.apply(item)) { @items.has(item) }
+    }
+  } by {
+    lets_nothing_in(self, candidate, item)
+  }
+
+  homes = @points_among(chosen)
   var strays = List<Stray>()
-  for home in @points_among(chosen) {
+  for at, home in homes {
+    invariant strays.size == at and are_below(strays, @items.size)
+    invariant every done, stray in strays {
+      stray.home == homes[done] and @items[stray.place] == position.apply(@items[stray.home])
+    }
+
     strays.push(Stray { place: try point_of(@items, position.apply(@items[home])), home })
   }
 
+  prove every candidate: Permutation<T> {
+    if @allows(candidate) {
+      @solves(candidate, position, chosen) == brings_home(images_of(@items, candidate), strays)
+    }
+  }
+
   images = try @chain.way_home(strays)
+  prove every candidate: Permutation<T> {
+    if (every point, item in @items { candidate.apply(item) == @items[images[point]] }) {
+      acts_as(candidate, @items, images)
+    }
+  }
+
   images.map(image => @items[image])
 }
 
@@ -260,6 +291,32 @@ fn point_of<T: Ordered + Key + Copy + Owned>(items: [T], item: T) -> Point? {
 pub spec fn Factor.allows(self, candidate: Permutation<T>) -> Bool {
   images = images_of(@items, candidate)
   acts_as(candidate, @items, images) and @chain.group().has(images)
+}
+
+// It does what an element does, and brings those of the chosen items that are this factor's home.
+pub spec fn Factor.solves(
+  self,
+  candidate: Permutation<T>,
+  position: Permutation<T>,
+  chosen: Set<T>,
+) -> Bool {
+  @allows(candidate) and every item in @items {
+    not chosen.has(item) or candidate.apply(position.apply(item)) == item
+  }
+}
+
+// Whatever sends the factor's items to these solves it.
+pub spec fn Factor.is_solved_by(
+  self,
+  destinations: [T],
+  position: Permutation<T>,
+  chosen: Set<T>,
+) -> Bool {
+  destinations.size == @items.size and every candidate: Permutation<T> {
+    if (every point, item in @items { candidate.apply(item) == destinations[point] }) {
+      @solves(candidate, position, chosen)
+    }
+  }
 }
 
 // It's an element of this factor, and so moves no other's items.

@@ -204,16 +204,31 @@ pub fn repeated<T: Ordered + Key + Copy + Owned>(
   permutation: Permutation<T>,
   count: Int,
 ) -> Permutation<T> {
-  cycles = permutation.cycles()
-  images = cycles.flat_map(cycle => rotated(cycle, count))
-  Permutation<T>.from_images(cycles.flatten(), images) catch _ {
-    panic("cycles have no items in common")
+  claim every item: T { result.apply(item) == permutation.turned(count, item) } by {
+    if permutation.apply(item) == item { stays_however_turned(permutation, count, item) }
   }
+
+  var items = List<T>(), images = List<T>()
+  cycles = permutation.cycles()
+  for at, cycle in cycles {
+    invariant items == items_of(cycles[..at]) and images.size == items.size
+    invariant every done, item in items { images[done] == permutation.turned(count, item) }
+
+    items.extend(cycle)
+    images.append(permutation.rotated(cycle, count))
+  }
+
+  Permutation<T>.from_images(items, images) catch _ { panic("cycles have no items in common") }
 }
 
-fn rotated<T: Copy + Owned>(cycle: [T], count: Int) -> List<T> {
-  shift = count.floor_mod(cycle.size)
-  cycle[shift..] + cycle[..shift]
+fn Permutation.rotated(self, cycle: [T], count: Int) -> List<T> {
+  proved require @has_cycle(cycle)
+  claim result.size == cycle.size
+  claim every at, item in cycle { result[at] == @turned(count, item) } by {
+    turns_around_cycle(self, cycle, count, at)
+  }
+
+  List.filled_by(cycle.size, at => cycle[(at + count.floor_mod(cycle.size)) % cycle.size])
 }
 
 // Returns the position of the first item that equals an earlier one.
@@ -248,6 +263,23 @@ fn from_moves<T: Ordered + Key + Copy + Owned>(moves: [Move<T>]) -> Permutation<
 pub spec fn Permutation.has_cycle(self, cycle: [T]) -> Bool {
   (every at in 1..cycle.size { @apply(cycle[at - 1]) == cycle[at] })
     and (cycle.size == 0 or @apply(cycle[cycle.size - 1]) == cycle[0])
+}
+
+// Where the item is after `count` turns, made one at a time, and backwards if that's negative.
+pub spec fn Permutation.turned(self, count: Int, item: T) -> T {
+  decreases if count < 0 { -count } else { count }
+
+  if count > 0 { return @apply(@turned(count - 1, item)) }
+  if count < 0 { @source_of(@turned(count + 1, item)) } else { item }
+}
+
+// The item that's sent to this one.
+pub spec fn Permutation.source_of(self, item: T) -> T {
+  opaque
+
+  claim @apply(result) == item by { every_item_is_an_image(@moves) }
+
+  if @moves.find_where(move => move.image == item) is some(at) { @moves[at].item } else { item }
 }
 
 spec fn is_in_order<T: Ordered + Key + Copy + Owned>(moves: [Move<T>]) -> Bool {

@@ -29,17 +29,45 @@ pub type Puzzle<T: Ordered + Key + Copy + Owned> {
   // There's one for each of the group's factors.
   solvers: List<Solver>,
 }
+  claim has_no_repeats(@names)
+  claim every _, move in @moves { @group.has_element(move) }
 
 // This does the slow work, so keep the puzzle.
 pub fn Puzzle.new(moves: [Move<T>]) -> Puzzle<T> fails RepeatedName uses nothing {
+  spec permutations = moves.map(move => move.permutation)
+  claim succeeds == moves.all_distinct(move => move.name)
+  claim if fails RepeatedName { name } { moves.count(move => move.name == name) > 1 }
+  claim if succeeds {
+    (every move in moves { result.move_named(move.name) == move.permutation })
+      and every name: Text {
+        result.move_named(name) is none or any move in moves { move.name == name }
+      }
+  }
+
+  claim if succeeds {
+    every candidate: Permutation<T> {
+      result.can_play(candidate) == can_make(permutations, candidate)
+    }
+  }
+
   var by_name = Map<Text, Permutation<T>>()
-  for move in moves {
+  for at, move in moves {
+    invariant moves[..at].all_distinct(done => done.name)
+    invariant every done in moves[..at] { by_name.get(done.name) == done.permutation }
+    invariant every name, known in by_name {
+      any done in moves[..at] { done.name == name and done.permutation == known }
+    }
+
     if by_name.has(move.name) { fail RepeatedName { name: move.name } }
     by_name[move.name] = move.permutation
   }
 
   generators = moves.map(move => move.permutation)
   group = Group<T>.new(generators)
+  prove every generator in generators { can_make(generators, generator) } by {
+    prove recipe.Recipe<T> { steps: [generator] }.makes(generators, generator)
+  }
+
   solvers = solvers_for(group.factors, generators)
   Puzzle { moves: by_name, names: moves.map(move => move.name), group, solvers }
 }
@@ -67,25 +95,72 @@ fn solvers_for<T: Ordered + Key + Copy + Owned>(
 }
 
 // Returns the group that the moves generate. Its elements are the positions that can be solved.
-pub fn Puzzle.group(self) -> read Group<T> { @group }
+pub fn Puzzle.group(self) -> read Group<T> {
+  claim every candidate: Permutation<T> { result.has_element(candidate) == @can_play(candidate) }
+
+  @group
+}
 
 // Returns the permutation that the steps make, first to last.
 pub fn Puzzle.play(self, steps: [Step]) -> Permutation<T> fails UnknownName {
+  claim succeeds == @knows(steps)
+  claim if fails UnknownName { name } {
+    @move_named(name) is none and any step in steps { step.name == name }
+  }
+
+  claim if succeeds {
+    @can_play(result) and every item: T { result.apply(item) == @place_after(steps, item) }
+  }
+
   // Playing by halves keeps most of the products small, if the moves are.
   if steps.size > 1 {
     half = steps.size / 2
-    return @play(steps[..half]).then(@play(steps[half..]))
+
+    // allow(may-not-terminate): each call has half of the steps.
+    first = @play(steps[..half])
+    second = @play(steps[half..])
+    both = first.then(second)
+    proof has_one_then_the_other(@group.factors, first, second, both)
+    prove every item: T { both.apply(item) == @place_after(steps, item) } by {
+      plays_in_two_parts(self, steps, half, item)
+    }
+
+    return both
   }
 
-  step = steps.first() else return Permutation<T>.identity()
+  step = steps.first() else {
+    unmoved = Permutation<T>.identity()
+    proof has_identity(@group.factors, unmoved)
+    return unmoved
+  }
+
   move = @moves.get(step.name) else fail UnknownName { name: step.name }
-  repeated(move, step.count)
+  turned = repeated(move, step.count)
+  proof has_turns(@group.factors, move, step.count, turned)
+  turned
 }
 
 // Returns steps that leave every item at home. A position sends each item from its home to where it
 // is now.
 pub fn Puzzle.solve(self, position: Permutation<T>) -> Solution uses nothing {
-  if not @group.has(position) { return :unsolvable }
+  claim (result is :unsolvable) == not any played: Permutation<T> {
+    @can_play(played) and every item: T { played.apply(position.apply(item)) == item }
+  }
+
+  claim if result is :steps(steps) {
+    @knows(steps)
+      and is_tidy(steps)
+      and every item: T { @place_after(steps, position.apply(item)) == item }
+  }
+
+  undo = position.inverse()
+  prove every played: Permutation<T> {
+    if (every item: T { played.apply(position.apply(item)) == item }) { played == undo }
+  } by {
+    permutation.equality_compares_images(played, undo)
+  }
+
+  if not @group.has(undo) { return :unsolvable }
 
   steps = @steps_for(position, factor => identity(factor.items.size)) else return :too_long
   end = position.then(@replay(steps))
@@ -96,6 +171,16 @@ pub fn Puzzle.solve(self, position: Permutation<T>) -> Solution uses nothing {
 // Returns steps that leave these items at home, and the rest anywhere. This does more work than
 // `solve`, since it has to plan for the items that are chosen.
 pub fn Puzzle.solve_items(self, position: Permutation<T>, items: [T]) -> Solution uses nothing {
+  claim (result is :unsolvable) == not any played: Permutation<T> {
+    @can_play(played) and every item in items { played.apply(position.apply(item)) == item }
+  }
+
+  claim if result is :steps(steps) {
+    @knows(steps)
+      and is_tidy(steps)
+      and every item in items { @place_after(steps, position.apply(item)) == item }
+  }
+
   way_home = @group.way_home(position, items) else return :unsolvable
 
   // The moves may not be able to make the position, but they make this, which has the chosen items
@@ -114,6 +199,8 @@ fn Puzzle.steps_for(
   element: Permutation<T>,
   homes_in: fn(Factor<T>) -> List<Point>,
 ) -> List<Step>? {
+  claim if result is some(steps) { is_tidy(steps) }
+
   var word = Word.empty()
   for at, factor in @group.factors {
     word.append(@solvers[at].solve(factor.images_for(element), homes_in(factor)))
@@ -125,4 +212,44 @@ fn Puzzle.steps_for(
 
 fn Puzzle.replay(self, answer: [Step]) -> Permutation<T> {
   @play(answer) catch _ { panic("an answer has only the puzzle's moves") }
+}
+
+pub spec fn Puzzle.move_named(self, name: Str) -> Permutation<T>? { @moves.get(name) }
+
+// Some of the moves, one after another, make it. `Puzzle.new` says so in terms of `can_make`.
+pub spec fn Puzzle.can_play(self, candidate: Permutation<T>) -> Bool {
+  @group.has_element(candidate)
+}
+
+pub spec fn Puzzle.knows(self, steps: [Step]) -> Bool {
+  every step in steps { @move_named(step.name) is not none }
+}
+
+// It has at most a million turns, no count of 0, and no two neighbours that name the same move.
+pub spec fn is_tidy(steps: [Step]) -> Bool {
+  steps.sum(step => max(step.count, -step.count)) <= 1_000_000
+    and (every step in steps { step.count != 0 })
+    and every at in 1..steps.size { steps[at - 1].name != steps[at].name }
+}
+
+// Where an item is after the steps, made a turn at a time.
+pub spec fn Puzzle.place_after(self, steps: [Step], item: T) -> T {
+  last = steps.last() else return item
+  place = @place_after(steps[..steps.size - 1], item)
+  if @move_named(last.name) is some(move) { move.turned(last.count, place) } else { place }
+}
+
+proof fn plays_in_two_parts<T: Ordered + Key + Copy + Owned>(
+  puzzle: Puzzle<T>,
+  steps: [Step],
+  cut: Int,
+  item: T,
+) {
+  require 0 <= cut <= steps.size
+  claim puzzle.place_after(steps, item)
+    == puzzle.place_after(steps[cut..], puzzle.place_after(steps[..cut], item))
+
+  if cut < steps.size {
+    plays_in_two_parts(puzzle, steps[..steps.size - 1], cut, item)
+  }
 }

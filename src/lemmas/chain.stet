@@ -83,3 +83,42 @@ proof fn below_bases_is_stabiliser(chain: Chain, points: [Point]) {
     }
   }
 }
+
+// It takes each stray from its home to where it is.
+spec fn scatters(scramble: [Point], strays: [Stray], degree: Int) -> Bool {
+  permutes(scramble, degree) and every stray in strays { scramble.get(stray.home) == stray.place }
+}
+
+// However the group might have scattered the strays, the subgroup can undo what this element
+// doesn't.
+spec fn is_on_course(
+  element: [Point],
+  group: Generated,
+  subgroup: Generated,
+  strays: [Stray],
+) -> Bool {
+  every scramble: Images {
+    if group.has(scramble) and scatters(scramble, strays, group.degree) {
+      subgroup.has(product(scramble, element))
+    }
+  }
+}
+
+proof fn starts_on_course(group: Generated, strays: [Stray]) {
+  claim is_on_course(unmoved(group.degree), group, group, strays) by {
+    prove every scramble: Images {
+      if group.has(scramble) { product(scramble, unmoved(group.degree)) == scramble }
+    } by {
+      unmoved_changes_nothing(scramble, group.degree)
+    }
+  }
+
+  claim every element: Images {
+    if group.has(element) and brings_home(element, strays) {
+      group.has(inverse_of(element)) and scatters(inverse_of(element), strays, group.degree)
+    }
+  } by {
+    generated.has_inverse(group, element)
+    images.inverse_undoes(element, group.degree)
+  }
+}

@@ -151,3 +151,19 @@ pub proof fn numbers_tell_parts_apart<T: Ordered + Key + Copy + Owned>(
 
   numbers_tell_elements_apart(factor.chain, images_of(factor.items, a), images_of(factor.items, b))
 }
+
+// An element fills the factor's items from among themselves, which leaves no room for another.
+proof fn lets_nothing_in<T: Ordered + Key + Copy + Owned>(
+  factor: Factor<T>,
+  element: Permutation<T>,
+  item: T,
+) {
+  require factor.allows(element), factor.items.has(element.apply(item))
+  claim factor.items.has(item)
+
+  numbered = images_of(factor.items, element)
+  images.inverse_undoes(numbered, factor.items.size)
+  permutation.is_one_to_one(element)
+  point = factor.items.find(element.apply(item)) else 0
+  prove element.apply(factor.items[images.inverse_of(numbered)[point]]) == element.apply(item)
+}

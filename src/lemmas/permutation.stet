@@ -52,3 +52,43 @@ pub spec fn rearrangement<T: Ordered + Key + Copy + Owned>(
   prove is_in_order(moves) and is_bijection(moves)
   Permutation { moves: moves.filter(move => move.item != move.image) }
 }
+
+pub proof fn is_one_to_one<T: Ordered + Key + Copy + Owned>(permutation: Permutation<T>) {
+  claim every a: T {
+    every b: T {
+      if permutation.apply(a) == permutation.apply(b) { a == b }
+    }
+  }
+
+  every_item_is_an_image(permutation.moves)
+}
+
+pub proof fn stays_however_turned<T: Ordered + Key + Copy + Owned>(
+  permutation: Permutation<T>,
+  count: Int,
+  item: T,
+) {
+  require permutation.apply(item) == item
+  decreases if count < 0 { -count } else { count }
+  claim permutation.turned(count, item) == item
+
+  is_one_to_one(permutation)
+  if count > 0 { stays_however_turned(permutation, count - 1, item) }
+  if count < 0 { stays_however_turned(permutation, count + 1, item) }
+}
+
+proof fn turns_around_cycle<T: Ordered + Key + Copy + Owned>(
+  permutation: Permutation<T>,
+  cycle: [T],
+  count: Int,
+  at: Int,
+) {
+  require permutation.has_cycle(cycle), 0 <= at < cycle.size
+  decreases if count < 0 { -count } else { count }
+  claim permutation.turned(count, cycle[at])
+    == cycle[(at + count.floor_mod(cycle.size)) % cycle.size]
+
+  is_one_to_one(permutation)
+  if count > 0 { turns_around_cycle(permutation, cycle, count - 1, at) }
+  if count < 0 { turns_around_cycle(permutation, cycle, count + 1, at) }
+}

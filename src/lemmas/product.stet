@@ -352,3 +352,88 @@ proof fn lists_moved_items<T: Ordered + Key + Copy + Owned>(
     )
   }
 }
+
+pub proof fn has_one_then_the_other<T: Ordered + Key + Copy + Owned>(
+  factors: [Factor<T>],
+  first: Permutation<T>,
+  second: Permutation<T>,
+  both: Permutation<T>,
+) {
+  require product_has(factors, first), product_has(factors, second)
+  require every item: T { both.apply(item) == second.apply(first.apply(item)) }
+  claim product_has(factors, both)
+
+  has_what_is_made(factors, [first, second], both)
+}
+
+pub proof fn has_identity<T: Ordered + Key + Copy + Owned>(
+  factors: [Factor<T>],
+  identity: Permutation<T>,
+) {
+  require every item: T { identity.apply(item) == item }
+  claim product_has(factors, identity)
+
+  has_what_is_made(factors, [], identity)
+}
+
+// Turning an element any number of times, either way, gives an element.
+pub proof fn has_turns<T: Ordered + Key + Copy + Owned>(
+  factors: [Factor<T>],
+  element: Permutation<T>,
+  count: Int,
+  turned: Permutation<T>,
+) {
+  require product_has(factors, element)
+  require every item: T { turned.apply(item) == element.turned(count, item) }
+  claim product_has(factors, turned)
+
+  prove every item: T {
+    if element.apply(item) == item { turned.apply(item) == item }
+  } by {
+    permutation.stays_however_turned(element, count, item)
+  }
+
+  prove every factor in factors { factor.allows(turned) } by {
+    follows_turns(factor, element, count)
+    prove acts_as(turned, factor.items, images_turned(images_of(factor.items, element), count))
+  }
+}
+
+spec fn images_turned(numbered: [Point], count: Int) -> [Point] {
+  decreases if count < 0 { -count } else { count }
+
+  if count > 0 { return product(images_turned(numbered, count - 1), numbered) }
+  if count == 0 { return unmoved(numbered.size) }
+  product(images_turned(numbered, count + 1), images.inverse_of(numbered))
+}
+
+proof fn follows_turns<T: Ordered + Key + Copy + Owned>(
+  factor: Factor<T>,
+  element: Permutation<T>,
+  count: Int,
+) {
+  require factor.allows(element)
+  decreases if count < 0 { -count } else { count }
+
+  spec numbered = images_of(factor.items, element)
+  spec turned = images_turned(numbered, count)
+  claim factor.chain.group().has(turned)
+  claim every at, item in factor.items {
+    factor.items.get(turned[at]) == element.turned(count, item)
+  }
+
+  group = factor.chain.group()
+  generated.has_unmoved(group)
+  if count > 0 {
+    follows_turns(factor, element, count - 1)
+    generated.has_product(group, images_turned(numbered, count - 1), numbered)
+  }
+
+  if count < 0 {
+    follows_turns(factor, element, count + 1)
+    permutation.is_one_to_one(element)
+    images.inverse_undoes(numbered, group.degree)
+    generated.has_inverse(group, numbered)
+    generated.has_product(group, images_turned(numbered, count + 1), images.inverse_of(numbered))
+  }
+}

@@ -22,6 +22,8 @@ pub fn Macro.follow_with(edit self, next: Macro, times: Size = 1) {
 
 fn follow_with_power(edit images: [Point], next: [Point], times: Size) {
   if times % 2 == 1 { follow_with(edit images, next) }
+
+  // allow(may-not-terminate): each call halves `times`.
   if times > 1 {
     follow_with_power(edit images, next.map(image => next[image]), times / 2)
   }

@@ -37,6 +37,8 @@ pub fn shortest_word(moves: [Macro], position: [Point], homes: [Point]) -> Word?
 // The shorter ones come first.
 fn paths_up_to(length: Size, turn_count: Size) -> List<Path> {
   if length == 0 { return [[]] }
+
+  // allow(may-not-terminate): each call is for a shorter length, from at most 2.
   longer = paths_up_to(length - 1, turn_count)
     .flat_map(path => { List.filled_by(turn_count, turn => path + [turn]) })
 

@@ -15,6 +15,9 @@ const max_counted_turns = 1 << 56
 pub data Run { move: Size, order: Int, count: Int }
 
 pub type Word { pub readonly runs: List<Run> = [], pub readonly turns: Int = 0 }
+  claim @turns == turns_of(@runs) or (@turns > max_counted_turns and @runs.is_empty())
+  claim every run in @runs { run.count != 0 and -run.order < 2 * run.count <= run.order }
+  claim every at in 1..@runs.size { @runs[at - 1].move != @runs[at].move }
 
 pub fn Word.empty() -> Word { Word {} }
 
@@ -56,6 +59,9 @@ pub fn Word.append(edit self, next: Word) {
 
 // A tie goes to the positive count.
 fn nearest_to_zero(count: Int, order: Int) -> Int {
+  require order > 0
+  claim -order < 2 * result <= order and (result - count) % order == 0
+
   forward = count.floor_mod(order)
   if forward <= order - forward { forward } else { forward - order }
 }
@@ -86,3 +92,5 @@ pub fn cycle_lengths(images: [Point]) -> List<Size> {
 
   lengths
 }
+
+pub spec fn turns_of(runs: [Run]) -> Int { runs.sum(run => max(run.count, -run.count)) }
