@@ -1,5 +1,5 @@
-// Two programs in one: a puzzle's check for solvable positions, and an experiment's shuffles.
-import permgroups { Group, Permutation }
+// Two programs in one: a puzzle's solver, and an experiment's shuffles.
+import permgroups { Group, Move, Permutation, Puzzle, Solution }
 import random
 
 // The sliding puzzle with eight tiles, and its gap in the last square:
@@ -9,14 +9,31 @@ import random
 fn check_puzzle() {
   // Moving the gap around a loop and back to its corner turns the tiles on that loop.
   loops: List<List<Int>> = [[5, 6, 8], [2, 3, 6, 8, 5], [4, 5, 6, 8, 7], [1, 2, 3, 6, 8, 7, 4]]
-  puzzle = Group<Int>.new(loops.map(tiles => Permutation<Int>.from_cycles([tiles])))
-  Console.print("The puzzle has {puzzle.size()} solvable positions.")
-  Console.print("{puzzle.stabiliser([1, 2, 3]).size()} of them have the top row right.")
+  puzzle = Puzzle<Int>.new(List.filled_by(loops.size, at => {
+    Move { name: ["A", "B", "C", "D"][at], permutation: Permutation<Int>.from_cycles([loops[at]]) }
+  }))
+
+  group = puzzle.group()
+  Console.print("The puzzle has {group.size()} solvable positions.")
+  Console.print("{group.stabiliser([1, 2, 3]).size()} of them have the top row right.")
 
   solved = [1, 2, 3, 4, 5, 6, 7, 8]
-  for position in [[3, 1, 2, 4, 5, 6, 7, 8], [1, 2, 3, 4, 5, 6, 8, 7]] {
-    is_solvable = puzzle.has(Permutation<Int>.from_images(solved, position))
-    Console.print("{position} {if is_solvable { "can" } else { "can't" }} be solved.")
+  for places in [[3, 1, 2, 4, 5, 6, 7, 8], [1, 2, 3, 4, 5, 6, 8, 7]] {
+    is_solvable = group.has(Permutation<Int>.from_images(solved, places))
+    Console.print("{places} {if is_solvable { "can" } else { "can't" }} be solved.")
+  }
+
+  var rng = random.new(2027)
+  scramble = group.sample(limit => rng.below(limit))
+  Console.print("To solve {scramble}: {advice(puzzle.solve(scramble))}.")
+  Console.print("For just the top row: {advice(puzzle.solve_items(scramble, [1, 2, 3]))}.")
+}
+
+fn advice(solution: Solution) -> Text {
+  match solution {
+    :steps(steps) => steps.map(step => "{step.name} {step.count}").join(", ")
+    :unsolvable => "it can't be done"
+    :too_long => "it takes too long"
   }
 }
 

@@ -7,7 +7,7 @@ test "the demo judges the puzzle, and keeps patients at their clinics" {
 
   printed = stdout.out.utf8_lossy()
   lines = printed.lines()
-  expect lines[..5] == [
+  expect lines[..4] + lines[6..7] == [
     "The puzzle has 20160 solvable positions.",
     "60 of them have the top row right.",
     "[3, 1, 2, 4, 5, 6, 7, 8] can be solved.",
@@ -15,8 +15,11 @@ test "the demo judges the puzzle, and keeps patients at their clinics" {
     `The design allows 144 shuffles, within [["Ann", "Bo", "Cy"], ["Di", "Ed", "Flo", "Gus"]].`,
   ]
 
-  expect lines.size == 8
-  for line in lines[5..] {
+  expect lines[4].starts_with("To solve (") and lines[5].starts_with("For just the top row: ")
+  expect lines[4..6].all(line => not line.contains(": it "))
+
+  expect lines.size == 10
+  for line in lines[7..] {
     names = line.words().list()
     expect names[..3].sorted().join(" ") == "Ann Bo Cy"
     expect names[3..].sorted().join(" ") == "Di Ed Flo Gus"

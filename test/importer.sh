@@ -14,7 +14,7 @@ stet add "$package" me/permgroups
 rm -f src/*.tests
 
 cat > src/main.stet <<'END'
-import me/permgroups { Group, Permutation }
+import me/permgroups { Group, Move, Permutation, Puzzle }
 
 data Seat { row: Text, number: Int }
 
@@ -25,9 +25,14 @@ fn main() {
   group = Group<Seat>.new([Permutation<Seat>.from_cycles([seats])])
   Console.print("{group.size()} {group.has(group.sample(Random.below))}")
   Console.print("{group.orbit(seats[0]).size} {group.stabiliser(seats).generators().size}")
+
+  shift = Permutation<Seat>.from_cycles([seats])
+  puzzle = Puzzle<Seat>.new([Move { name: "shift", permutation: shift }])
+  :steps(steps) = puzzle.solve(shift) else return
+  Console.print("{steps[0].count} {puzzle.solve_items(puzzle.play(steps), seats[..1]) is :steps(_)}")
 }
 END
 
-[ "$(stet run src/main.stet)" = "$(printf '3 true\n3 0')" ]
+[ "$(stet run src/main.stet)" = "$(printf '3 true\n3 0\n-1 true')" ]
 report=$(stet prove 2>&1)
 if echo "$report" | grep '^Proved'; then exit 1; fi

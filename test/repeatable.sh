@@ -1,6 +1,6 @@
 #!/bin/sh
-# The demo samples with a fixed seed, so each run has to print the same. Unlike a test, a new process
-# has new hash keys and addresses.
+# The demo samples with a fixed seed, so each run has to print the same samples and the same answers.
+# Unlike a test, a new process has new hash keys and addresses.
 set -eu
 
 stet build demo/main.stet -o tmp/demo
