@@ -130,6 +130,23 @@ fn check_rubiks_cube() {
   })
 }
 
+// Two copies of a puzzle that move together have no macro of three points, so their words double in
+// length from stage to stage. Writing all of those out would never end.
+fn check_long_words() {
+  name = "two copies of 40 items, by two shuffles"
+  items = span(0, 80)
+  puzzle = prepare(name, two_shuffles(40).map(shuffle => {
+    Permutation<Int>.from_images(items, items.map(at => at / 40 * 40 + shuffle.apply(at % 40)))
+  }))
+
+  var rng = random.new(1)
+  position = puzzle.group().sample(limit => rng.below(limit))
+  if puzzle.solve(position) is :unsolvable
+      or puzzle.solve_items(position, [0, 1]) is not :steps(_) {
+    fail Failure { puzzle: name, problem: "wrong verdict" }
+  }
+}
+
 fn main() {
   check_rubiks_cube()
   check("4 x 4 x 4 cube", cube(4), 100, Limits { most_turns: 1000 })
@@ -137,4 +154,6 @@ fn main() {
   check("10 x 10 board", board(10), 100, Limits { most_turns: 5000 })
   check("50 items, by two shuffles", two_shuffles(50), 20, Limits { most_turns: 20_000 })
   _ = prepare("gear", gear())
+  check("a ring of a million items", [cycle(span(0, 1_000_000))], 1, Limits { most_turns: 500_000 })
+  check_long_words()
 }

@@ -2,7 +2,7 @@
 import permgroups { Move, Permutation, Puzzle, Solution }
 import ./answers { Referee, turns_of }
 import ./famous { from_cycles, numbers }
-import ./puzzles { cube_moves, eight_puzzle, gear, letters, square, steps }
+import ./puzzles { cube_moves, eight_puzzle, gear, gear_move, lettered, letters, square, steps }
 
 fn answer(pairs: [(Str, Int)]) -> Solution { :steps(steps(pairs)) }
 
@@ -87,4 +87,23 @@ test "a gear is turned back, unless that takes over a million turns" {
   expect puzzle.solve(from_cycles([[1, 2]])) == :too_long
   expect turns_of(puzzle.solve_items(from_cycles([[1, 2]]), [1, 2])) == 1
   expect puzzle.solve(from_cycles([[3, 4]])) == :unsolvable
+}
+
+test "the million turns are shared among moves that have no items in common" {
+  far_cycles = gear_move().cycles().map(cycle => cycle.map(item => -item))
+  puzzle = Puzzle<Int>.new(lettered([gear_move(), from_cycles(far_cycles)]))
+  at_limit = puzzle.play(steps([("A", 600_000), ("B", -400_000)]))
+  expect turns_of(puzzle.solve(at_limit)) == 1_000_000
+
+  over = at_limit.then(gear_move())
+  expect puzzle.solve(over) == :too_long
+  expect puzzle.solve_items(over, numbers(-1060, 1060)) == :too_long
+  expect puzzle.solve_items(over, numbers(1, 1060)) == answer([("A", -600_001)])
+}
+
+test "moves that do nothing, or that equal another, are allowed" {
+  moves = lettered([from_cycles([]), from_cycles([[1, 2, 3]]), from_cycles([[1, 2, 3]])])
+  puzzle = Puzzle<Int>.new(moves)
+  expect puzzle.play(steps([("A", 7), ("B", 1), ("C", -1)])) == from_cycles([])
+  expect [answer([("B", -1)]), answer([("C", -1)])].has(puzzle.solve(from_cycles([[1, 2, 3]])))
 }
