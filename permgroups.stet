@@ -158,12 +158,37 @@ fn Group.element(self, numbers: [List<Size>]) -> Permutation<T> {
   proved require @is_draw(numbers)
   claim @has_element(result) and @numbers_for(result) == numbers
 
-  parts = List.filled_by(@factors.size, at => @factors[at].element_images(numbers[at]))
-  element = @joined(parts)
+  var items = List<T>(), images = List<T>()
+  spec var starts: [Int] = []
+  for at, factor in @factors {
+    invariant items.size == images.size and starts.size == at
+    invariant every item in items {
+      any done in @factors[..at] { done.items.has(item) }
+    }
+
+    invariant every done, start in starts {
+      0 <= start <= items.size - @factors[done].items.size
+        and items[start..start + @factors[done].items.size] == @factors[done].items
+        and @factors[done].is_picked(
+          numbers[done],
+          images[start..start + @factors[done].items.size],
+        )
+    }
+
+    spec starts = starts + [items.size]
+    items.extend(factor.items)
+    images.append(factor.element_images(numbers[at]))
+  }
+
+  element = Permutation<T>.from_images(items, images) catch _ {
+    panic("factors have no items in common")
+  }
+
   prove every at, factor in @factors {
     factor.allows(element) and factor.numbers_for(element) == numbers[at]
   } by {
-    is_the_picked_part(factor, numbers[at], parts[at], element)
+    part = images[starts[at]..starts[at] + factor.items.size]
+    is_the_picked_part(factor, numbers[at], part, element)
   }
 
   element
@@ -200,7 +225,8 @@ fn Group.way_home(self, position: Permutation<T>, items: [T]) -> Permutation<T>?
   if items.all(item => element.apply(position.apply(item)) == item) { element } else { none }
 }
 
-// Returns the permutation that sends each factor's items to those in its part.
+// Returns the permutation that sends each factor's items to those in its part. `element` has a loop
+// of its own, since a list of parts would slow down every sample.
 fn Group.joined(self, parts: [List<T>]) -> Permutation<T> {
   proved require parts.size == @factors.size
   proved require every at, factor in @factors { parts[at].size == factor.items.size }
