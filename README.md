@@ -1,7 +1,8 @@
 # permgroups
 Permutation groups over any ordered items, as a Stet package. From a few generators it builds a
 stabiliser chain with the deterministic Schreier-Sims algorithm. That gives exact sizes, membership
-tests, orbits, stabilisers and uniform samples, without listing the elements.
+tests, orbits, stabilisers and uniform samples, without listing the elements. For a puzzle, it also
+gives the moves that solve a position.
 
 Add it to a program with `stet add PATH_TO_THIS_FOLDER me/permgroups`, and then:
 
@@ -21,7 +22,10 @@ fn main() {
 }
 ```
 
-demo/main.stet checks a sliding puzzle, and shuffles patients within their clinics.
+demo/main.stet solves a sliding puzzle, and shuffles patients within their clinics.
+
+A program that says `must not panic` can't use this package, since its run-time checks aren't proved
+never to fail.
 
 ## Permutations
 An item can be an integer, a Text, a tuple, a list or a record that `is Ordered`, but not a float.
@@ -54,7 +58,69 @@ mention. Permutations can be compared with `==`, sorted and used as keys, and th
 A `Natural` is a whole number of any size. It prints in decimal, and has `==`, `Natural.of(n)`,
 `times`, `is_less_than` and `to_int()`, which is none if it doesn't fit.
 
-## Speed
+## Puzzles
+```stet
+import me/permgroups { Move, Permutation, Puzzle }
+
+fn main() {
+  square = Puzzle<Text>.new([
+    Move { name: "turn", permutation: Permutation<Text>.from_cycles([["a", "b", "c", "d"]]) },
+    Move { name: "flip", permutation: Permutation<Text>.from_cycles([["b", "d"]]) },
+  ])
+
+  position = Permutation<Text>.from_cycles([["a", "d"], ["b", "c"]])
+  match square.solve(position) {
+    :steps(steps) => {
+      for step in steps { Console.print("{step.name} {step.count}") }  // flip 1, and turn -1
+      Console.print("{position.then(square.play(steps))}")  // ()
+    }
+    :unsolvable => Console.print("No moves can solve that.")
+    :too_long => Console.print("That can be solved, but I'd need over a million turns.")
+  }
+}
+```
+
+A position sends each item from its home to where it is now. A `Step` is a move's `name` and a
+`count` of turns, backwards if it's negative.
+
+| Call | What it gives |
+|-|-|
+| `Puzzle<T>.new(moves)` | A puzzle. This is the slow step, so keep the result. It fails with `RepeatedName` if two moves have one name |
+| `p.group()` | The group that the moves generate. Its `sample` deals a scramble |
+| `p.play(steps)` | The permutation that the steps make, first to last, as quickly for any count. It fails with `UnknownName` |
+| `p.solve(position)` | A `Solution` that leaves every item at home: `:steps(steps)`, `:unsolvable` or `:too_long` |
+| `p.solve_items(position, items)` | A `Solution` that leaves these items at home, and the rest anywhere. There can be one when the whole position has none |
+
+- `:too_long` means that the goal can be reached, but the answer found has over a million turns.
+- No two neighbouring steps name the same move, and each count is the nearest to zero that does the
+  job, positive in a tie. A goal that's already met gets no steps.
+- With at most 20 moves, a goal within four turns gets a shortest answer. Others needn't be shortest.
+  So for hints, keep an answer while the player follows it: asking again after each step can lead in
+  a circle.
+- The same moves in the same order, with the same position and goal, always give the same answer.
+
+These are for sampled positions, on one core of a server. To measure some of them yourself, run
+`sh test/puzzles.sh`.
+
+| Puzzle | Preparing | Solving | Mean turns | Most turns |
+|-|-|-|-|-|
+| Rubik's cube | 0.05 s | 0.6 ms | 98 | 144 |
+| The same, for the 20 stickers that U moves | | 11 ms | 27 | 40 |
+| The 4 x 4 x 4 cube | 0.4 s | 2 ms | 258 | 305 |
+| The 7 x 7 x 7 cube | 5 s | 12 ms | 1,055 | 1,111 |
+| 30 items, by a cut and a swap | 0.02 s | 2 ms | 610 | 732 |
+| 100 items, by a cut and a swap | 2 s | 44 ms | 8,365 | 9,291 |
+| A 10 x 10 board whose rows and columns shift | 1 s | 4 ms | 746 | 846 |
+| The same, for its top row | | 25 ms | 49 | 57 |
+| A 20 x 20 board | 25 s | 28 ms | 6,316 | 6,423 |
+| The same, for its top row | | 1.3 s | 201 | 215 |
+| 50 items, by two random shuffles | 0.5 s | 0.1 s | 10,853 | 12,040 |
+
+Answers are short when some short run of moves disturbs only a few items, as on most real puzzles.
+Where none is found, they're soon too long. Two copies of 40 items that go through the same two
+random shuffles are like that, and with 100 items in each, preparing takes 40 s and 1.4 GB.
+
+## Speed of groups
 These times are from one core of a server. To measure your own, run
 `stet build bench/main.stet -o tmp/bench && tmp/bench`.
 
@@ -107,8 +173,18 @@ that a call finishes, or that it never panics.
 - `size` is the product of those limits. That's how many lists there are, and so how many elements.
   It takes at most one long multiplication for each nine digits.
 
-The claims are in permgroups.stet and proved.stet, and src/recipe.stet defines what generators can
-make. The lemmas are in src/lemmas/.
+**Puzzles**
+- `new` refuses just the lists that repeat a name, and names one that's repeated. The puzzle's group
+  has just what its moves can make.
+- `play` sends each item where the steps would, a turn at a time. It refuses just the lists that have
+  an unknown name, and names one of those.
+- A goal of either kind is called unsolvable exactly when no sequence of moves reaches it.
+- An answer has at most a million turns, no count of 0, and no two neighbours that name one move.
+- An answer reaches its goal, but that's **checked on every call**: it's played before it's returned,
+  and a wrong one would panic. The search that finds it, in src/solver/, is only tested.
+
+The claims are in permgroups.stet, src/puzzle.stet and proved.stet, and src/recipe.stet defines what
+generators can make. The lemmas are in src/lemmas/.
 
 ## What's only tested
 - **That `sample` asks `below` once for each limit, and uses the answers as they are.** Uniform
@@ -124,6 +200,11 @@ make. The lemmas are in src/lemmas/.
   limits.
 - **That samples repeat,** within a run and from one run to the next. The compiler also checks that
   `new`, `stabiliser` and `sample` use no clock or random numbers of their own.
+- **That a goal that can be reached gets steps,** unless the answer found is too long. That, the
+  shortest answers, the empty one for a goal that's met, and counts being nearest to zero, are compared
+  with a listing for generated puzzles on 6 items, and with the cases in tests/solving.tests.
+- **How long answers are, how fast they come, and that they repeat.** The polynomial bound is argued
+  in src/solver/plan.stet and word.stet. test/puzzles.sh holds large puzzles to the limits in NOTES.md.
 - Printing, which mistake `NotAPermutation` names, the order in which cycles, items and orbits are
   listed, and that no orbit is listed twice.
 
