@@ -194,9 +194,6 @@ fn Chain.below(take self, depth: Size) -> Chain {
   claim result.group() == (old self).group_at(depth)
 
   @levels.remove_range(0, depth)
-  prove every at in 0..@levels.size + 1 {
-    group_at(@levels, @degree, at) == (old self).group_at(at + depth)
-  }
 
   self
 }

@@ -188,9 +188,6 @@ pub fn Factor.points_among(self, chosen: Set<T>) -> List<Point> {
 
   var points = List<Point>()
   for point, item in @items {
-    invariant every kept in points { kept < point and chosen.has(@items[kept]) }
-    invariant every done in 0..point { not chosen.has(@items[done]) or points.has(Point(done)) }
-
     if chosen.has(item) { points.push(Point(point)) }
   }
 

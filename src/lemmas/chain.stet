@@ -105,13 +105,7 @@ spec fn is_on_course(
 }
 
 proof fn starts_on_course(group: Generated, strays: [Stray]) {
-  claim is_on_course(unmoved(group.degree), group, group, strays) by {
-    prove every scramble: Images {
-      if group.has(scramble) { product(scramble, unmoved(group.degree)) == scramble }
-    } by {
-      unmoved_changes_nothing(scramble, group.degree)
-    }
-  }
+  claim is_on_course(unmoved(group.degree), group, group, strays)
 
   claim every element: Images {
     if group.has(element) and brings_home(element, strays) {

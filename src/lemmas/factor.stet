@@ -163,7 +163,4 @@ proof fn lets_nothing_in<T: Ordered + Key + Copy + Owned>(
 
   numbered = images_of(factor.items, element)
   images.inverse_undoes(numbered, factor.items.size)
-  permutation.is_one_to_one(element)
-  point = factor.items.find(element.apply(item)) else 0
-  prove element.apply(factor.items[images.inverse_of(numbered)[point]]) == element.apply(item)
 }

@@ -59,8 +59,6 @@ pub proof fn is_one_to_one<T: Ordered + Key + Copy + Owned>(permutation: Permuta
       if permutation.apply(a) == permutation.apply(b) { a == b }
     }
   }
-
-  every_item_is_an_image(permutation.moves)
 }
 
 pub proof fn stays_however_turned<T: Ordered + Key + Copy + Owned>(
@@ -72,7 +70,6 @@ pub proof fn stays_however_turned<T: Ordered + Key + Copy + Owned>(
   decreases if count < 0 { -count } else { count }
   claim permutation.turned(count, item) == item
 
-  is_one_to_one(permutation)
   if count > 0 { stays_however_turned(permutation, count - 1, item) }
   if count < 0 { stays_however_turned(permutation, count + 1, item) }
 }

@@ -433,6 +433,8 @@ proof fn follows_turns<T: Ordered + Key + Copy + Owned>(
     follows_turns(factor, element, count + 1)
     permutation.is_one_to_one(element)
     images.inverse_undoes(numbered, group.degree)
+
+    // A backward turn is a product with the inverse, which the group has too.
     generated.has_inverse(group, numbered)
     generated.has_product(group, images_turned(numbered, count + 1), images.inverse_of(numbered))
   }
