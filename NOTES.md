@@ -1,9 +1,10 @@
 # Notes
 
 ## Open questions about the spec
-- "Too long" is taken to be about the answer that was found, as the ticket words it. So a puzzle
-  whose moves are hard to combine can get it for a goal that has a shorter answer.
-- A step's count is an Int, so "any count, however large" is taken to mean any Int.
+- The ticket doesn't say what narrowing does when a chosen item is sent to one that wasn't chosen, as
+  when (1 2 3) is narrowed to 1 and 2. No permutation fits its words then, and any stand-in would
+  break rule 5, 10 or 11. So the call fails with `NotClosed`. A group fails if any element would, and
+  isn't cut down to the elements that wouldn't.
 
 ## Rules that must always hold
 1. A group's size is exactly the number of elements that I'd get by listing them, however large.
@@ -19,6 +20,8 @@
 8. A goal is called unsolvable exactly when no sequence of moves reaches it.
 9. Preparing and solving a puzzle take polynomial time, and never need a list of the group's
    elements.
+10. What I narrow never moves an item that I didn't choose.
+11. A narrowed group has just the original's elements, narrowed, and counts each of them once.
 
 ## Other rules
 - Items are ordered by their own `<`. There's no way to pass a comparison function.
@@ -30,14 +33,22 @@
 - A program that imports the package doesn't have to prove any of its claims again, whatever its
   items are, unless it says `must not panic`.
 - A group spends at most about 250 MB on making itself faster, however many blocks it has. That's on
-  top of what its chains need, and a stabiliser is a group of its own.
+  top of what its chains need, and a stabiliser or a narrowed group is a group of its own.
+- Narrowing sends each chosen item where the original does. An item may be chosen twice, or be one
+  that never moves, and choosing none gives the identity, or the group that has only that.
+- The order of the chosen items makes no difference to what's narrowed, or to its samples. A refusal
+  gives the position in my list of the first item that can be sent to one that I didn't choose.
+- Narrowing a group takes about as long as building one. For half of 10,000 blocks of 10, that's
+  under 10 seconds.
 - A puzzle may have no moves, and a move may do nothing or equal another. Any text is a name, and
   names are compared exactly. If several names are repeated or unknown, the first is the one refused.
 - An item may be chosen twice for a goal, or be one that no move touches. A goal that's already met,
   as it is when no item is chosen, gets no steps.
 - In an answer, no two neighbouring steps name the same move. Each count is the nearest to zero that
   makes the same permutation, positive in a tie, and never 0.
-- An answer has at most a million turns. If the one found has more, the result is "too long".
+- An answer has at most a million turns. If the one found has more, the result is "too long", even
+  if the goal has a shorter one.
+- A step's count can be any Int.
 - With at most 20 moves, a goal that can be reached in four turns or fewer gets a shortest answer.
 - The same moves in the same order, with the same position and goal, give the same answer on every
   run, whatever was asked before. Another version of this package may give another.
