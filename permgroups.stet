@@ -23,6 +23,7 @@ import ./src/solver/word { Word, max_turns }
 pub type Natural = natural.Natural
 pub type Permutation<T: Ordered + Key + Copy + Owned> = permutation.Permutation<T>
 pub type NotAPermutation = permutation.NotAPermutation
+pub type NotClosed = permutation.NotClosed
 
 // All the permutations that can be made by composing some generators. An item that no generator
 // moves stays where it is.

@@ -34,6 +34,16 @@ pub NotAPermutation is Shown {
   }
 }
 
+// The chosen item at this position, from 0, can be sent to one that wasn't chosen, so there's no
+// permutation of just the chosen items to narrow to. Like `NotAPermutation`, it holds no item.
+pub data NotClosed { position: Int }
+
+pub NotClosed is Shown {
+  fn text(self) -> Text {
+    "the item at position {@position} can be sent to one that wasn't chosen"
+  }
+}
+
 // Prints in cycle notation, such as "(1 2 3)(4 5)". The identity is "()".
 pub Permutation<T: Ordered + Key + Copy + Owned + Shown> is Shown {
   fn text(self) -> Text {
@@ -136,6 +146,23 @@ pub fn Permutation.inverse(self) -> Permutation<T> {
   from_moves(@moves.map(move => Move { item: move.image, image: move.item }))
 }
 
+// Returns the permutation that sends each of these items where this one does, and leaves the rest
+// alone. They have to include all of a cycle or none of it.
+pub fn Permutation.narrowed_to(self, items: [T]) -> Permutation<T> fails NotClosed {
+  claim succeeds == @keeps_to(items)
+  claim if succeeds { result.is_narrowed_from(self, items) }
+  claim if fails NotClosed { position } {
+    position == items.find_where(item => not items.has(@apply(item)))
+  }
+
+  chosen = Set.of(items)
+  if items.find_where(item => not chosen.has(@apply(item))) is some(position) {
+    fail NotClosed { position }
+  }
+
+  narrowed(self, chosen)
+}
+
 // Returns the items that aren't sent to themselves, in order.
 pub fn Permutation.moved_items(self) -> List<T> {
   claim every item: T { result.has(item) == (@apply(item) != item) }
@@ -231,6 +258,19 @@ fn Permutation.rotated(self, cycle: [T], count: Int) -> List<T> {
   List.filled_by(cycle.size, at => cycle[(at + count.floor_mod(cycle.size)) % cycle.size])
 }
 
+// Its time doesn't depend on how many items are chosen, so many generators can share one set.
+pub fn narrowed<T: Ordered + Key + Copy + Owned>(
+  permutation: Permutation<T>,
+  chosen: Set<T>,
+) -> Permutation<T> {
+  require permutation.moves.all(move => not chosen.has(move.item) or chosen.has(move.image))
+  claim every item: T {
+    result.apply(item) == if chosen.has(item) { permutation.apply(item) } else { item }
+  }
+
+  Permutation { moves: permutation.moves.filter(move => chosen.has(move.item)) }
+}
+
 // Returns the position of the first item that equals an earlier one.
 fn find_repeat<T: Key + Copy + Owned>(items: [T]) -> Int? {
   claim (result is none) == has_no_repeats(items)
@@ -263,6 +303,18 @@ fn from_moves<T: Ordered + Key + Copy + Owned>(moves: [Move<T>]) -> Permutation<
 pub spec fn Permutation.has_cycle(self, cycle: [T]) -> Bool {
   (every at in 1..cycle.size { @apply(cycle[at - 1]) == cycle[at] })
     and (cycle.size == 0 or @apply(cycle[cycle.size - 1]) == cycle[0])
+}
+
+// It sends each of these items to one of them.
+pub spec fn Permutation.keeps_to(self, items: [T]) -> Bool {
+  every item in items { items.has(@apply(item)) }
+}
+
+// It sends each of these items where the original does, and leaves every other alone.
+pub spec fn Permutation.is_narrowed_from(self, original: Permutation<T>, items: [T]) -> Bool {
+  every item: T {
+    @apply(item) == if items.has(item) { original.apply(item) } else { item }
+  }
 }
 
 // Where the item is after `count` turns, made one at a time, and backwards if that's negative.

@@ -72,3 +72,45 @@ test "a permutation's cycles are in order, and give it back" (swaps: Swaps) {
   expect cycles.is_sorted() and cycles.all(cycle => cycle.size > 1 and cycle.min() == cycle[0])
   expect Permutation<Int>.from_cycles(cycles) == shuffle
 }
+
+test "narrowing keeps the chosen cycles, however their items are listed" {
+  whole = Permutation<Int>.from_cycles([[1, 2, 3], [4, 5], [6, 7]])
+  expect "{whole.narrowed_to([1, 2, 3])}" == "(1 2 3)"
+  expect "{whole.narrowed_to([7, 6, 5, 4])}" == "(4 5)(6 7)"
+  expect "{whole.narrowed_to([5, 4, 4, 9])}" == "(4 5)"
+  expect whole.narrowed_to([]) == Permutation<Int>.identity()
+  expect whole.narrowed_to([9]) == Permutation<Int>.identity()
+  expect whole.narrowed_to([1, 2, 3, 4, 5, 6, 7]) == whole
+}
+
+test "narrowing to part of a cycle is refused, at the first item that would leave" {
+  whole = Permutation<Int>.from_cycles([[1, 2, 3], [4, 5]])
+  expect whole.narrowed_to([1, 2]) fails NotClosed { position: 1 }
+  expect whole.narrowed_to([9, 9, 4, 5, 3, 1, 1]) fails NotClosed { position: 5 }
+  expect whole.narrowed_to([4, 1]) fails NotClosed { position: 0 }
+  expect "{NotClosed { position: 4 }}"
+    == "the item at position 4 can be sent to one that wasn't chosen"
+}
+
+test "narrowing gives the whole cycles that are chosen, or fails if one is cut" (
+  swaps: Swaps,
+  positions: List<Position>,
+) {
+  shuffle = Permutation<Int>.from_images(items, shuffled(swaps))
+  chosen = positions.map(at => items[at])
+  touched = shuffle.cycles().filter(cycle => cycle.any(item => chosen.has(item)))
+  expect shuffle.narrowed_to(chosen + touched.flatten()) == Permutation<Int>.from_cycles(touched)
+  if touched.flatten().any(item => not chosen.has(item)) {
+    expect shuffle.narrowed_to(chosen) fails NotClosed { .. }
+  }
+}
+
+fn two_narrowed() -> Text {
+  numbers = Permutation<Int>.from_cycles([[1, 2], [3, 4]])
+  letters = Permutation<Text>.from_cycles([["a", "b"], ["c", "d"]])
+  "{numbers.narrowed_to([1, 2])} {letters.narrowed_to(["c", "d"])}"
+}
+
+test "one function can narrow permutations of two types of item" {
+  expect two_narrowed() == "(1 2) (c d)"
+}
