@@ -14,7 +14,7 @@ import ./src/factor {
 }
 import ./src/images { Point, identity }
 import ./src/natural { multiplied }
-import ./src/permutation { has_no_repeats, repeated }
+import ./src/permutation { has_no_repeats, narrowed, repeated }
 import ./src/recipe { can_make }
 import ./src/solver/macro { Macro }
 import ./src/solver/solver { Solver }
@@ -139,6 +139,18 @@ pub fn Group.stabiliser(self, items: [T]) -> Group<T> uses nothing {
 
   fixed = Set.of(items)
   Group { factors: @factors.map(factor => factor.stabiliser(fixed)) }
+}
+
+// Returns the group of the elements narrowed to these items, which have to include all of an orbit
+// or none of it. This takes about as long as making a group does.
+pub fn Group.narrowed_to(self, items: [T]) -> Group<T> fails NotClosed uses nothing {
+  chosen = Set.of(items)
+  exposed = Set.of(@orbits().filter(orbit => orbit.any(item => not chosen.has(item))).flatten())
+  if items.find_where(item => exposed.has(item)) is some(position) { fail NotClosed { position } }
+
+  // A generator with nothing left to move would get an empty factor, and slow down every call.
+  parts = @generators().map(generator => narrowed(generator, chosen))
+  Group<T>.new(parts.filter(part => part != Permutation<T>.identity()))
 }
 
 // Returns a random element. `below(n)` has to return a number from 0 to n - 1, as `Random.below`

@@ -1,0 +1,83 @@
+// Narrows groups whose answers are known.
+import permgroups { Group, Natural, NotClosed, Permutation }
+import ./compare { all_samples }
+import ./famous { cube_turns, from_cycles, numbers }
+import ./puzzles { letters }
+
+fn every_order(items: [Int]) -> List<Permutation<Int>> {
+  [from_cycles([items]), from_cycles([items[..2]])]
+}
+
+fn trial() -> Group<Int> {
+  Group<Int>.new([numbers(1, 4), numbers(5, 7), numbers(8, 9)].flat_map(every_order))
+}
+
+test "a narrowed group has parts of elements, and the original is unchanged" {
+  group = Group<Int>.new([from_cycles([[1, 2], [3, 4]]), from_cycles([[3, 4, 5]])])
+  expect group.size() == Natural.of(6)
+
+  pair = group.narrowed_to([1, 2])
+  expect pair.size() == Natural.of(2) and pair.has(from_cycles([[1, 2]]))
+
+  triple = group.narrowed_to([3, 4, 5])
+  expect triple.size() == Natural.of(6) and triple.has(from_cycles([[3, 4]]))
+  expect not triple.has(from_cycles([[1, 2], [3, 4]]))
+
+  expect group.narrowed_to([]).size() == Natural.of(1)
+  expect group.size() == Natural.of(6) and not group.has(from_cycles([[3, 4]]))
+}
+
+test "elements that differ only outside the chosen items become one" {
+  group = Group<Text>.new([letters("abcd xy"), letters("bd")])
+  expect group.size() == Natural.of(8)
+  expect group.narrowed_to(["a", "b", "c", "d"]).size() == Natural.of(8)
+
+  pair = group.narrowed_to(["x", "y", "z"])
+  expect pair.size() == Natural.of(2) and pair.orbits() == [["x", "y"]]
+}
+
+test "a trial can be narrowed to two clinics, sampled, and narrowed again" {
+  expect trial().size() == Natural.of(288)
+
+  clinics = trial().narrowed_to([1, 2, 3, 4, 8, 9])
+  expect clinics.size() == Natural.of(48) and clinics.orbit(5) == [5]
+
+  samples = all_samples(clinics)
+  expect samples.size == 48 and Set.of(samples).size == 48
+  expect samples.all(sample => trial().has(sample) and [5, 6, 7].all(at => sample.apply(at) == at))
+  expect clinics.narrowed_to([5, 6, 7, 8, 9]).size() == Natural.of(2)
+}
+
+test "a stabiliser can be narrowed, with or without the item that it fixes" {
+  stabiliser = trial().stabiliser([1])
+  expect stabiliser.size() == Natural.of(72)
+  expect stabiliser.narrowed_to([2, 3, 4]).size() == Natural.of(6)
+  expect stabiliser.narrowed_to([1, 2, 3, 4]).size() == Natural.of(6)
+}
+
+test "a cube's corners have twice the arrangements that fixing its edges leaves" {
+  // Each face has eight stickers, numbered in rows around its centre.
+  corners = numbers(1, 48).filter(sticker => [1, 3, 6, 0].has(sticker % 8))
+  edges = numbers(1, 48).filter(sticker => not corners.has(sticker))
+  cube = Group<Int>.new(cube_turns())
+  beginner = cube.narrowed_to(corners)
+  expect beginner.size() == Natural.of(88_179_840)
+  expect cube.stabiliser(edges).size() == Natural.of(44_089_920)
+  expect cube.narrowed_to(edges).size() == Natural.of(980_995_276_800)
+
+  for turn in cube_turns() {
+    expect beginner.has(turn.narrowed_to(corners)) and not cube.has(turn.narrowed_to(corners))
+  }
+
+  twist = from_cycles([[1, 9, 35]])
+  expect not beginner.has(twist) and not cube.has(twist)
+}
+
+test "narrowing to part of an orbit is refused, at the first item that can leave" {
+  expect trial().narrowed_to([2, 3, 4]) fails NotClosed { position: 0 }
+  expect trial().narrowed_to([9, 8, 8, 20, 6, 5]) fails NotClosed { position: 4 }
+
+  // No generator sends 1 to 3, but their product does.
+  chain = Group<Int>.new([from_cycles([[1, 2]]), from_cycles([[2, 3]])])
+  expect chain.narrowed_to([1, 2]) fails NotClosed { position: 0 }
+}
