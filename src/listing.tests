@@ -33,6 +33,15 @@ pub fn elements(degree: Size, generators: [Listed]) -> Set<Listed> {
   found
 }
 
+// Each element goes on moving just the chosen points, and those that are then alike become one.
+pub fn narrowed(elements: [Listed], chosen: [Int]) -> List<Listed> {
+  parts = elements.map(element => List.filled_by(element.size, point => {
+    if chosen.has(point) { element[point] } else { u32(point) }
+  }))
+
+  Set.of(parts).keys()
+}
+
 pub fn all_permutations(degree: Size) -> List<Listed> {
   if degree == 0 { return [[]] }
   all_permutations(degree - 1).flat_map(shorter => List.filled_by(degree, at => {

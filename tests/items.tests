@@ -8,7 +8,7 @@ data Seat { row: Text, number: Int }
 
 Seat is Ordered
 
-fn expect_group_and_stabiliser<T: Ordered + Key + Copy + Owned>(
+fn expect_group_and_its_parts<T: Ordered + Key + Copy + Owned>(
   items: [T],
   swaps: SmallGenerators,
   fixed: SmallPoint,
@@ -21,21 +21,25 @@ fn expect_group_and_stabiliser<T: Ordered + Key + Copy + Owned>(
 
   kept = elements.filter(element => element[fixed] == fixed)
   expect_same_as_listing(group.stabiliser([items[fixed]]), items, kept, candidates)
+
+  orbit = Set.of(elements.map(element => Int(element[fixed]))).keys()
+  narrowed = group.narrowed_to(orbit.map(point => items[point]))
+  expect_same_as_listing(narrowed, items, listing.narrowed(elements, orbit), candidates)
 }
 
 test "groups of tuples agree with a listing" (swaps: SmallGenerators, fixed: SmallPoint) {
   items: List<(Int, Text)> = [(2, "a"), (1, "b"), (-1, ""), (1, "a"), (2, ""), (1, "ab")]
-  expect_group_and_stabiliser(items, swaps, fixed)
+  expect_group_and_its_parts(items, swaps, fixed)
 }
 
 test "groups of lists agree with a listing" (swaps: SmallGenerators, fixed: SmallPoint) {
   items: List<List<Int>> = [[1, 0], [], [2], [1], [1, 0, 0], [0, 9]]
-  expect_group_and_stabiliser(items, swaps, fixed)
+  expect_group_and_its_parts(items, swaps, fixed)
 }
 
 test "groups of records agree with a listing" (swaps: SmallGenerators, fixed: SmallPoint) {
   seats = [("B", 2), ("A", 10), ("B", 1), ("É", 1), ("A", 9), ("a", 1)]
-  expect_group_and_stabiliser(seats.map(((row, number)) => Seat { row, number }), swaps, fixed)
+  expect_group_and_its_parts(seats.map(((row, number)) => Seat { row, number }), swaps, fixed)
 }
 
 test "groups of the most extreme Ints agree with a listing" (
@@ -43,5 +47,5 @@ test "groups of the most extreme Ints agree with a listing" (
   fixed: SmallPoint,
 ) {
   items = [Int.max_value(), 0, Int.min_value(), 1 << 32, -1, Int.max_value() - 1]
-  expect_group_and_stabiliser(items, swaps, fixed)
+  expect_group_and_its_parts(items, swaps, fixed)
 }

@@ -1,5 +1,5 @@
 // Compares groups with a listing of their elements.
-import permgroups { BadDraw, Group, Natural, Permutation }
+import permgroups { BadDraw, Group, Natural, NotClosed, Permutation }
 import ../src/listing {
   Listed, SmallGenerators, SmallPoint, all_permutations, from_swaps, small_degree,
 }
@@ -33,6 +33,57 @@ test "a stabiliser agrees with a listing" (swaps: SmallGenerators, first: Chosen
   }
 
   expect_same_as_listing(Group<Text>.new(group.generators()), elements)
+}
+
+// It's tried as it is, which often cuts an orbit, and then with all of the orbits that it touches.
+test "a narrowed group, or its refusal, agrees with a listing" (
+  swaps: SmallGenerators,
+  first: Chosen,
+  second: Chosen,
+) {
+  generators = swaps.map(from_swaps)
+  var group = Group<Text>.new(generators.map(named))
+  var elements = listing.elements(small_degree, generators).keys()
+  for points in [first, second] {
+    if points.find_where(point => elements.any(element => not points.has(element[point])))
+        is some(position) {
+      expect group.narrowed_to(points.map(point => names[point])) fails NotClosed { position }
+    }
+
+    whole = Set.of(points.flat_map(point => elements.map(element => Int(element[point])))).keys()
+    group = group.narrowed_to(whole.map(point => names[point]) + ["pine"])
+    elements = listing.narrowed(elements, whole)
+    expect_same_as_listing(group, elements)
+  }
+}
+
+// Generators that move two orbits at once tie them together, which narrowing has to undo.
+test "a group on two sets of items narrows to each, in any order" (
+  swaps: SmallGenerators,
+  left: Chosen,
+  fixed: SmallPoint,
+) {
+  generators = swaps.map(all => from_swaps(all.filter(((a, b)) => left.has(a) == left.has(b))))
+  group = Group<Text>.new(generators.map(named))
+  elements = listing.elements(small_degree, generators).keys()
+  points = List.filled_by(small_degree, point => Int(point))
+  for side in [
+    points.filter(point => left.has(point)),
+    points.filter(point => not left.has(point)),
+  ] {
+    items = side.map(point => names[point])
+    narrowed = group.narrowed_to(items)
+    parts = listing.narrowed(elements, side)
+    expect_same_as_listing(narrowed, parts)
+    expect_same_as_listing(Group<Text>.new(narrowed.generators()), parts)
+    expect compare.all_samples(group.narrowed_to(items.reversed() + items))
+      == compare.all_samples(narrowed)
+
+    kept = parts.filter(part => part[fixed] == fixed)
+    expect_same_as_listing(narrowed.stabiliser([names[fixed]]), kept)
+  }
+
+  expect_same_as_listing(group, elements)
 }
 
 test "a size is an orbit's length times its stabiliser's size" (swaps: SmallGenerators) {
