@@ -1,13 +1,14 @@
 // Asks large groups about their members, and fails if an answer is wrong or costs far too much.
 // Each takes seconds at most, and would take minutes or gigabytes without the shortcut that it's
 // there for.
-import permgroups { Group, Permutation }
+import permgroups { Group, Natural, Permutation }
 import random
 import tasks
 
 const time_to_build = 30s
 const time_for_ten_tests = 10s
 const time_to_count = 20s
+const time_to_narrow = 10s
 const memory_for_blocks = 600 << 20
 
 data Failure { group: Text, problem: Text }
@@ -83,6 +84,25 @@ fn check_size() {
   }
 }
 
+// Going through the chosen items once for each generator would take minutes.
+fn check_narrowing() {
+  blocks = List.filled_by(10_000, block => 10 * block + 1)
+  group = Group<Int>.new(blocks.flat_map(start => [cycle(start, 10), cycle(start, 2)]))
+  start = Clock.monotonic()
+  half = group.narrowed_to(List.filled_by(50_000, at => at + 1))
+  if Clock.monotonic() - start > time_to_narrow {
+    fail Failure { group: "half of the blocks", problem: "slow to narrow" }
+  }
+
+  if not half.has(cycle(49_999, 2)) or half.has(cycle(50_001, 2)) {
+    fail Failure { group: "half of the blocks", problem: "wrong members" }
+  }
+
+  if group.narrowed_to(List.filled_by(20, at => at + 1)).size() != Natural.of(13_168_189_440_000) {
+    fail Failure { group: "two of the blocks", problem: "wrong size" }
+  }
+}
+
 fn main() {
   blocks = List.filled_by(10_000, block => 10 * block)
   check("fixed blocks", blocks.flat_map(start => [cycle(start, 10), cycle(start, 2)]), cycle(9, 2))
@@ -92,4 +112,5 @@ fn main() {
   check("shifts of a grid", shifts(500), cycle(0, 3))
   check_memory()
   check_size()
+  check_narrowing()
 }

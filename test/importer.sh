@@ -14,7 +14,7 @@ stet add "$package" me/permgroups
 rm -f src/*.tests
 
 cat > src/main.stet <<'END'
-import me/permgroups { Group, Move, Permutation, Puzzle }
+import me/permgroups { Group, Move, NotClosed, Permutation, Puzzle }
 
 data Seat { row: Text, number: Int }
 
@@ -30,9 +30,12 @@ fn main() {
   puzzle = Puzzle<Seat>.new([Move { name: "shift", permutation: shift }])
   :steps(steps) = puzzle.solve(shift) else return
   Console.print("{steps[0].count} {puzzle.solve_items(puzzle.play(steps), seats[..1]) is :steps(_)}")
+
+  Console.print("{group.narrowed_to(seats).size()} {shift.narrowed_to(seats) == shift}")
+  _ = group.narrowed_to(seats[..2]) catch NotClosed { position } { Console.print("{position}") }
 }
 END
 
-[ "$(stet run src/main.stet)" = "$(printf '3 true\n3 0\n-1 true')" ]
+[ "$(stet run src/main.stet)" = "$(printf '3 true\n3 0\n-1 true\n3 true\n0')" ]
 report=$(stet prove 2>&1)
 if echo "$report" | grep '^Proved'; then exit 1; fi
