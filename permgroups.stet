@@ -15,7 +15,7 @@ import ./src/factor {
 import ./src/images { Point, identity }
 import ./src/natural { multiplied }
 import ./src/permutation { has_no_repeats, narrowed, repeated }
-import ./src/recipe { can_make }
+import ./src/recipe { are_parts_of, can_make, parts_make_narrowed_elements }
 import ./src/solver/macro { Macro }
 import ./src/solver/solver { Solver }
 import ./src/solver/word { Word, max_turns }
@@ -144,13 +144,86 @@ pub fn Group.stabiliser(self, items: [T]) -> Group<T> uses nothing {
 // Returns the group of the elements narrowed to these items, which have to include all of an orbit
 // or none of it. This takes about as long as making a group does.
 pub fn Group.narrowed_to(self, items: [T]) -> Group<T> fails NotClosed uses nothing {
+  claim succeeds == every item in items { not @can_send_out(item, items) }
+  claim if fails NotClosed { position } {
+    position == items.find_where(item => @can_send_out(item, items))
+  }
+
+  claim if succeeds {
+    every candidate: Permutation<T> {
+      result.has_element(candidate) == any element: Permutation<T> {
+        @has_element(element) and candidate.is_narrowed_from(element, items)
+      }
+    }
+  }
+
   chosen = Set.of(items)
-  exposed = Set.of(@orbits().filter(orbit => orbit.any(item => not chosen.has(item))).flatten())
+  exposed = @exposed_items(chosen)
+  prove every item in items { exposed.has(item) == @can_send_out(item, items) }
   if items.find_where(item => exposed.has(item)) is some(position) { fail NotClosed { position } }
 
+  generators = @generators()
+  prove every generator in generators { @has_element(generator) } by {
+    prove recipe.Recipe<T> { steps: [generator] }.makes(generators, generator)
+  }
+
   // A generator with nothing left to move would get an empty factor, and slow down every call.
-  parts = @generators().map(generator => narrowed(generator, chosen))
-  Group<T>.new(parts.filter(part => part != Permutation<T>.identity()))
+  parts = generators
+    .map(generator => narrowed(generator, chosen))
+    .filter(part => part != Permutation<T>.identity())
+  prove every generator in generators { generator.keeps_to(items) }
+  prove every part in parts {
+    any generator in generators { part.is_narrowed_from(generator, items) }
+  }
+
+  prove are_parts_of(parts, generators, items)
+  prove recipe.make_only_moves_of(generators, chosen, exposed)
+  prove every candidate: Permutation<T> {
+    can_make(parts, candidate) == any element: Permutation<T> {
+      can_make(generators, element) and candidate.is_narrowed_from(element, items)
+    }
+  } by {
+    parts_make_narrowed_elements(generators, parts, items, chosen, exposed, candidate)
+  }
+
+  Group<T>.new(parts)
+}
+
+// Returns the items of each orbit that has one that isn't chosen.
+fn Group.exposed_items(self, chosen: Set<T>) -> Set<T> {
+  claim every item in chosen {
+    result.has(item) == any element: Permutation<T> {
+      @has_element(element) and not chosen.has(element.apply(item))
+    }
+  }
+
+  claim every element: Permutation<T> {
+    if @has_element(element) { element.moves_only(chosen, result) }
+  }
+
+  orbits = @orbits()
+  prove every element: Permutation<T> {
+    every item: T {
+      if @has_element(element) and element.apply(item) != item {
+        any orbit in orbits { orbit.has(item) and orbit.has(element.apply(item)) }
+      }
+    }
+  } by {
+    moved_item_is_not_alone(self, element, item)
+  }
+
+  var exposed = Set<T>()
+  for at, orbit in orbits {
+    invariant every item: T {
+      exposed.has(item) == any done in orbits[..at] {
+        done.has(item) and any other in done { not chosen.has(other) }
+      }
+    }
+
+    if orbit.any(item => not chosen.has(item)) { exposed.extend(orbit) }
+  }
+
+  exposed
 }
 
 // Returns a random element. `below(n)` has to return a number from 0 to n - 1, as `Random.below`
@@ -290,6 +363,11 @@ pub spec fn Group.can_send_home(self, position: Permutation<T>, items: [T]) -> B
   }
 }
 
+// Some element sends the item to one that isn't among these.
+pub spec fn Group.can_send_out(self, item: T, items: [T]) -> Bool {
+  any element: Permutation<T> { @has_element(element) and not items.has(element.apply(item)) }
+}
+
 // The position, and then the element, leave these items where they started.
 pub spec fn sends_home<T: Ordered + Key + Copy + Owned>(
   element: Permutation<T>,
@@ -342,4 +420,16 @@ pub proof fn each_element_has_its_own_draw<T: Ordered + Key + Copy + Owned>(
 
     permutation.equality_compares_images(a, b)
   }
+}
+
+proof fn moved_item_is_not_alone<T: Ordered + Key + Copy + Owned>(
+  group: Group<T>,
+  element: Permutation<T>,
+  item: T,
+) {
+  require group.has_element(element), element.apply(item) != item
+  claim not group.has_orbit([item])
+
+  alone: List<T> = [item]
+  prove alone[0] == item and not alone.has(element.apply(item))
 }

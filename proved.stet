@@ -75,6 +75,34 @@ pub fn is_rebuilt_from_its_generators(group: Group<Int>, candidate: Permutation<
   Group<Int>.new(group.generators()).has(candidate) == group.has(candidate)
 }
 
+// Nothing that's narrowed moves an item that wasn't chosen.
+pub fn member_leaves_the_unchosen_alone(
+  group: Group<Int>,
+  member: Permutation<Int>,
+  items: [Int],
+  other: Int,
+) -> Bool {
+  require not items.has(other)
+  claim if succeeds { result }
+
+  not group.narrowed_to(items).has(member) or member.apply(other) == other
+}
+
+pub fn part_leaves_the_unchosen_alone(shuffle: Permutation<Int>, items: [Int], other: Int) -> Bool {
+  require not items.has(other)
+  claim if succeeds { result }
+
+  shuffle.narrowed_to(items).apply(other) == other
+}
+
+// If a group can be narrowed, so can each of its members, and none of them is lost.
+pub fn has_each_member_narrowed(group: Group<Int>, member: Permutation<Int>, items: [Int]) -> Bool {
+  claim succeeds and result
+
+  narrowed = group.narrowed_to(items) catch _ { return true }
+  not group.has(member) or narrowed.has(member.narrowed_to(items))
+}
+
 // A player who follows an answer is never refused, and never left short of the goal.
 pub fn is_solved_by_its_answer(puzzle: Puzzle<Int>, position: Permutation<Int>, item: Int) -> Bool {
   claim succeeds and result

@@ -89,3 +89,44 @@ proof fn turns_around_cycle<T: Ordered + Key + Copy + Owned>(
   if count > 0 { turns_around_cycle(permutation, cycle, count - 1, at) }
   if count < 0 { turns_around_cycle(permutation, cycle, count + 1, at) }
 }
+
+// A Permutation holds a list, which can't be of any length. So to say that a product exists, a
+// proof needs some sets that have all of its items.
+pub proof fn product_exists<T: Ordered + Key + Copy + Owned>(
+  first: Permutation<T>,
+  second: Permutation<T>,
+  some_items: Set<T>,
+  other_items: Set<T>,
+) {
+  require first.moves_only(some_items, other_items), second.moves_only(some_items, other_items)
+  claim any both: Permutation<T> { both.is_product_of(first, second) }
+
+  all = some_items.keys() + other_items.keys()
+  has_few_moves(first, all)
+  has_few_moves(second, all)
+  prove first.moves.size <= 1 << 33 and second.moves.size <= 1 << 33
+  prove first.then(second) returns _
+  both = first.then(second)
+  prove both.is_product_of(first, second)
+}
+
+proof fn has_few_moves<T: Ordered + Key + Copy + Owned>(permutation: Permutation<T>, items: [T]) {
+  require every item: T { permutation.apply(item) == item or items.has(item) }
+  claim permutation.moves.size <= items.size
+
+  prove every move in permutation.moves {
+    permutation.apply(move.item) == move.image and items.has(move.item)
+  }
+
+  pigeonhole(permutation.moves, move => move.item, items)
+}
+
+pub spec fn Permutation.is_product_of(self, first: Permutation<T>, second: Permutation<T>) -> Bool {
+  every item: T { @apply(item) == second.apply(first.apply(item)) }
+}
+
+pub spec fn Permutation.moves_only(self, some_items: Set<T>, other_items: Set<T>) -> Bool {
+  every item: T {
+    @apply(item) == item or some_items.has(item) or other_items.has(item)
+  }
+}
