@@ -163,9 +163,6 @@ pub fn Group.narrowed_to(self, items: [T]) -> Group<T> fails NotClosed uses noth
   if items.find_where(item => exposed.has(item)) is some(position) { fail NotClosed { position } }
 
   generators = @generators()
-  prove every generator in generators { @has_element(generator) } by {
-    prove recipe.Recipe<T> { steps: [generator] }.makes(generators, generator)
-  }
 
   // A generator with nothing left to move would get an empty factor, and slow down every call.
   parts = generators
@@ -177,7 +174,6 @@ pub fn Group.narrowed_to(self, items: [T]) -> Group<T> fails NotClosed uses noth
   }
 
   prove are_parts_of(parts, generators, items)
-  prove recipe.make_only_moves_of(generators, chosen, exposed)
   prove every candidate: Permutation<T> {
     can_make(parts, candidate) == any element: Permutation<T> {
       can_make(generators, element) and candidate.is_narrowed_from(element, items)

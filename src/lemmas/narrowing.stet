@@ -179,6 +179,5 @@ proof fn has_whole_element<T: Ordered + Key + Copy + Owned>(
   } else {
     unmoved = Permutation<T>.identity()
     prove Recipe<T> { steps: [] }.makes(generators, unmoved)
-    prove is_part_of(steps, unmoved, items)
   }
 }

@@ -114,10 +114,6 @@ proof fn has_few_moves<T: Ordered + Key + Copy + Owned>(permutation: Permutation
   require every item: T { permutation.apply(item) == item or items.has(item) }
   claim permutation.moves.size <= items.size
 
-  prove every move in permutation.moves {
-    permutation.apply(move.item) == move.image and items.has(move.item)
-  }
-
   pigeonhole(permutation.moves, move => move.item, items)
 }
 
