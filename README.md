@@ -40,6 +40,7 @@ mention. Permutations can be compared with `==`, sorted and used as keys, and th
 | `p.apply(item)` | Where the item goes |
 | `p.then(q)` | **p first, and q second** |
 | `p.inverse()` | The one that undoes p |
+| `p.narrowed_to(items)` | The one that sends these items where p does, and leaves the rest alone. It fails with `NotClosed` if they have only part of a cycle |
 | `p.cycles()` | The cycles of two or more items, in order, each from its least item |
 | `p.moved_items()` | The items that move, in order |
 
@@ -52,11 +53,37 @@ mention. Permutations can be compared with `==`, sorted and used as keys, and th
 | `g.orbit(item)` | Everywhere that the item can go, in order, including where it is |
 | `g.orbits()` | The orbits of two or more items |
 | `g.stabiliser(items)` | The subgroup that leaves each of these items where it is. It takes about as long as `new`, or many times that for many items that move together |
+| `g.narrowed_to(items)` | The group of g's elements, narrowed to these items. It fails with `NotClosed` if they have only part of an orbit. It takes about as long as `new` |
 | `g.generators()` | Some permutations that generate g |
 | `g.sample(below)` | A random element. `below(n)` has to return a number from 0 to n - 1, or the call fails with `BadDraw`. For repeatable samples, pass `n => rng.below(n)` |
 
 A `Natural` is a whole number of any size. It prints in decimal, and has `==`, `Natural.of(n)`,
 `times`, `is_less_than` and `to_int()`, which is none if it doesn't fit.
+
+## Narrowing to some of the items
+```stet
+import me/permgroups { Group, NotClosed, Permutation }
+
+fn main() {
+  both = Permutation<Int>.from_cycles([[1, 2], [3, 4]])
+  Console.print("{both.narrowed_to([1, 2])}")  // (1 2)
+
+  group = Group<Int>.new([both, Permutation<Int>.from_cycles([[3, 4, 5]])])
+  Console.print("{group.narrowed_to([3, 4, 5]).size()}")  // 6, whatever happens to 1 and 2.
+  Console.print("{group.stabiliser([1, 2]).size()}")  // 3, since here they have to stay.
+
+  _ = group.narrowed_to([1, 2, 3]) catch NotClosed { position } {
+    Console.print("{position}")  // 2, since 3 can go to 4 or 5, which weren't chosen.
+  }
+}
+```
+
+- Elements that differ only outside the chosen items become one. The result is an ordinary group, and
+  the original is unchanged.
+- The items can be in any order, and one may be listed twice or never move. Choosing none gives the
+  identity, or the group that has only that.
+- `NotClosed` has the `position` in your list, from 0, of the first item that can be sent to one that
+  you didn't choose. Add the rest of its orbit, or use `stabiliser` to hold those others still.
 
 ## Puzzles
 ```stet
@@ -136,6 +163,9 @@ Generators that share no items, directly or through others, get separate chains,
 fixed blocks just add up. Fifty blocks of 500 take 20 s and 1.6 GB. `size` takes seconds once it has
 hundreds of thousands of digits.
 
+Narrowing builds a new group from the original's generators. Half of those 10,000 blocks take about as
+long as building them all, and a group that was slow to build can be as slow to narrow.
+
 Three kinds of group have a shortcut: every order of some items, every even order, and commuting
 generators with one orbit, such as rotations. Any other large group can take minutes to build:
 
@@ -159,6 +189,8 @@ that a call finishes, or that it never panics.
   told to, and move nothing else.
 - `then` applies one permutation and then the other, and `inverse` undoes one from either side.
 - `cycles` lists each moved item once, and `from_cycles` turns that back into the same permutation.
+- `narrowed_to` sends each chosen item where the original does, and moves no other. It fails just when
+  a chosen item is sent to one that wasn't chosen, and gives the position of the first.
 - A `Natural`'s products, comparisons and conversions from and to Int are exact.
 
 **Groups,** on any number of items and generators
@@ -166,6 +198,9 @@ that a call finishes, or that it never panics.
   permutation. That covers the shortcuts too, such as ending a level at its ceiling.
 - `stabiliser` has just the elements that leave each chosen item alone, and what `generators`
   returns makes the same group again.
+- `narrowed_to` has just the original's elements, narrowed, so none moves an item that wasn't chosen.
+  What's proved here of `size` and samples holds of it too, so each is counted once. It fails just when
+  some element sends a chosen item to one that wasn't chosen, and gives the position of the first.
 - `orbit` lists, once each, just the items that some element sends this one to. `orbits` lists every
   orbit of two or more items, and nothing that isn't one.
 - A sample is picked by a list of numbers, each below its limit. Each such list picks a member, and
@@ -183,8 +218,8 @@ that a call finishes, or that it never panics.
 - An answer reaches its goal, but that's **checked on every call**: it's played before it's returned,
   and a wrong one would panic. The search that finds it, in src/solver/, is only tested.
 
-The claims are in permgroups.stet, src/puzzle.stet and proved.stet, and src/recipe.stet defines what
-generators can make. The lemmas are in src/lemmas/.
+The claims are in permgroups.stet, src/permutation.stet, src/puzzle.stet and proved.stet, and
+src/recipe.stet defines what generators can make. The lemmas are in src/lemmas/.
 
 ## What's only tested
 - **That `sample` asks `below` once for each limit, and uses the answers as they are.** Uniform
@@ -197,9 +232,10 @@ generators can make. The lemmas are in src/lemmas/.
 - **Speed and memory.** The polynomial bound on building is argued in src/chain.stet. Tests count
   the generators that a chain keeps and tries, and the memory that blocks take, at drawn sizes. They
   check that unlinked generators get separate chains. test/large.sh holds some large groups to loose
-  limits.
-- **That samples repeat,** within a run and from one run to the next. The compiler also checks that
-  `new`, `stabiliser` and `sample` use no clock or random numbers of their own.
+  limits, and narrowing half of 10,000 blocks to 10 seconds.
+- **That samples repeat,** within a run and from one run to the next, and that a narrowed group's
+  don't depend on the order of the chosen items. The compiler also checks that `new`, `stabiliser`,
+  a group's `narrowed_to` and `sample` use no clock or random numbers of their own.
 - **That a goal that can be reached gets steps,** unless the answer found is too long. That, the
   shortest answers, the empty one for a goal that's met, and counts being nearest to zero, are compared
   with a listing for generated puzzles on 6 items, and with the cases in tests/solving.tests.
