@@ -180,7 +180,7 @@ generators with one orbit, such as rotations. Any other large group can take min
 
 ## What's proved
 The proofs are checked for items that are Ints, and cover the calls that return. They don't show
-that a call finishes, or that it never panics.
+that a call finishes, how long it takes, or that it never panics.
 
 **Permutations**
 - A permutation never loses or duplicates an item, and `==` holds exactly when two send every item
@@ -191,32 +191,35 @@ that a call finishes, or that it never panics.
 - `cycles` lists each moved item once, and `from_cycles` turns that back into the same permutation.
 - `narrowed_to` sends each chosen item where the original does, and moves no other. It fails just when
   a chosen item is sent to one that wasn't chosen, and gives the position of the first.
-- A `Natural`'s products, comparisons and conversions from and to Int are exact.
 
 **Groups,** on any number of items and generators
 - `has` is true exactly when the generators, applied one after another in some order, make the
-  permutation. That covers the shortcuts too, such as ending a level at its ceiling.
-- `stabiliser` has just the elements that leave each chosen item alone, and what `generators`
-  returns makes the same group again.
+  permutation. That includes the groups that are built by a shortcut.
+- `stabiliser` has just the elements that leave each chosen item alone.
+- What `generators` returns makes the same group again.
 - `narrowed_to` has just the original's elements, narrowed, so none moves an item that wasn't chosen.
-  What's proved here of `size` and samples holds of it too, so each is counted once. It fails just when
-  some element sends a chosen item to one that wasn't chosen, and gives the position of the first.
+  It fails just when some element sends a chosen item to one that wasn't chosen, and gives the position
+  of the first such item.
 - `orbit` lists, once each, just the items that some element sends this one to. `orbits` lists every
   orbit of two or more items, and nothing that isn't one.
-- A sample is picked by a list of numbers, each below its limit. Each such list picks a member, and
-  each member is picked by just one list.
-- `size` is the product of those limits. That's how many lists there are, and so how many elements.
-  It takes at most one long multiplication for each nine digits.
+- A sample is always a member. It's picked by a list of numbers, each below a limit that the group
+  sets, and each member is picked by exactly one such list. So samples are uniform if the lists are.
+  That the list is just what your `below` returned is only tested.
+- `size` counts each element once, in a stabiliser or a narrowed group too: it's the number of those
+  lists. Working it out takes at most one multiplication of `Natural`s for each nine digits.
+- A `Natural`'s products, comparisons and conversions from and to Int are exact.
 
 **Puzzles**
 - `new` refuses just the lists that repeat a name, and names one that's repeated. The puzzle's group
   has just what its moves can make.
 - `play` sends each item where the steps would, a turn at a time. It refuses just the lists that have
   an unknown name, and names one of those.
-- A goal of either kind is called unsolvable exactly when no sequence of moves reaches it.
+- `solve` and `solve_items` say `:unsolvable` exactly when no sequence of moves reaches the goal. Any
+  other goal gets steps or `:too_long`, and nothing is proved about which. Even one that's a few dozen
+  turns away can get `:too_long`.
 - An answer has at most a million turns, no count of 0, and no two neighbours that name one move.
 - An answer reaches its goal, but that's **checked on every call**: it's played before it's returned,
-  and a wrong one would panic. The search that finds it, in src/solver/, is only tested.
+  and a wrong one would panic. The search that finds it is only tested.
 
 The claims are in permgroups.stet, src/permutation.stet, src/puzzle.stet and proved.stet, and
 src/recipe.stet defines what generators can make. The lemmas are in src/lemmas/.
