@@ -1,0 +1,66 @@
+// Puzzles whose moves all commute. The ticket's largest boards are in bench/puzzles.stet.
+import permgroups { Move, Puzzle, Solution, Step }
+import random
+import ./answers { Referee, steps_of, turns_of }
+import ./famous { from_cycles, numbers }
+
+// Each switch turns the cycles of the lights that it's wired to.
+fn switches(colours: Size, wiring: [List<Int>]) -> List<Move<Int>> {
+  List.filled_by(wiring.size, at => {
+    cycles = wiring[at].map(light => numbers(colours * light + 1, colours * light + colours))
+    Move { name: "{at}", permutation: from_cycles(cycles) }
+  })
+}
+
+fn lights_out(side: Size) -> List<Move<Int>> {
+  squares = numbers(0, side * side - 1)
+  switches(2, squares.map(square => squares.filter(other => {
+    (square / side - other / side).abs() + (square % side - other % side).abs() <= 1
+  })))
+}
+
+fn expect_no_move_twice(solution: Solution) {
+  names = steps_of(solution).map(step => step.name)
+  expect Set.of(names).size == names.size
+}
+
+fn expect_each_undone_once(moves: [Move<Int>]) {
+  puzzle = Puzzle<Int>.new(moves)
+  each_once = moves.map(move => Step { name: move.name, count: 1 })
+  answer = steps_of(puzzle.solve(puzzle.play(each_once)))
+  expect answer.size == moves.size and Set.of(answer) == Set.of(each_once)
+}
+
+test "the ordinary Lights Out takes at most a press for each square" {
+  moves = lights_out(5)
+  puzzle = Puzzle<Int>.new(moves)
+  var rng = random.new(1)
+  for _ in 0..100 {
+    position = puzzle.group().sample(limit => rng.below(limit))
+    solution = puzzle.solve(position)
+    Referee.new(moves).expect_answer(solution, position, numbers(1, 50))
+    expect_no_move_twice(solution)
+    expect turns_of(solution) <= 25
+  }
+}
+
+test "pressing each of 100 squares is undone by pressing each again" {
+  set_time_limit(120s)
+  expect_each_undone_once(lights_out(10))
+}
+
+test "half of a board is put out without pressing a square twice" {
+  set_time_limit(120s)
+  puzzle = Puzzle<Int>.new(lights_out(10))
+  var rng = random.new(1)
+  for _ in 0..20 {
+    position = puzzle.group().sample(limit => rng.below(limit))
+    expect_no_move_twice(puzzle.solve_items(position, numbers(1, 100)))
+  }
+}
+
+test "switches that each turn half of the lights are undone once each" {
+  set_time_limit(120s)
+  wiring = numbers(0, 100).map(switch => numbers(0, 50).map(k => (switch + k * k) % 101))
+  expect_each_undone_once(switches(2, wiring))
+}
