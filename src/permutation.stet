@@ -317,6 +317,10 @@ pub spec fn Permutation.is_narrowed_from(self, original: Permutation<T>, items: 
   }
 }
 
+pub spec fn Permutation.commutes_with(self, other: Permutation<T>) -> Bool {
+  every item: T { other.apply(@apply(item)) == @apply(other.apply(item)) }
+}
+
 // Where the item is after `count` turns, made one at a time, and backwards if that's negative.
 pub spec fn Permutation.turned(self, count: Int, item: T) -> T {
   decreases if count < 0 { -count } else { count }

@@ -153,6 +153,8 @@ pub fn Puzzle.solve(self, position: Permutation<T>) -> Solution uses nothing {
       and every item: T { @place_after(steps, position.apply(item)) == item }
   }
 
+  claim if result is :steps(steps) and @has_commuting_moves() { names_no_move_twice(steps) }
+
   undo = position.inverse()
   prove every played: Permutation<T> {
     if (every item: T { played.apply(position.apply(item)) == item }) { played == undo }
@@ -180,6 +182,8 @@ pub fn Puzzle.solve_items(self, position: Permutation<T>, items: [T]) -> Solutio
       and is_tidy(steps)
       and every item in items { @place_after(steps, position.apply(item)) == item }
   }
+
+  claim if result is :steps(steps) and @has_commuting_moves() { names_no_move_twice(steps) }
 
   way_home = @group.way_home(position, items) else return :unsolvable
 
@@ -231,6 +235,15 @@ pub spec fn is_tidy(steps: [Step]) -> Bool {
     and (every step in steps { step.count != 0 })
     and every at in 1..steps.size { steps[at - 1].name != steps[at].name }
 }
+
+// Any two moves do the same in either order.
+pub spec fn Puzzle.has_commuting_moves(self) -> Bool {
+  every _, first in @moves {
+    every _, second in @moves { first.commutes_with(second) }
+  }
+}
+
+pub spec fn names_no_move_twice(steps: [Step]) -> Bool { steps.all_distinct(step => step.name) }
 
 // Where an item is after the steps, made a turn at a time.
 pub spec fn Puzzle.place_after(self, steps: [Step], item: T) -> T {

@@ -1,8 +1,9 @@
 // Puzzles whose moves all commute. The ticket's largest boards are in bench/puzzles.stet.
-import permgroups { Move, Puzzle, Solution, Step }
+import permgroups { Move, Permutation, Puzzle, Solution, Step }
 import random
 import ./answers { Referee, steps_of, turns_of }
 import ./famous { from_cycles, numbers }
+import ./puzzles { lettered }
 
 // Each switch turns the cycles of the lights that it's wired to.
 fn switches(colours: Size, wiring: [List<Int>]) -> List<Move<Int>> {
@@ -63,4 +64,46 @@ test "switches that each turn half of the lights are undone once each" {
   set_time_limit(120s)
   wiring = numbers(0, 100).map(switch => numbers(0, 50).map(k => (switch + k * k) % 101))
   expect_each_undone_once(switches(2, wiring))
+}
+
+type Dial = Int where 2 <= it <= 9
+type Dials = List<Dial> where 1 <= it.size <= 6
+type MoveCount = Int where 1 <= it <= 8
+
+test "however moves turn some dials, an answer names each once at most" (
+  dials: Dials,
+  count: MoveCount,
+  seed: u64,
+) {
+  set_time_limit(120s)
+  var rng = random.new(seed)
+  moves = lettered(List.filled_by(count, _ => {
+    var images = List<Int>()
+    for dial in dials {
+      start = images.size
+      turns = rng.below(dial)
+      images.append(List.filled_by(dial, at => start + (at + turns) % dial))
+    }
+
+    Permutation<Int>.from_images(images.sorted(), images)
+  }))
+
+  puzzle = Puzzle<Int>.new(moves)
+  referee = Referee.new(moves)
+  items = puzzle.group().orbits().flatten()
+
+  // Goals that are near have a search of their own.
+  for length in [3, 4, 50] {
+    position = puzzle.play(List.filled_by(length, _ => {
+      Step { name: moves[rng.below(count)].name, count: 1 }
+    }))
+
+    chosen = items.filter(_ => rng.chance(0.2))
+    for_all = puzzle.solve(position)
+    for_chosen = puzzle.solve_items(position, chosen)
+    referee.expect_answer(for_all, position, items)
+    referee.expect_answer(for_chosen, position, chosen)
+    expect_no_move_twice(for_all)
+    expect_no_move_twice(for_chosen)
+  }
 }
