@@ -1,10 +1,7 @@
 # Notes
 
 ## Open questions about the spec
-- The ticket doesn't say what narrowing does when a chosen item is sent to one that wasn't chosen, as
-  when (1 2 3) is narrowed to 1 and 2. No permutation fits its words then, and any stand-in would
-  break rule 5, 10 or 11. So the call fails with `NotClosed`. A group fails if any element would, and
-  isn't cut down to the elements that wouldn't.
+None.
 
 ## Rules that must always hold
 1. A group's size is exactly the number of elements that I'd get by listing them, however large.
@@ -22,6 +19,7 @@
    elements.
 10. What I narrow never moves an item that I didn't choose.
 11. A narrowed group has just the original's elements, narrowed, and counts each of them once.
+12. If my puzzle's moves all commute, an answer never names a move twice.
 
 ## Other rules
 - Items are ordered by their own `<`. There's no way to pass a comparison function.
@@ -36,6 +34,8 @@
   top of what its chains need, and a stabiliser or a narrowed group is a group of its own.
 - Narrowing sends each chosen item where the original does. An item may be chosen twice, or be one
   that never moves, and choosing none gives the identity, or the group that has only that.
+- Narrowing to part of a cycle or an orbit is refused. A group is never cut down to the elements that
+  stay inside.
 - The order of the chosen items makes no difference to what's narrowed, or to its samples. A refusal
   gives the position in my list of the first item that can be sent to one that I didn't choose.
 - Narrowing a group takes about as long as building one. For half of 10,000 blocks of 10, that's

@@ -121,6 +121,7 @@ A position sends each item from its home to where it is now. A `Step` is a move'
 - `:too_long` means that the goal can be reached, but the answer found has over a million turns.
 - No two neighbouring steps name the same move, and each count is the nearest to zero that does the
   job, positive in a tie. A goal that's already met gets no steps.
+- If all of the moves commute, as in Lights Out, an answer names each at most once.
 - With at most 20 moves, a goal within four turns gets a shortest answer. Others needn't be shortest.
   So for hints, keep an answer while the player follows it: asking again after each step can lead in
   a circle.
@@ -218,6 +219,7 @@ that a call finishes, how long it takes, or that it never panics.
   other goal gets steps or `:too_long`, and nothing is proved about which. Even one that's a few dozen
   turns away can get `:too_long`.
 - An answer has at most a million turns, no count of 0, and no two neighbours that name one move.
+- If all of the moves commute, an answer names none of them twice.
 - An answer reaches its goal, but that's **checked on every call**: it's played before it's returned,
   and a wrong one would panic. The search that finds it is only tested.
 

@@ -9,16 +9,17 @@ part src/puzzle
 import ./src/chain { is_below }
 import ./src/factor {
   Factor, are_apart, counts_agree, factors_of, has_identity, has_one_then_the_other, has_turns,
-  is_made_by_more, is_the_picked_part, moves_only_items_of, numbers_tell_parts_apart,
-  orbits_are_the_products, product_has, product_is_generated, stranger_is_alone,
+  inherits_commuting, is_made_by_more, is_the_picked_part, moves_only_items_of,
+  numbers_tell_parts_apart, orbits_are_the_products, product_has, product_is_generated,
+  stranger_is_alone,
 }
 import ./src/images { Point, identity }
 import ./src/natural { multiplied }
 import ./src/permutation { has_no_repeats, narrowed, repeated }
-import ./src/recipe { are_parts_of, can_make, parts_make_narrowed_elements }
+import ./src/recipe { are_parts_of, can_make, commute_with_each, parts_make_narrowed_elements }
 import ./src/solver/macro { Macro }
 import ./src/solver/solver { Solver }
-import ./src/solver/word { Word, max_turns }
+import ./src/solver/word { Word, max_turns, turns_of }
 
 pub type Natural = natural.Natural
 pub type Permutation<T: Ordered + Key + Copy + Owned> = permutation.Permutation<T>

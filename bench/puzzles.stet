@@ -1,11 +1,18 @@
 // Prepares puzzles of several sizes and solves sampled positions. It prints the times and lengths,
 // and fails if one is over its limit.
-import permgroups { Move, Permutation, Puzzle, Solution }
+import permgroups { Move, Permutation, Puzzle, Solution, Step }
 import random
 
 const time_to_prepare = 10s
+const time_for_lights_out = 4m
 
-data Limits { most_turns: Int = 1_000_000, mean_turns: Int = 1_000_000, time: Duration = 10s }
+data Limits {
+  most_turns: Int = 1_000_000,
+  mean_turns: Int = 1_000_000,
+  time: Duration = 10s,
+  names_each_once: Bool = false,
+}
+
 data Failure { puzzle: Text, problem: Text }
 
 // The middle of a sticker, in half pieces from the middle of the cube.
@@ -60,13 +67,26 @@ fn gear() -> List<Permutation<Int>> {
   [Permutation<Int>.from_cycles(cycles)]
 }
 
-fn prepare(name: Str, turns: [Permutation<Int>]) -> Puzzle<Int> {
+// Each square turns its own light, and those that are `reach` away, as the square of the distance.
+fn lights_out(side: Size, colours: Size, reach: Size) -> List<Permutation<Int>> {
+  squares = span(0, side * side)
+  squares.map(square => {
+    lights = squares.filter(other => {
+      distance = (square / side - other / side).pow(2) + (square % side - other % side).pow(2)
+      distance == 0 or distance == reach
+    })
+
+    Permutation<Int>.from_cycles(lights.map(light => span(colours * light + 1, colours)))
+  })
+}
+
+fn prepare(name: Str, turns: [Permutation<Int>], limit: Duration = time_to_prepare) -> Puzzle<Int> {
   moves = List.filled_by(turns.size, at => Move { name: "move {at}", permutation: turns[at] })
   start = Clock.monotonic()
   puzzle = Puzzle<Int>.new(moves)
   time = Clock.monotonic() - start
   Console.print("{name}: prepared in {time}")
-  if time > time_to_prepare { fail Failure { puzzle: name, problem: "slow to prepare" } }
+  if time > limit { fail Failure { puzzle: name, problem: "slow to prepare" } }
   puzzle
 }
 
@@ -82,6 +102,18 @@ fn timed(limit: Duration, solve: fn() -> Solution) -> (Solution, Duration) {
   }
 }
 
+fn checked_steps(name: Str, solution: Solution, limits: Limits) -> List<Step> {
+  :steps(steps) = solution else fail Failure { puzzle: name, problem: "{solution}" }
+  if turns_of(steps) > limits.most_turns { fail Failure { puzzle: name, problem: "long answer" } }
+  if limits.names_each_once and Set.of(steps.map(step => step.name)).size < steps.size {
+    fail Failure { puzzle: name, problem: "names a move twice" }
+  }
+
+  steps
+}
+
+fn turns_of(steps: [Step]) -> Int { steps.sum(step => step.count.abs()) }
+
 // With no items chosen, the goal is everything.
 fn measure(name: Str, puzzle: Puzzle<Int>, chosen: [Int], count: Size, limits: Limits) {
   items = if chosen.is_empty() { puzzle.group().orbits().flatten() } else { copy chosen }
@@ -93,20 +125,20 @@ fn measure(name: Str, puzzle: Puzzle<Int>, chosen: [Int], count: Size, limits: L
     })
 
     if time > limits.time { fail Failure { puzzle: name, problem: "slow to solve" } }
-    :steps(steps) = solution else fail Failure { puzzle: name, problem: "{solution}" }
+    steps = checked_steps(name, solution, limits)
     end = position.then(puzzle.play(steps))
     if items.any(item => end.apply(item) != item) {
       fail Failure { puzzle: name, problem: "wrong answer" }
     }
 
-    lengths.push(steps.sum(step => step.count.abs()))
+    lengths.push(turns_of(steps))
     total_time += time
   }
 
   most = lengths.max() else 0
   mean = lengths.sum() / count
   Console.print("  {items.size} items in {total_time / count}: {mean} turns, and at most {most}")
-  if most > limits.most_turns or lengths.sum() > limits.mean_turns * count {
+  if lengths.sum() > limits.mean_turns * count {
     fail Failure { puzzle: name, problem: "long answers" }
   }
 }
@@ -147,7 +179,26 @@ fn check_long_words() {
   }
 }
 
+fn check_lights_out() {
+  limits = Limits { most_turns: 225, names_each_once: true }
+  name = "Lights Out, on a 15 x 15 knight's board with three colours"
+  knights = prepare(name, lights_out(15, 3, 5), time_for_lights_out)
+  measure(name, knights, [], 100, limits)
+  all_pressed = knights.play(span(0, 225).map(at => Step { name: "move {at}", count: 1 }))
+  _ = checked_steps(name, knights.solve(all_pressed), limits)
+
+  other_name = "Lights Out, on a 16 x 16 board with seven colours"
+  ordinary = prepare(other_name, lights_out(16, 7, 1), time_for_lights_out)
+  measure(other_name, ordinary, [], 5, Limits { ..limits, most_turns: 768 })
+}
+
 fn main() {
+  // These take longer than all the rest, so they have a script of their own.
+  if Env.args().any(arg => arg == "lights-out") {
+    check_lights_out()
+    return
+  }
+
   check_rubiks_cube()
   check("4 x 4 x 4 cube", cube(4), 100, Limits { most_turns: 1000 })
   check("30 items, by a cut and a swap", cut_and_swap(1, 30), 100, Limits { most_turns: 2000 })

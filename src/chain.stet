@@ -10,8 +10,8 @@ part lemmas/chain, lemmas/ceiling, lemmas/numbering
 import ./ceiling { factor_left, has_only_even_generators, is_at_ceiling }
 import ./generated { Generated, fixes_all }
 import ./images {
-  Images, Point, blend, first_moved, identity, inverse_of, max_degree, permutes, product, regroup,
-  unmoved, unmoved_changes_nothing,
+  Images, Point, blend, commute, first_moved, identity, inverse_of, max_degree, permutes, product,
+  regroup, unmoved, unmoved_changes_nothing,
 }
 import ./level { Level, goes_home }
 import ./parity { is_even }
@@ -41,6 +41,13 @@ pub fn Chain.generators(self) -> List<Images> {
   claim every generator in result { permutes(generator, @degree) }
 
   if @levels.first() is some(top) { top.generator_images() } else { [] }
+}
+
+pub fn Chain.is_abelian(self) -> Bool {
+  claim result == @group().is_abelian()
+
+  generators = @generators()
+  generators.all(first => generators.all(second => commute(first, second)))
 }
 
 // Returns a chain for the subgroup that fixes each of these points.

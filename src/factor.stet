@@ -10,7 +10,9 @@ import ./images { Images, Point, as_point, max_degree, permutes, product, unmove
 import ./orbit { longest_route_for, single_step_budget }
 import ./partition { is_orbit, orbits_of }
 import ./permutation { Permutation, has_no_repeats, rearrangement }
-import ./recipe { Recipe, can_make, image_after, one_then_the_other }
+import ./recipe {
+  Recipe, can_make, commute_with_each, image_after, one_then_the_other, steps_commute,
+}
 
 // The items are in order, and the chain's points are their positions.
 pub type Factor<T: Ordered + Key + Copy + Owned> { pub readonly items: List<T>, chain: Chain }
@@ -141,6 +143,12 @@ pub fn Factor.generators(self) -> List<Permutation<T>> {
   generators = numbered.map(images => @permutation_of(images))
   proof is_generated(self, generators, numbered)
   generators
+}
+
+pub fn Factor.is_abelian(self) -> Bool {
+  claim result == @has_commuting_elements()
+
+  @chain.is_abelian()
 }
 
 pub fn Factor.has_item(self, item: T) -> Bool {
@@ -378,6 +386,8 @@ pub spec fn Factor.has_orbit(self, orbit: [T]) -> Bool {
     @items.has(start) and every end: T { orbit.has(end) == @sends(start, end) }
   }
 }
+
+pub spec fn Factor.has_commuting_elements(self) -> Bool { @chain.group().is_abelian() }
 
 pub spec fn Factor.limits(self) -> [Size] { @chain.limits() }
 

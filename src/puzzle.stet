@@ -28,9 +28,11 @@ pub type Puzzle<T: Ordered + Key + Copy + Owned> {
   group: Group<T>,
   // There's one for each of the group's factors.
   solvers: List<Solver>,
+  moves_commute: Bool,
 }
   claim has_no_repeats(@names)
   claim every _, move in @moves { @group.has_element(move) }
+  claim @moves_commute or not all_commute(@moves)
 
 // This does the slow work, so keep the puzzle.
 pub fn Puzzle.new(moves: [Move<T>]) -> Puzzle<T> fails RepeatedName uses nothing {
@@ -68,12 +70,26 @@ pub fn Puzzle.new(moves: [Move<T>]) -> Puzzle<T> fails RepeatedName uses nothing
     prove recipe.Recipe<T> { steps: [generator] }.makes(generators, generator)
   }
 
-  solvers = solvers_for(group.factors, generators)
-  Puzzle { moves: by_name, names: moves.map(move => move.name), group, solvers }
+  prove if all_commute(by_name) { commute_with_each(generators, generators) }
+  prove every factor in group.factors {
+    if commute_with_each(generators, generators) { factor.has_commuting_elements() }
+  } by {
+    inherits_commuting(factor, generators)
+  }
+
+  are_abelian = group.factors.map(factor => factor.is_abelian())
+  Puzzle {
+    moves: by_name,
+    names: moves.map(move => move.name),
+    solvers: solvers_for(group.factors, are_abelian, generators),
+    moves_commute: not are_abelian.has(false),
+    group,
+  }
 }
 
 fn solvers_for<T: Ordered + Key + Copy + Owned>(
   factors: [Factor<T>],
+  are_abelian: [Bool],
   moves: [Permutation<T>],
 ) -> List<Solver> {
   var factor_with = Map<T, Size>()
@@ -86,7 +102,7 @@ fn solvers_for<T: Ordered + Key + Copy + Owned>(
     moved = move.moved_items()
     item = moved.first() else continue
     at = factor_with.get(item) else panic("each item that moves is in a factor")
-    macros[at].push(Macro.of_move(number, factors[at].images_for(move)))
+    macros[at].push(Macro.of_move(number, factors[at].images_for(move), are_abelian[at]))
   }
 
   List.filled_by(factors.size, at => {
@@ -204,6 +220,7 @@ fn Puzzle.steps_for(
   homes_in: fn(Factor<T>) -> List<Point>,
 ) -> List<Step>? {
   claim if result is some(steps) { is_tidy(steps) }
+  claim if result is some(steps) and @moves_commute { names_no_move_twice(steps) }
 
   var word = Word.empty()
   for at, factor in @group.factors {
@@ -211,6 +228,9 @@ fn Puzzle.steps_for(
     if word.turns > max_turns { return none }
   }
 
+  // A plan's words are gathered already, but one for a goal that's near needn't be.
+  if @moves_commute { word = word.gathered() }
+  prove word.turns == turns_of(word.runs) and word.turns <= max_turns
   word.runs.map(run => Step { name: @names[run.move], count: run.count })
 }
 
@@ -237,9 +257,11 @@ pub spec fn is_tidy(steps: [Step]) -> Bool {
 }
 
 // Any two moves do the same in either order.
-pub spec fn Puzzle.has_commuting_moves(self) -> Bool {
-  every _, first in @moves {
-    every _, second in @moves { first.commutes_with(second) }
+pub spec fn Puzzle.has_commuting_moves(self) -> Bool { all_commute(@moves) }
+
+spec fn all_commute<T: Ordered + Key + Copy + Owned>(moves: Map<Text, Permutation<T>>) -> Bool {
+  every _, first in moves {
+    every _, second in moves { first.commutes_with(second) }
   }
 }
 

@@ -63,3 +63,40 @@ pub proof fn can_make_product<T: Ordered + Key + Copy + Owned>(
     }
   }
 }
+
+// Each of the first does the same before or after each of the second.
+pub spec fn commute_with_each<T: Ordered + Key + Copy + Owned>(
+  first: [Permutation<T>],
+  second: [Permutation<T>],
+) -> Bool {
+  every one in first {
+    every other in second { one.commutes_with(other) }
+  }
+}
+
+pub proof fn steps_commute<T: Ordered + Key + Copy + Owned>(
+  first: [Permutation<T>],
+  second: [Permutation<T>],
+  item: T,
+) {
+  require commute_with_each(first, second)
+  claim image_after(second, image_after(first, item))
+    == image_after(first, image_after(second, item))
+
+  if first.last() is some(last) {
+    start = first[..first.size - 1]
+    steps_commute(start, second, item)
+    commutes_with_steps(last, second, image_after(start, item))
+  }
+}
+
+proof fn commutes_with_steps<T: Ordered + Key + Copy + Owned>(
+  one: Permutation<T>,
+  steps: [Permutation<T>],
+  item: T,
+) {
+  require every step in steps { one.commutes_with(step) }
+  claim image_after(steps, one.apply(item)) == one.apply(image_after(steps, item))
+
+  if steps.size > 0 { commutes_with_steps(one, steps[..steps.size - 1], item) }
+}

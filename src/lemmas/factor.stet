@@ -164,3 +164,49 @@ proof fn lets_nothing_in<T: Ordered + Key + Copy + Owned>(
   numbered = images_of(factor.items, element)
   images.inverse_undoes(numbered, factor.items.size)
 }
+
+pub proof fn inherits_commuting<T: Ordered + Key + Copy + Owned>(
+  factor: Factor<T>,
+  generators: [Permutation<T>],
+) {
+  require factor.is_made_by(generators), commute_with_each(generators, generators)
+  claim factor.has_commuting_elements()
+
+  group = factor.chain.group()
+  prove every first in group.generators {
+    every second in group.generators { product(first, second) == product(second, first) }
+  } by {
+    generated.has_generator(group, first)
+    generated.has_generator(group, second)
+    made_images_commute(generators, factor.items, first, second)
+  }
+}
+
+proof fn made_images_commute<T: Ordered + Key + Copy + Owned>(
+  generators: [Permutation<T>],
+  items: [T],
+  first: [Point],
+  second: [Point],
+) {
+  require is_rising(items), commute_with_each(generators, generators)
+  require has_recipe(generators, items, first), has_recipe(generators, items, second)
+  require permutes(first, items.size), permutes(second, items.size)
+  claim product(first, second) == product(second, first)
+
+  prove every one: Recipe<T> {
+    every other: Recipe<T> {
+      if one.uses_only(generators)
+          and other.uses_only(generators)
+          and is_recipe_for(one.steps, items, first)
+          and is_recipe_for(other.steps, items, second) {
+        product(first, second) == product(second, first)
+      }
+    }
+  } by {
+    prove every at, item in items { second[first[at]] == first[second[at]] } by {
+      steps_commute(one.steps, other.steps, item)
+      prove items[second[first[at]]] == image_after(other.steps, image_after(one.steps, item))
+      prove items[first[second[at]]] == image_after(one.steps, image_after(other.steps, item))
+    }
+  }
+}

@@ -57,6 +57,40 @@ pub fn Word.append(edit self, next: Word) {
   if @runs.size > max_turns or @turns > max_counted_turns { self = Word.too_long() }
 }
 
+// Returns a word with one run for each move, which makes the same permutation if they all commute.
+pub fn Word.gathered(self) -> Word {
+  claim result.runs.all_distinct(run => run.move) and result.turns <= @turns
+
+  if @turns > max_counted_turns { return Word.too_long() }
+  var sorted = copy @runs, runs = List<Run>()
+  sorted.sort_by_int(run => run.move)
+  for at, run in sorted {
+    invariant every kept in runs {
+      kept.count != 0 and -kept.order < 2 * kept.count <= kept.order
+    }
+
+    invariant every later in 0..runs.size {
+      every earlier in 0..later { runs[earlier].move < runs[later].move }
+    }
+
+    invariant every kept in runs {
+      every left in sorted[at..] { kept.move <= left.move }
+    }
+
+    invariant turns_of(runs) <= turns_of(sorted[..at])
+
+    var count = run.count
+    if runs.last() is some(last) and last.move == run.move {
+      count = nearest_to_zero(last.count + count, run.order)
+      _ = runs.pop()
+    }
+
+    if count != 0 { runs.push(Run { ..run, count }) }
+  }
+
+  Word { runs, turns: runs.sum(run => run.count.abs()) }
+}
+
 // A tie goes to the positive count.
 fn nearest_to_zero(count: Int, order: Int) -> Int {
   require order > 0

@@ -79,3 +79,14 @@ test "turns of one move can pass a million and still cancel, and never overflow"
   for _ in 0..40 { word.append(word) }
   expect word == Word.too_long()
 }
+
+test "a gathered word turns each move as far in one run" (turns: Turns) {
+  word = word_of(turns).gathered()
+  for move in 0..4 {
+    total = turns.sum(((other, is_backward)) => Int(other == move) * (1 - 2 * Int(is_backward)))
+    counts = word.runs.filter(run => run.move == move).map(run => run.count)
+    expect counts.size <= 1 and (counts.sum() - total) % (move + 1) == 0
+  }
+
+  expect Word.too_long().gathered() == Word.too_long()
+}
