@@ -4,6 +4,7 @@ import permgroups { Move, Permutation, Puzzle, Solution, Step }
 import random
 
 const time_to_prepare = 10s
+const time_for_rings = 30s
 const time_for_lights_out = 4m
 
 data Limits {
@@ -78,6 +79,17 @@ fn lights_out(side: Size, colours: Size, reach: Size) -> List<Permutation<Int>> 
 
     Permutation<Int>.from_cycles(lights.map(light => span(colours * light + 1, colours)))
   })
+}
+
+// Two rings meet at bead 1, and again `gap` beads further along each.
+data Ring { beads: Size, gap: Size }
+
+fn rings(first: Ring, second: Ring) -> List<Permutation<Int>> {
+  own = span(first.beads + 1, second.beads - 2)
+  [
+    cycle(span(1, first.beads)),
+    cycle([1] + own[..second.gap - 1] + [first.gap + 1] + own[second.gap - 1..]),
+  ]
 }
 
 fn prepare(name: Str, turns: [Permutation<Int>], limit: Duration = time_to_prepare) -> Puzzle<Int> {
@@ -192,12 +204,35 @@ fn check_lights_out() {
   measure(other_name, ordinary, [], 5, Limits { ..limits, most_turns: 768 })
 }
 
-fn main() {
-  // These take longer than all the rest, so they have a script of their own.
-  if Env.args().any(arg => arg == "lights-out") {
-    check_lights_out()
-    return
+fn check_rings(first: Ring, second: Ring, most_turns: Int) {
+  name = "{first} and {second}"
+  measure(name, prepare(name, rings(first, second), time_for_rings), [], 20, Limits { most_turns })
+}
+
+fn check_crossing_rings() {
+  name = "rings of 60"
+  sixty = Ring { beads: 60, gap: 5 }
+  puzzle = prepare(name, rings(sixty, sixty), time_for_rings)
+  limits = Limits { most_turns: 50_000 }
+  half_turns = puzzle.play([Step { name: "move 0", count: 30 }, Step { name: "move 1", count: 30 }])
+  for position in [half_turns, cycle([2, 3])] {
+    _ = checked_steps(name, puzzle.solve(position), limits)
   }
+
+  measure(name, puzzle, [], 20, limits)
+
+  check_rings(sixty, Ring { beads: 60, gap: 7 }, 50_000)
+  for ring in [Ring { beads: 80, gap: 5 }, Ring { beads: 100, gap: 9 }] {
+    check_rings(ring, ring, 100_000)
+  }
+}
+
+// The slowest puzzles are asked for by name, so that their scripts can run side by side.
+fn main() {
+  args = Env.args()
+  if args.any(arg => arg == "lights-out") { check_lights_out() }
+  if args.any(arg => arg == "rings") { check_crossing_rings() }
+  if not args.is_empty() { return }
 
   check_rubiks_cube()
   check("4 x 4 x 4 cube", cube(4), 100, Limits { most_turns: 1000 })
