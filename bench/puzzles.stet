@@ -227,11 +227,31 @@ fn check_crossing_rings() {
   }
 }
 
+// Whether a plan loses hold of some beads depends on their numbers and order, so those are drawn.
+fn check_drawn_rings() {
+  var rng = random.new(1)
+  for _ in 0..10 {
+    pair = List.filled_by(2, _ => {
+      beads = rng.between(50, 80)
+      Ring { beads, gap: rng.between(1, beads - 1) }
+    })
+
+    beads = span(1, pair[0].beads + pair[1].beads - 2)
+    var labels = copy beads
+    rng.shuffle(edit labels)
+    relabel = Permutation<Int>.from_images(beads, labels)
+    turns = rings(pair[0], pair[1]).map(turn => relabel.inverse().then(turn).then(relabel))
+    name = "{pair}, relabelled"
+    measure(name, prepare(name, turns, time_for_rings), [], 5, Limits { most_turns: 200_000 })
+  }
+}
+
 // The slowest puzzles are asked for by name, so that their scripts can run side by side.
 fn main() {
   args = Env.args()
   if args.any(arg => arg == "lights-out") { check_lights_out() }
   if args.any(arg => arg == "rings") { check_crossing_rings() }
+  if args.any(arg => arg == "drawn-rings") { check_drawn_rings() }
   if not args.is_empty() { return }
 
   check_rubiks_cube()

@@ -3,4 +3,4 @@
 set -eu
 
 stet build bench/puzzles.stet -o tmp/rings
-timeout 300 tmp/rings rings
+timeout 300 tmp/rings rings drawn-rings
