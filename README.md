@@ -128,7 +128,7 @@ A position sends each item from its home to where it is now. A `Step` is a move'
 - The same moves in the same order, with the same position and goal, always give the same answer.
 
 These are for sampled positions, on one core of a server. To measure some of them yourself, run
-`sh test/puzzles.sh`.
+`sh test/puzzles.sh`, `sh test/rings.sh` or `sh test/lights_out.sh`.
 
 | Puzzle | Preparing | Solving | Mean turns | Most turns |
 |-|-|-|-|-|
@@ -143,10 +143,18 @@ These are for sampled positions, on one core of a server. To measure some of the
 | A 20 x 20 board | 25 s | 28 ms | 6,316 | 6,423 |
 | The same, for its top row | | 1.3 s | 201 | 215 |
 | 50 items, by two random shuffles | 0.5 s | 0.1 s | 10,853 | 12,040 |
+| Two rings of 60 beads that cross twice | 1.3 s | 14 ms | 7,555 | 9,398 |
+| Two rings of 100 beads that cross twice | 3 s | 70 ms | 22,753 | 28,780 |
+| Lights Out, 15 x 15 with three colours and a knight's moves | 6 s | 3 ms | 147 | 164 |
+| Lights Out, 16 x 16 with seven colours | 33 s | 10 ms | 424 | 444 |
 
-Answers are short when some short run of moves disturbs only a few items, as on most real puzzles.
-Where none is found, they're soon too long. Two copies of 40 items that go through the same two
-random shuffles are like that, and with 100 items in each, preparing takes 40 s and 1.4 GB.
+If the moves all commute, an answer has at most half a full circle of each. So it's never too long
+unless those add up to over a million turns, as on a gear with a cycle of each prime length below 100.
+
+For any other puzzle, no length is promised, so try yours on a few samples. It helps if some short run
+of moves disturbs only a few items, but that isn't always enough: two crossing rings of 200 beads can
+be too long. Without such a run, answers are soon too long. Two copies of 40 items that go through the
+same two random shuffles are like that, and with 100 items in each, preparing takes 40 s and 1.4 GB.
 
 ## Speed of groups
 These times are from one core of a server. To measure your own, run
@@ -245,7 +253,8 @@ src/recipe.stet defines what generators can make. The lemmas are in src/lemmas/.
   shortest answers, the empty one for a goal that's met, and counts being nearest to zero, are compared
   with a listing for generated puzzles on 6 items, and with the cases in tests/solving.tests.
 - **How long answers are, how fast they come, and that they repeat.** The polynomial bound is argued
-  in src/solver/plan.stet and word.stet. test/puzzles.sh holds large puzzles to the limits in NOTES.md.
+  in src/solver/plan.stet and word.stet. test/puzzles.sh, rings.sh and lights_out.sh hold large puzzles
+  to the limits in NOTES.md.
 - Printing, which mistake `NotAPermutation` names, the order in which cycles, items and orbits are
   listed, and that no orbit is listed twice.
 

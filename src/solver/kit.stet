@@ -35,12 +35,12 @@ pub fn draft_stages(
 }
 
 // Each point has its own share, or the easiest kind of piece would crowd out the others.
-fn best_of(degree: Size, macros: [Frozen<Macro>], share: Size) -> List<Frozen<Macro>> {
+pub fn best_of(degree: Size, macros: [Frozen<Macro>], share: Size) -> List<Frozen<Macro>> {
   costs = macros.map(macro => cost_of(macro))
   var kit = List<Frozen<Macro>>(), seen = Set<Images>(), movers = List.filled(degree, 0)
   for at in List.filled_by(macros.size, at => at).sorted_by(at => costs[at]) {
     macro = macros[at]
-    moved = moved_points(macro)
+    moved = macro.moved_points()
     if moved.all(point => movers[point] >= share) or seen.has(macro.images) { continue }
     for point in moved { movers[point] += 1 }
     seen.extend([macro.images, inverse(macro.images)])
@@ -53,7 +53,7 @@ fn best_of(degree: Size, macros: [Frozen<Macro>], share: Size) -> List<Frozen<Ma
 // A macro is good if it's short and moves few points, since then it lasts for many stages. A higher
 // power of the points lengthens a cube's answers, and a lower one loses what `small_powers` finds.
 fn cost_of(macro: Macro) -> F64 {
-  points = F64(moved_points(macro).size)
+  points = F64(macro.moved_points().size)
   F64(macro.word.turns) * points * points.sqrt()
 }
 
@@ -62,20 +62,11 @@ fn least_needed(degree: Size, kit: [Frozen<Macro>], points: [Point]) -> Point? {
   var needs = List.filled(degree, 0.0)
   for macro in kit {
     worth = 1.0 / F64(macro.word.turns).powi(2)
-    for point in moved_points(macro) { needs[point] += worth }
+    for point in macro.moved_points() { needs[point] += worth }
   }
 
   moving = points.filter(point => needs[point] > 0.0)
   moving.min_by(point => needs[point])
-}
-
-fn moved_points(macro: Macro) -> List<Point> {
-  var moved = List<Point>()
-  for point, image in macro.images {
-    if image != point { moved.push(Point(point)) }
-  }
-
-  moved
 }
 
 // A Schreier generator that hasn't been made yet: out to a point, a macro of the kit, and home.

@@ -17,6 +17,15 @@ pub fn Macro.inverse(self) -> Macro {
   Macro { images: inverse(@images), word: @word.inverse(), commutes: @commutes }
 }
 
+pub fn Macro.moved_points(self) -> List<Point> {
+  var moved = List<Point>()
+  for point, image in @images {
+    if image != point { moved.push(Point(point)) }
+  }
+
+  moved
+}
+
 // Goes on to apply `next` a number of times. The images are squared, so a long cycle is cheap.
 pub fn Macro.follow_with(edit self, next: Macro, times: Size = 1) {
   @commutes = next.commutes

@@ -4,17 +4,22 @@
 // It's a stabiliser chain, but not a Chain. A Chain is built from long products, which makes it
 // quick to build, and would make answers astronomically long.
 
-import ../images { Point, first_moved, identity }
+import ../images { Point, first_moved, identity, inverse }
 import ../natural { Natural, product_of }
 import ./kit { draft_stages }
 import ./macro { Macro }
 import ./powers { small_powers }
 import ./stage { Stage }
+import ./triples { Triples }
 import ./word { Word }
 
 // A larger kit than this takes longer to prepare, and hardly shortens the answers.
 const max_effort = 100
 const max_effort_while_solving = 15
+
+// A draft whose ways can't add up to this many turns is left as it is. Its ways often cancel each
+// other, as those of a cut and a swap do, so shorter ones would make longer answers.
+const long_answer = 200_000.0
 
 pub type Plan { stages: List<Stage> = [] }
 
@@ -25,6 +30,7 @@ pub fn Plan.new(degree: Size, moves: [Macro], size: Natural) -> Plan {
     stages: draft_stages(degree, macros, identity(degree), min(degree, max_effort)),
   }
 
+  if plan.needs_mending(size) { plan.mend(degree, moves) }
   plan.complete(moves, size)
   plan
 }
@@ -45,6 +51,50 @@ pub fn Plan.follow(self, edit macro: Macro) -> Size {
   }
 
   @stages.size
+}
+
+// A kit can lose hold of some points, so that a stage has a long way home from them, or none. A
+// draft that has half of the positions lacks only one macro, which does no harm.
+fn Plan.needs_mending(self, size: Natural) -> Bool {
+  @size().times(Natural.of(2)).is_less_than(size)
+    or @stages.sum(stage => stage.most_turns()) > long_answer
+}
+
+// Gives each stage a cycle of three for any point that has no way home as short. `complete` would
+// fill the gaps too, but with words that are made from each other, and soon grow too long.
+fn Plan.mend(edit self, degree: Size, moves: [Macro]) {
+  triples = Triples.new(degree, moves, @stages.flat_map(stage => stage.macros())) else return
+
+  // The points that the draft never got to come last.
+  drafted = Set.of(@stages.map(stage => stage.base))
+  bases = drafted.keys() + identity(degree).filter(point => not drafted.has(point))
+  depths = inverse(bases)
+
+  var found = List.filled(degree, List<Frozen<Macro>>()), mended = Set<(Point, Point)>()
+  for triple in triples.all {
+    // A cycle has to leave the earlier bases alone, so it's for the first stage whose base it
+    // moves.
+    [a, b, c] = triple.points
+    depth = min(depths[a], min(depths[b], depths[c]))
+    turns = triples.turns_for(triple)
+    is_needless = triple.points.all(point => {
+      (@stages.get(depth) is some(stage) and stage.is_within(point, turns))
+        or mended.has((depth, point))
+    })
+
+    if is_needless { continue }
+    mended.extend([(depth, a), (depth, b), (depth, c)])
+    found[depth].push(Frozen.of(triples.macro_for(triple)))
+  }
+
+  for depth, macros in found {
+    if macros.is_empty() { continue }
+    if depth < drafted.size {
+      @stages[depth].widen(macros)
+    } else {
+      @stages.push(Stage.new(degree, bases[depth], macros))
+    }
+  }
 }
 
 // A draft is often complete already, and seldom lacks more than a few macros.
@@ -88,8 +138,7 @@ fn Plan.learn(edit self, take macro: Macro) -> Bool {
   if depth == @stages.size {
     @stages.push(Stage.new(degree, moved, [Frozen.of(macro)]))
   } else {
-    @stages[depth] =
-      Stage.new(degree, @stages[depth].base, @stages[depth].macros() + [Frozen.of(macro)])
+    @stages[depth].widen([Frozen.of(macro)])
   }
 
   true

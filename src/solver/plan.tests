@@ -49,3 +49,17 @@ test "a stage takes the shorter way around a ring" {
 
   expect counts == [-1, -2, -3, -4, 4, 3, 2, 1]
 }
+
+test "a draft that has lost most of its points is mended, and still solves what it's given" {
+  moves: List<Listed> = [[1, 2, 0, 3, 4, 5], [0, 2, 3, 4, 5, 1]]
+  macros = macros_of(moves)
+  var plan = Plan { stages: [Stage.new(small_degree, 0, [Frozen.of(macros[0])])] }
+  expect plan.needs_mending(Natural.of(360))
+  plan.mend(small_degree, macros)
+  expect plan.stages.map(stage => stage.points.size) == [6, 5, 4, 3]
+  for position in elements(small_degree, moves) {
+    var macro = Macro.starting_at(position)
+    _ = plan.follow(edit macro)
+    expect played(position, moves, macro.word) == unmoved(small_degree)
+  }
+}

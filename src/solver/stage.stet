@@ -48,11 +48,24 @@ pub fn Stage.new(degree: Size, base: Point, macros: [Frozen<Macro>]) -> Stage {
   stage
 }
 
+// Finds the ways again, with these macros too.
+pub fn Stage.widen(edit self, more: [Frozen<Macro>]) {
+  self = Stage.new(@links.size, @base, @macros() + more)
+}
+
 fn is_nearer(a: (F64, Point), b: (F64, Point)) -> Bool { a.0 < b.0 }
 
 pub fn Stage.has(self, point: Point) -> Bool { @links[point] is not none }
 
 pub fn Stage.turns_from(self, point: Point) -> F64 { @link_from(point).turns }
+
+// The points are in order of their turns.
+pub fn Stage.most_turns(self) -> F64 { @turns_from(@points[@points.size - 1]) }
+
+// Whether it has a way home from the point that takes at most this many turns.
+pub fn Stage.is_within(self, point: Point, turns: F64) -> Bool {
+  @links[point] is some(link) and link.turns <= turns
+}
 
 // Whether one of the two points starts for home by this macro's hop between them.
 pub fn Stage.goes_by(self, macro: Size, point: Point, image: Point) -> Bool {

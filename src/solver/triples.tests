@@ -1,0 +1,38 @@
+import ../listing { Listed, SmallGenerators, elements, from_swaps, small_degree, unmoved }
+
+fn played(moves: [Listed], macro: Macro) -> Listed {
+  var images = unmoved(small_degree)
+  for run in macro.word.runs {
+    for _ in 0..run.count.floor_mod(run.order) {
+      images = images.map(image => moves[run.move][image])
+    }
+  }
+
+  images
+}
+
+fn triples_of(moves: [Listed]) -> Triples? {
+  macros = List.filled_by(moves.size, move => Macro.of_move(move, moves[move]))
+  Triples.new(small_degree, macros, macros.map(macro => Frozen.of(macro)))
+}
+
+test "each triple's word cycles just its points, in no more turns than it says" (
+  swaps: SmallGenerators,
+) {
+  moves = swaps.map(from_swaps) + [from_swaps([(0, 1), (1, 2)])]
+  triples = triples_of(moves) else panic("the last move is a cycle of three")
+  for triple in triples.all {
+    macro = triples.macro_for(triple)
+    expect macro.moved_points() == triple.points[..] and played(moves, macro) == macro.images
+    expect F64(macro.word.turns) <= triples.turns_for(triple)
+  }
+
+  places = elements(small_degree, moves)
+    .map(element => triples.all[0].points.map(point => element[point]).sorted())
+  expect triples.all.size == Set.of(places).size
+}
+
+test "two moves that share one point make a cycle of three, and two that share more needn't" {
+  expect triples_of([[1, 2, 3, 0, 4, 5], [0, 1, 2, 4, 3, 5]])?.cycle.word.turns == 4
+  expect triples_of([[1, 2, 3, 0, 4, 5], [2, 1, 0, 3, 4, 5]]) is none
+}
