@@ -1,0 +1,37 @@
+// Builds every order of some items from far more generators than that needs, and fails if an answer
+// is wrong or slow.
+import permgroups { Group, Natural, Permutation }
+
+const time_to_build = 30s
+
+data Failure { group: Text, problem: Text }
+
+fn span(start: Int, count: Size) -> List<Int> { List.filled_by(count, at => start + at) }
+
+fn cycle(items: [Int]) -> Permutation<Int> { Permutation<Int>.from_cycles([items]) }
+
+fn built(name: Str, generators: [Permutation<Int>], size_factors: [Int]) -> Group<Int> {
+  start = Clock.monotonic()
+  group = Group<Int>.new(generators)
+  time = Clock.monotonic() - start
+  Console.print("{name}: built in {time}")
+  if time > time_to_build { fail Failure { group: name, problem: "slow to build" } }
+
+  var size = Natural.of(1)
+  for factor in size_factors { size = size.times(Natural.of(factor)) }
+  if group.size() != size { fail Failure { group: name, problem: "wrong size" } }
+  group
+}
+
+fn check_all_swaps() {
+  items = span(1, 700)
+  swaps = items.flat_map(first => items[first..].map(second => cycle([first, second])))
+  name = "all swaps of 700 items"
+  if not built(name, swaps, items).has(cycle(items))
+      or built("{name}, and a pair", swaps + [cycle([701, 702])], items + [2])
+        .has(cycle([700, 701])) {
+    fail Failure { group: name, problem: "wrong members" }
+  }
+}
+
+fn main() { check_all_swaps() }
