@@ -32,6 +32,7 @@ None.
   items are, unless it says `must not panic`.
 - A group spends at most about 250 MB on making itself faster, however many blocks it has. That's on
   top of what its chains need, and a stabiliser or a narrowed group is a group of its own.
+- Every order of 700 items is built within 30 seconds, even from all of its swaps.
 - Narrowing sends each chosen item where the original does. An item may be chosen twice, or be one
   that never moves, and choosing none gives the identity, or the group that has only that.
 - Narrowing to part of a cycle or an orbit is refused. A group is never cut down to the elements that

@@ -164,13 +164,18 @@ These times are from one core of a server. To measure your own, run
 |-|-|-|
 | Every order of 500 items | 0.6 s | 0.5 ms |
 | Every order of 1,000 items | 6 s | 5 ms |
+| Every order of 700 items, from all 244,650 of its swaps | 6 s | |
 | Every order within each of 10,000 blocks of 10 | 0.2 s | 16 ms |
 | 20 blocks of 10 that can also trade places | 0.8 s | 0.03 ms |
 | The rotations of a million items, or the shifts of a 1,000 by 1,000 grid | 0.6 s | 150 ms |
 
 Generators that share no items, directly or through others, get separate chains, so the costs of
 fixed blocks just add up. Fifty blocks of 500 take 20 s and 1.6 GB. `size` takes seconds once it has
-hundreds of thousands of digits.
+hundreds of thousands of digits. While a chain is built, each of its generators takes about 10 bytes
+for each of its items, which comes to 1.7 GB for all those swaps.
+
+**One needless generator can make a quick design slow,** if it links parts that were separate. 500
+separate pairs build in 1 ms, and in three minutes once a generator that swaps them all is added.
 
 Narrowing builds a new group from the original's generators. Half of those 10,000 blocks take about as
 long as building them all, and a group that was slow to build can be as slow to narrow.
@@ -245,7 +250,8 @@ src/recipe.stet defines what generators can make. The lemmas are in src/lemmas/.
 - **Speed and memory.** The polynomial bound on building is argued in src/chain.stet. Tests count
   the generators that a chain keeps and tries, and the memory that blocks take, at drawn sizes. They
   check that unlinked generators get separate chains. test/large.sh holds some large groups to loose
-  limits, and narrowing half of 10,000 blocks to 10 seconds.
+  limits, and narrowing half of 10,000 blocks to 10 seconds. test/many_generators.sh holds all the
+  swaps of 700 items to 30 seconds.
 - **That samples repeat,** within a run and from one run to the next, and that a narrowed group's
   don't depend on the order of the chosen items. The compiler also checks that `new`, `stabiliser`,
   a group's `narrowed_to` and `sample` use no clock or random numbers of their own.

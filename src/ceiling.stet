@@ -50,7 +50,20 @@ pub fn Ceiling.is_reached_by(self, orbit_lengths: [Size]) -> Bool {
   }
 
   // An abelian group that has one orbit has just one element for each of its points.
-  if @is_abelian and orbit_lengths.first() == @moved_count { return true }
+  (@is_abelian and orbit_lengths.first() == @moved_count) or @is_filled_by(orbit_lengths)
+}
+
+// Whether a chain that has these orbits must have every permutation that `covers` accepts.
+pub fn Ceiling.is_filled_by(self, orbit_lengths: [Size]) -> Bool {
+  claim every group: Generated {
+    if result and @describes(group) { has_every_order(group, orbit_lengths) }
+  }
+
+  prove every group: Generated {
+    if @describes(group) { group.moved_points().size == @moved_count }
+  } by {
+    counts_moved_points(group, @is_moved)
+  }
 
   // No group on m points is larger than m!, or half of that if its elements are all even.
   var next_factor: Int = @moved_count
@@ -62,6 +75,20 @@ pub fn Ceiling.is_reached_by(self, orbit_lengths: [Size]) -> Bool {
   }
 
   next_factor <= if @has_odd_element { 1 } else { 2 }
+}
+
+// Whether the permutation moves only points that the group does, and is even if the group is.
+internal fn Ceiling.covers(self, images: [Point]) -> Bool {
+  proved require permutes(images, @is_moved.size)
+  claim every group: Generated {
+    if result and @describes(group) {
+      (every point, image in images { image == point or not group.fixes(point) })
+        and (is_even(images) or not has_only_even_generators(group))
+    }
+  }
+
+  (every point, image in images { image == point or @is_moved[point] })
+    and (@has_odd_element or not is_odd(images))
 }
 
 // What it says of this group's generators is true.
@@ -76,15 +103,20 @@ pub spec fn Ceiling.describes(self, group: Generated) -> Bool {
   @is_moved.size == group.degree
     and (every point, is_moved in @is_moved { is_moved != group.fixes(point) })
     and @moved_count == @is_moved.count(is_moved => is_moved)
-    and (@has_odd_element or has_only_even_generators(group))
+    and @has_odd_element != has_only_even_generators(group)
     and (not @is_abelian or group.is_abelian())
 }
 
 // The proofs about chains show that a level with these orbits has nothing left to find.
 pub spec fn is_at_ceiling(group: Generated, orbit_lengths: [Size]) -> Bool {
-  moved = group.moved_points().size
-  (group.is_abelian() and orbit_lengths.first() == moved)
-    or factor_left(moved, orbit_lengths) <= if has_only_even_generators(group) { 2 } else { 1 }
+  (group.is_abelian() and orbit_lengths.first() == group.moved_points().size)
+    or has_every_order(group, orbit_lengths)
+}
+
+// These orbits are enough for every order of the points that move, or for every even one.
+pub spec fn has_every_order(group: Generated, orbit_lengths: [Size]) -> Bool {
+  factor_left(group.moved_points().size, orbit_lengths)
+    <= if has_only_even_generators(group) { 2 } else { 1 }
 }
 
 pub spec fn has_only_even_generators(group: Generated) -> Bool {

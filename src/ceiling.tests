@@ -22,3 +22,10 @@ test "an abelian group reaches it with one orbit, if that has every point that m
   expect ceiling_of([[1, 2, 3, 4, 0]], true).is_reached_by([5])
   expect not ceiling_of([[1, 2, 0, 4, 3]], true).is_reached_by([3])
 }
+
+test "a ceiling covers what moves only its points, and what's odd only if a generator is" {
+  even = ceiling_of([[1, 2, 0, 3, 4], [0, 2, 3, 1, 4]], false)
+  expect even.covers([1, 0, 3, 2, 4])
+  expect not even.covers([1, 0, 2, 3, 4]) and not even.covers([0, 1, 3, 4, 2])
+  expect ceiling_of([[1, 2, 3, 0, 4]], true).covers([1, 0, 2, 3, 4])
+}

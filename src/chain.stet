@@ -7,7 +7,7 @@
 
 part lemmas/chain, lemmas/ceiling, lemmas/numbering
 
-import ./ceiling { factor_left, has_only_even_generators, is_at_ceiling }
+import ./ceiling { factor_left, has_every_order, has_only_even_generators, is_at_ceiling }
 import ./generated { Generated, fixes_all }
 import ./images {
   Images, Point, blend, commute, first_moved, identity, inverse_of, max_degree, permutes, product,
@@ -263,10 +263,25 @@ fn Chain.add_generators(edit self, generators: [Images]) {
     invariant @is_complete() and @has_kept_tries()
 
     proof generated.has_generator(wanted, generator)
-    if @enlarge(0, generator) { @complete() }
+    if not @plainly_has(generator) and @enlarge(0, generator) { @complete() }
   }
 
   proof generated.is_subgroup(wanted, @group())
+}
+
+// Once a chain has every order of its points, or every even one, it can tell a member in one pass.
+// Sifting takes a pass for each level, which adds up to minutes if any two items may swap.
+fn Chain.plainly_has(self, element: [Point]) -> Bool {
+  proved require permutes(element, @degree)
+  claim if result { @group().has(element) }
+
+  top = @levels.first() else return false
+  if not top.ceiling.is_filled_by(@orbit_lengths()) or not top.ceiling.covers(element) {
+    return false
+  }
+
+  proof has_each_order(self, element)
+  true
 }
 
 // Completes the chain after its first level has grown. The levels below `depth` are always a

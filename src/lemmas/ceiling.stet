@@ -29,6 +29,39 @@ spec fn all_are_even(group: Generated) -> Bool {
   }
 }
 
+proof fn elements_are_like_generators(group: Generated) {
+  claim all_move_only(group, group.moved_points())
+  claim if has_only_even_generators(group) { all_are_even(group) }
+
+  prove every element: Images {
+    every point in 0..group.degree {
+      if group.has(element) and group.fixes(point) { element[point] == point }
+    }
+  } by {
+    generated.element_fixes(group, element, point)
+  }
+
+  prove every element: Images {
+    if has_only_even_generators(group) and group.has(element) { is_even(element) }
+  } by {
+    parity.element_is_even(group, element)
+  }
+}
+
+proof fn has_each_order(chain: Chain, element: [Point]) {
+  spec group = chain.group()
+
+  require has_every_order(group, chain.limits()), permutes(element, chain.degree)
+  require every point, image in element { image == point or not group.fixes(point) }
+  require is_even(element) or not has_only_even_generators(group)
+
+  claim group.has(element)
+
+  moved = group.moved_points()
+  elements_are_like_generators(group)
+  level_has_it(chain, 0, moved, moved.size, has_only_even_generators(group), element)
+}
+
 proof fn ceiling_is_enough(chain: Chain, depth: Int) {
   require 0 <= depth < chain.levels.size,
     is_at_ceiling(chain.group_at(depth), chain.lengths_from(depth))
@@ -38,21 +71,7 @@ proof fn ceiling_is_enough(chain: Chain, depth: Int) {
   group = level.group()
   moved = group.moved_points()
   is_even_only = has_only_even_generators(group)
-  prove every element: Images {
-    every point in 0..chain.degree {
-      if group.has(element) and group.fixes(point) { element[point] == point }
-    }
-  } by {
-    generated.element_fixes(group, element, point)
-  }
-
-  prove all_move_only(group, moved)
-  prove every element: Images {
-    if is_even_only and group.has(element) { is_even(element) }
-  } by {
-    parity.element_is_even(group, element)
-  }
-
+  elements_are_like_generators(group)
   generated.has_unmoved(chain.group_at(depth + 1))
   prove every element: Images {
     if level.fixes_base(element) { chain.group_at(depth + 1).has(element) }
