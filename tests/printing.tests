@@ -1,5 +1,6 @@
 // A printed permutation can be a trial's record, so it has to say which one it is.
 import permgroups { Permutation }
+import random
 
 fn printed<T: Ordered + Key + Copy + Owned + Shown>(cycle: [T]) -> Text {
   "{Permutation<T>.from_cycles([cycle])}"
@@ -33,4 +34,59 @@ test "no other type of item is quoted" {
   expect printed<Seat>([Seat { row: "a" }, Seat { row: "b" }])
     == `(Seat { row: "a" } Seat { row: "b" })`
   expect printed<Label>([Label { words: `"a"` }, Label { words: "b c" }]) == `("a" b c)`
+}
+
+// Reads the rest of a text whose opening quote has been taken. The next character is the last.
+fn unquoted(edit rest: List<Char>) -> Text {
+  var text = ""
+  while rest.pop() is some(char) and char != '"' {
+    if char != '\\' {
+      text.push_char(char)
+      continue
+    }
+
+    escaped = rest.pop() else panic("a backslash is followed by something")
+    if escaped == 'x' {
+      digits = List.filled_by(2, _ => rest.pop()?.to_digit(16) else panic("two digits follow"))
+      text.push_char(Char(u8(16 * digits[0] + digits[1])))
+    } else {
+      text.push_char(if escaped == 'n' { '\n' } else { escaped })
+    }
+  }
+
+  text
+}
+
+fn read_cycles(record: Str) -> List<List<Text>> {
+  var cycles = List<List<Text>>()
+  var cycle = List<Text>()
+  var item = ""
+  var rest = record.char_list().reversed()
+  while rest.pop() is some(char) {
+    match char {
+      '(' => cycle.clear()
+      '"' => item = unquoted(edit rest)
+      ' ' | ')' => cycle.push(replace(edit item, ""))
+      else => item.push_char(char)
+    }
+
+    if char == ')' { cycles.push(cycle) }
+  }
+
+  cycles
+}
+
+const awkward: List<Text> = [
+  "a", "-", " ", "(", ")", "\"", "\\", "\n", "n", "\t", "x09", "ë", "[", "]",
+]
+
+// If each can be read back, no two print alike.
+test "any permutation of texts can be read back from how it prints" (texts: List<Text>, seed: u64) {
+  var rng = random.new(seed)
+  made_up = List.filled_by(6, _ => rng.sample(awkward, rng.below(4)).join(""))
+  items = Set.of(texts + made_up).keys()
+  var images = copy items
+  rng.shuffle(edit images)
+  shuffle = Permutation<Text>.from_images(items, images)
+  expect Permutation<Text>.from_cycles(read_cycles("{shuffle}")) == shuffle
 }
