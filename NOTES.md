@@ -20,6 +20,7 @@ None.
 10. What I narrow never moves an item that I didn't choose.
 11. A narrowed group has just the original's elements, narrowed, and counts each of them once.
 12. If my puzzle's moves all commute, an answer never names a move twice.
+13. Two different permutations of texts never print alike.
 
 ## Other rules
 - Items are ordered by their own `<`. There's no way to pass a comparison function.

@@ -32,6 +32,11 @@ An item can be an integer, a Text, a tuple, a list or a record that `is Ordered`
 A variant has no `<`, so use its `name`. A permutation leaves alone any item that it doesn't
 mention. Permutations can be compared with `==`, sorted and used as keys, and they print as cycles.
 
+A text prints as it is if it's one or more ASCII letters, digits, hyphens and underscores. Any other is
+in double quotes, as it is in a printed list, so a swap may print as `("Ann Lee" Bo)`. No two
+permutations of texts print alike. An item with a printed form of your own can still mislead, if that
+has spaces or brackets, or is the same for two items.
+
 | Call | What it gives |
 |-|-|
 | `Permutation<T>.identity()` | The one that moves nothing |
@@ -261,7 +266,8 @@ src/recipe.stet defines what generators can make. The lemmas are in src/lemmas/.
 - **How long answers are, how fast they come, and that they repeat.** The polynomial bound is argued
   in src/solver/plan.stet and word.stet. test/puzzles.sh, rings.sh and lights_out.sh hold large puzzles
   to the limits in NOTES.md.
-- Printing, which mistake `NotAPermutation` names, the order in which cycles, items and orbits are
+- **That no two permutations of texts print alike.** Drawn ones are read back from how they print.
+- Other printing, which mistake `NotAPermutation` names, the order in which cycles, items and orbits are
   listed, and that no orbit is listed twice.
 
 The tests also check the proved answers against a listing of every element: for generated groups on

@@ -3,6 +3,8 @@
 
 part lemmas/permutation
 
+const word_bytes = ascii_set_where(byte => byte is 'a'..='z' | 'A'..='Z' | '0'..='9' | '-' | '_')
+
 type Move<T: Ordered + Key + Copy + Owned> { item: T, image: T }
 
 Move is Ordered
@@ -48,8 +50,19 @@ pub NotClosed is Shown {
 pub Permutation<T: Ordered + Key + Copy + Owned + Shown> is Shown {
   fn text(self) -> Text {
     if @moves.is_empty() { return "()" }
-    @cycles().map(cycle => "({cycle.map(item => "{item}").join(" ")})").join("")
+    @cycles().map(cycle => "({cycle.map(item => printed(item)).join(" ")})").join("")
   }
+}
+
+// A text is quoted unless it's one plain word, or its spaces and brackets would read as a cycle's.
+fn printed<T: Copy + Shown>(item: T) -> Text {
+  bare = "{item}"
+  if not bare.is_empty() and bare.bytes.all(byte => word_bytes.has(byte)) { return bare }
+
+  // Generic code can't ask for an item's type, but a text is all that a list adds double quotes to.
+  listed = "{[item]}"
+  in_list = listed[1..listed.size - 1]
+  if in_list != bare and in_list.starts_with(`"`) { in_list } else { bare }
 }
 
 pub fn Permutation.identity() -> Permutation<T> {

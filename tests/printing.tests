@@ -90,3 +90,11 @@ test "any permutation of texts can be read back from how it prints" (texts: List
   shuffle = Permutation<Text>.from_images(items, images)
   expect Permutation<Text>.from_cycles(read_cycles("{shuffle}")) == shuffle
 }
+
+test "every character can be read back, alone and beside what could be its escape" {
+  items = List
+    .filled_by(400, code => Char.of(u32(code)) else panic("it's below the surrogates"))
+    .flat_map(char => ["{char}", "\\{char}", "{char}0"])
+  shuffle = Permutation<Text>.from_cycles([Set.of(items).keys()])
+  expect Permutation<Text>.from_cycles(read_cycles("{shuffle}")) == shuffle
+}
