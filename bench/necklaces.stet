@@ -1,0 +1,51 @@
+// Fixes beads of large necklaces and narrows them, and fails if an answer is wrong or slow.
+import permgroups { Group, Natural, NotClosed, Permutation }
+
+data Failure { call: Text, problem: Text }
+
+fn span(start: Int, count: Size) -> List<Int> { List.filled_by(count, at => start + at) }
+
+fn cycle(items: [Int]) -> Permutation<Int> { Permutation<Int>.from_cycles([items]) }
+
+// Sends each of the beads, which are numbered from 1, to `sum` less its number, around the ring.
+fn mirror(beads: Size, sum: Int) -> Permutation<Int> {
+  items = span(1, beads)
+  Permutation<Int>.from_images(items, items.map(bead => (sum - bead - 1).floor_mod(beads) + 1))
+}
+
+fn timed(
+  name: Str,
+  limit: Duration,
+  size: Int,
+  make: fn() -> Group<Int> fails NotClosed,
+) -> Group<Int> {
+  start = Clock.monotonic()
+  group = make()
+  time = Clock.monotonic() - start
+  Console.print("{name}: {time}")
+  if time > limit { fail Failure { call: name, problem: "slow" } }
+  if group.size() != Natural.of(size) { fail Failure { call: name, problem: "wrong size" } }
+  group
+}
+
+// Its faces, -2 and -1, swap when it's turned over.
+fn check_necklace(count: Size, limit: Duration) {
+  faces = cycle([-2, -1])
+  beads = span(1, count)
+  flips = [mirror(count, count + 1), mirror(count, 2)]
+  necklace = Group<Int>.new(flips.map(flip => faces.then(flip)) + [cycle(beads)])
+
+  name = "{count} beads"
+  fixed = timed("{name}, with one fixed", limit, 2, () => necklace.stabiliser([1]))
+  part = timed("{name}, narrowed to them", limit, 2 * count, () => necklace.narrowed_to(beads))
+  whole =
+    timed("{name}, narrowed to all", limit, 2 * count, () => necklace.narrowed_to([-2, -1] + beads))
+  if not fixed.has(faces.then(flips[1])) or not part.has(flips[0]) or whole.has(flips[0]) {
+    fail Failure { call: name, problem: "wrong members" }
+  }
+}
+
+fn main() {
+  check_necklace(20_000, 2s)
+  check_necklace(100_000, 10s)
+}
