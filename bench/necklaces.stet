@@ -1,5 +1,6 @@
 // Fixes beads of large necklaces and narrows them, and fails if an answer is wrong or slow.
 import permgroups { Group, Natural, NotClosed, Permutation }
+import random
 
 data Failure { call: Text, problem: Text }
 
@@ -45,7 +46,29 @@ fn check_necklace(count: Size, limit: Duration) {
   }
 }
 
+// This one has a clasp of three items too, which narrowing may leave out. Each call is made on what
+// the last returned, whose generators are no longer the ones that were quick to build from.
+fn check_drawn_necklace(edit rng: random.Rng) {
+  count = rng.between(15_000, 25_000)
+  beads = span(1, count)
+  faces: List<Int> = [-2, -1]
+  clasp: List<Int> = [-5, -4, -3]
+  flip = cycle(faces).then(mirror(count, rng.below(count)))
+  var group = Group<Int>.new([cycle(beads), flip.then(cycle(clasp))])
+
+  one_part = if rng.chance(0.5) { clasp } else { faces }
+  for kept in [clasp + faces, one_part, []] {
+    size = if kept.has(-5) { 6 * count } else { 2 * count }
+    name = "{count} beads and {kept}"
+    group = timed("{name}, narrowed to", 2s, size, () => group.narrowed_to(kept + beads))
+    bead = rng.between(1, count)
+    _ = timed("{name}, with {bead} fixed", 2s, size / count, () => group.stabiliser([bead]))
+  }
+}
+
 fn main() {
+  var rng = random.new(1)
+  for _ in 0..20 { check_drawn_necklace(edit rng) }
   check_necklace(20_000, 2s)
   check_necklace(100_000, 10s)
 }
