@@ -5,8 +5,9 @@
 // fixes that level's base. Each element is a product of one way home from each level, in just one
 // way, so the orbits' lengths multiply to the group's size.
 
-part lemmas/chain, lemmas/ceiling, lemmas/numbering
+part rebuild, lemmas/chain, lemmas/ceiling, lemmas/counting, lemmas/numbering
 
+import random
 import ./ceiling { factor_left, has_every_order, has_only_even_generators, is_at_ceiling }
 import ./generated { Generated, fixes_all }
 import ./images {
@@ -14,6 +15,7 @@ import ./images {
   regroup, unmoved, unmoved_changes_nothing,
 }
 import ./level { Level, goes_home }
+import ./natural { Natural, multiplied, product_of }
 import ./parity { is_even }
 
 pub type Chain { pub readonly degree: Size, longest_route: u8, pub readonly levels: List<Level> }
@@ -175,6 +177,7 @@ fn Chain.moves(self, point: Point) -> Bool {
 
 // Builds a chain for the same group that has these as its first bases, and returns the rest of it.
 fn Chain.below_bases(self, points: [Point]) -> Chain {
+  proved require @is_complete()
   claim result.degree == @degree and result.is_complete()
   claim result.group().is_stabiliser(@group(), points)
 
@@ -184,14 +187,13 @@ fn Chain.below_bases(self, points: [Point]) -> Chain {
 }
 
 fn Chain.rebased(self, points: [Point]) -> Chain {
+  proved require @is_complete()
   claim result.degree == @degree and result.is_complete() and result.group().is_same_as(@group())
   claim points.size <= result.levels.size
   claim every at, point in points { result.levels[at].orbit.base == point }
 
-  levels = points.map(point => Level.new(@degree, point, @longest_route))
-  var rebased = Chain { degree: @degree, longest_route: @longest_route, levels }
-  rebased.add_generators(@generators())
-  rebased
+  proof fits_in_its_size(self)
+  Chain.of_known_size(@degree, points, @generators(), @longest_route, @size(), Natural.of(1))
 }
 
 // Drops the levels above this depth.

@@ -209,3 +209,36 @@ test "a level takes at most two generators for each time that its group doubles"
     expect level.generator_images().size <= 2 * (size.bit_width() - 1)
   }
 }
+
+test "a chain that's told its size needs no Schreier generators, whatever its bases" (
+  seed: u32,
+  is_wide: Bool,
+) {
+  var rng = random.new(seed), bases = listing.unmoved(8)
+  rng.shuffle(edit bases)
+  generators =
+    List.filled_by(1 + rng.below(4), _ => block_shuffle(edit rng, if is_wide { 4 } else { 2 }))
+  chain = Chain.new(8, generators, u8(1 + rng.below(3)))
+  rebased = chain.rebased(bases[..rng.below(9)])
+  expect size_of(rebased) == size_of(chain) and schreier_generators_tried(rebased) == 0
+}
+
+type Beads = Int where 3 <= it <= 200
+
+test "nor does the stabiliser of a necklace's bead" (beads: Beads, seed: u32) {
+  var rng = random.new(seed)
+  sum = rng.below(beads)
+  flips = [sum, sum + 1].map(each => mapping(beads, bead => (each - bead).floor_mod(beads)))
+  rebased = Chain.new(beads, flips, 8).rebased([u32(rng.below(beads))])
+  expect size_of(rebased) == 2 * beads and schreier_generators_tried(rebased) == 0
+}
+
+test "a chain that never comes to the size that it's told is completed the slow way" (
+  swaps: SmallGenerators,
+) {
+  generators = swaps.map(from_swaps)
+  elements = listing.elements(small_degree, generators)
+  too_large = Natural.of(elements.size + 1)
+  chain = Chain.of_known_size(small_degree, [3], generators, 1, too_large, Natural.of(1))
+  expect Set.of(all_permutations(small_degree).filter(images => chain.has(images))) == elements
+}

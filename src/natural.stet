@@ -150,6 +150,13 @@ pub spec fn multiplied(factors: [Size]) -> Int {
   multiplied(factors[..factors.size - 1]) * last
 }
 
+pub proof fn multiplied_from_the_front(factors: [Size]) {
+  require factors.size > 0
+  claim multiplied(factors) == factors[0] * multiplied(factors[1..])
+
+  if factors.size > 1 { multiplied_from_the_front(factors[..factors.size - 1]) }
+}
+
 spec fn value_of(limbs: [Limb]) -> Int {
   claim result >= 0
 

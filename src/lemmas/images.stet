@@ -49,3 +49,16 @@ pub proof fn cancel(first: [Point], second: [Point], degree: Int) {
 
   inverse_undoes(second, degree)
 }
+
+// So can what comes before it.
+pub proof fn cancel_first(first: [Point], a: [Point], b: [Point], degree: Int) {
+  require permutes(first, degree), permutes(a, degree), permutes(b, degree)
+  require product(first, a) == product(first, b)
+  claim a == b
+
+  inverse_undoes(first, degree)
+  regroup(inverse_of(first), first, a, degree)
+  regroup(inverse_of(first), first, b, degree)
+  unmoved_changes_nothing(a, degree)
+  unmoved_changes_nothing(b, degree)
+}
