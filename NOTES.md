@@ -40,8 +40,12 @@ None.
   stay inside.
 - The order of the chosen items makes no difference to what's narrowed, or to its samples. A refusal
   gives the position in my list of the first item that can be sent to one that I didn't choose.
-- Narrowing a group takes about as long as building one. For half of 10,000 blocks of 10, that's
-  under 10 seconds.
+- A stabiliser or a narrowing seldom takes longer than building the group did. Narrowing to half of
+  10,000 blocks of 10 takes under 10 seconds. Fixing a bead of a necklace with two faces, or narrowing
+  it, takes under 2 seconds for 20,000 beads and under 10 for 100,000.
+- Either can still be far slower for many items from many linked orbits, or if the products that it
+  tries keep missing part of the group. Narrowing a group of many linked parts to short orbits builds
+  them afresh, however quickly the original was made.
 - A puzzle may have no moves, and a move may do nothing or equal another. Any text is a name, and
   names are compared exactly. If several names are repeated or unknown, the first is the one refused.
 - An item may be chosen twice for a goal, or be one that no move touches. A goal that's already met,

@@ -57,8 +57,8 @@ has spaces or brackets, or is the same for two items.
 | `g.has(p)` | Whether p is an element |
 | `g.orbit(item)` | Everywhere that the item can go, in order, including where it is |
 | `g.orbits()` | The orbits of two or more items |
-| `g.stabiliser(items)` | The subgroup that leaves each of these items where it is. It takes about as long as `new`, or many times that for many items that move together |
-| `g.narrowed_to(items)` | The group of g's elements, narrowed to these items. It fails with `NotClosed` if they have only part of an orbit. It takes about as long as `new` |
+| `g.stabiliser(items)` | The subgroup that leaves each of these items where it is. It seldom takes longer than `new` did, except [as below](#stabilisers-and-narrowing) |
+| `g.narrowed_to(items)` | The group of g's elements, narrowed to these items. It fails with `NotClosed` if they have only part of an orbit. It seldom takes longer than `new` did, with the same exceptions |
 | `g.generators()` | Some permutations that generate g |
 | `g.sample(below)` | A random element. `below(n)` has to return a number from 0 to n - 1, or the call fails with `BadDraw`. For repeatable samples, pass `n => rng.below(n)` |
 
@@ -182,9 +182,6 @@ for each of its items, which comes to 1.7 GB for all those swaps.
 **One needless generator can make a quick design slow,** if it links parts that were separate. 500
 separate pairs build in 1 ms, and in three minutes once a generator that swaps them all is added.
 
-Narrowing builds a new group from the original's generators. Half of those 10,000 blocks take about as
-long as building them all, and a group that was slow to build can be as slow to narrow.
-
 Three kinds of group have a shortcut: every order of some items, every even order, and commuting
 generators with one orbit, such as rotations. Any other large group can take minutes to build:
 
@@ -196,6 +193,20 @@ generators with one orbit, such as rotations. Any other large group can take min
 | Every order of the rows and of the columns of a 100 by 100 grid | 3 min |
 | Two rings of 50,000 items that turn together | 1 min |
 | The rotations and reflections of 100,000 items, or the powers of one shuffle of them | over 5 min |
+
+### Stabilisers and narrowing
+These work from the size that the group is known to have, so they need no shortcut. For a necklace of
+100,000 beads with two faces, fixing a bead takes 0.04 s and narrowing to the beads 0.08 s. Narrowing
+to whole blocks just copies them. A call can still be far slower than making the original was:
+
+- **If it fixes or chooses many items from many linked orbits.** It rebuilds the chain for each batch
+  of them, as many times as there are orbits at worst. A third of the items of Lights Out take about
+  twice as long to fix as the board took to build.
+- **If it narrows a group of many linked parts to short orbits,** with no more items each than the
+  chain has levels. Those are built afresh, as `new` would build them if they were linked, even when
+  the original came quickly from another stabiliser or narrowing.
+- **If it's very unlucky.** It adds products of the generators, picked by a fixed seed, until the
+  size is reached. If 20 rounds in a row add nothing, it builds afresh too. No drawn group has done that.
 
 ## What's proved
 The proofs are checked for items that are Ints, and cover the calls that return. They don't show
@@ -256,10 +267,11 @@ src/recipe.stet defines what generators can make. The lemmas are in src/lemmas/.
   the generators that a chain keeps and tries, and the memory that blocks take, at drawn sizes. They
   check that unlinked generators get separate chains. test/large.sh holds some large groups to loose
   limits, and narrowing half of 10,000 blocks to 10 seconds. test/many_generators.sh holds all the
-  swaps of 700 items to 30 seconds.
+  swaps of 700 items to 30 seconds, and test/necklaces.sh holds a necklace's stabilisers and
+  narrowings to the limits in NOTES.md.
 - **That samples repeat,** within a run and from one run to the next, and that a narrowed group's
   don't depend on the order of the chosen items. The compiler also checks that `new`, `stabiliser`,
-  a group's `narrowed_to` and `sample` use no clock or random numbers of their own.
+  a group's `narrowed_to` and `sample` use no clock or outside source of random numbers.
 - **That a goal that can be reached gets steps,** unless the answer found is too long. That, the
   shortest answers, the empty one for a goal that's met, and counts being nearest to zero, are compared
   with a listing for generated puzzles on 6 items, and with the cases in tests/solving.tests.

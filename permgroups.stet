@@ -9,14 +9,14 @@ part src/puzzle
 import ./src/chain { is_below }
 import ./src/factor {
   Factor, are_apart, counts_agree, factors_of, has_identity, has_one_then_the_other, has_turns,
-  inherits_commuting, is_made_by_more, is_the_picked_part, moves_only_items_of,
-  numbers_tell_parts_apart, orbits_are_the_products, product_has, product_is_generated,
-  stranger_is_alone,
+  inherits_commuting, is_made_by_more, is_the_picked_part, moves_only_items_of, narrowed_factors,
+  numbers_tell_parts_apart, orbits_are_the_products, parts_have_narrowed_elements, product_has,
+  product_is_generated, stranger_is_alone,
 }
 import ./src/images { Point, identity }
 import ./src/natural { multiplied }
-import ./src/permutation { has_no_repeats, narrowed, repeated }
-import ./src/recipe { are_parts_of, can_make, commute_with_each, parts_make_narrowed_elements }
+import ./src/permutation { has_no_repeats, repeated }
+import ./src/recipe { can_make, commute_with_each }
 import ./src/solver/macro { Macro }
 import ./src/solver/solver { Solver }
 import ./src/solver/word { Word, max_turns, turns_of }
@@ -130,7 +130,7 @@ pub fn Group.orbits(self) -> List<List<T>> {
   found.sorted()
 }
 
-// Returns the subgroup that leaves each of these items where it is. This takes about as long as
+// Returns the subgroup that leaves each of these items where it is. This can take about as long as
 // making the group did, so fix several items in one call. Many that move together take longer.
 pub fn Group.stabiliser(self, items: [T]) -> Group<T> uses nothing {
   claim every candidate: Permutation<T> {
@@ -143,7 +143,7 @@ pub fn Group.stabiliser(self, items: [T]) -> Group<T> uses nothing {
 }
 
 // Returns the group of the elements narrowed to these items, which have to include all of an orbit
-// or none of it. This takes about as long as making a group does.
+// or none of it. This can take about as long as making the group did.
 pub fn Group.narrowed_to(self, items: [T]) -> Group<T> fails NotClosed uses nothing {
   claim succeeds == every item in items { not @can_send_out(item, items) }
   claim if fails NotClosed { position } {
@@ -163,27 +163,16 @@ pub fn Group.narrowed_to(self, items: [T]) -> Group<T> fails NotClosed uses noth
   prove every item in items { exposed.has(item) == @can_send_out(item, items) }
   if items.find_where(item => exposed.has(item)) is some(position) { fail NotClosed { position } }
 
-  generators = @generators()
-
-  // A generator with nothing left to move would get an empty factor, and slow down every call.
-  parts = generators
-    .map(generator => narrowed(generator, chosen))
-    .filter(part => part != Permutation<T>.identity())
-  prove every generator in generators { generator.keeps_to(items) }
-  prove every part in parts {
-    any generator in generators { part.is_narrowed_from(generator, items) }
-  }
-
-  prove are_parts_of(parts, generators, items)
+  factors = narrowed_factors(@factors, chosen)
   prove every candidate: Permutation<T> {
-    can_make(parts, candidate) == any element: Permutation<T> {
-      can_make(generators, element) and candidate.is_narrowed_from(element, items)
+    product_has(factors, candidate) == any element: Permutation<T> {
+      @has_element(element) and candidate.is_narrowed_from(element, items)
     }
   } by {
-    parts_make_narrowed_elements(generators, parts, items, chosen, exposed, candidate)
+    parts_have_narrowed_elements(factors, @factors, chosen, exposed, candidate)
   }
 
-  Group<T>.new(parts)
+  Group { factors }
 }
 
 // Returns the items of each orbit that has one that isn't chosen.

@@ -5,7 +5,7 @@
 // fixes that level's base. Each element is a product of one way home from each level, in just one
 // way, so the orbits' lengths multiply to the group's size.
 
-part rebuild, lemmas/chain, lemmas/ceiling, lemmas/counting, lemmas/numbering
+part rebuild, lemmas/chain, lemmas/ceiling, lemmas/counting, lemmas/narrowed_chain, lemmas/numbering
 
 import random
 import ./ceiling { factor_left, has_every_order, has_only_even_generators, is_at_ceiling }
@@ -17,8 +17,13 @@ import ./images {
 import ./level { Level, goes_home }
 import ./natural { Natural, multiplied, product_of }
 import ./parity { is_even }
+import ./partition { orbits_of }
 
-pub type Chain { pub readonly degree: Size, longest_route: u8, pub readonly levels: List<Level> }
+pub type Chain {
+  pub readonly degree: Size,
+  pub readonly longest_route: u8,
+  pub readonly levels: List<Level>,
+}
   claim @degree <= max_degree and @longest_route >= 1
   claim every level in @levels { level.orbit.degree() == @degree }
   // Each level's group is inside the one above, and fixes that one's base.
@@ -80,6 +85,60 @@ internal fn Chain.stabiliser(self, points: [Point]) -> Chain {
   }
 
   subgroup
+}
+
+// Returns a chain for what the elements do to these points, which have to be whole orbits. It knows
+// them by their positions in the list.
+internal fn Chain.narrowed(self, points: [Point], longest_route: u8) -> Chain {
+  require longest_route >= 1, points.size <= max_degree
+  proved require @is_complete(), points.all_distinct(point => point)
+  proved require every point in points { point < @degree }
+  claim result.degree == points.size and result.is_complete()
+  claim has_just_parts(result.group(), @group(), points)
+
+  var positions = List<Point?>.filled(@degree, none)
+  for at, point in points {
+    invariant positions.size == @degree
+    invariant every other, position in positions {
+      if position is some(known) { points.get(known) == other }
+    }
+
+    positions[point] = Point(at)
+  }
+
+  parts = @generators().map(whole => part_of(whole, points, positions))
+  spec wanted = Generated { degree: points.size, generators: parts }
+  proof parts_make_parts(wanted, @group(), points)
+
+  // Finding the size takes a stabiliser of the whole group, whose cost grows with its levels. Doing
+  // without takes a try for each point of an orbit, so that's cheaper if they're all short.
+  if orbits_of(points.size, parts).all(orbit => orbit.size <= @levels.size) {
+    return Chain.new(points.size, parts, longest_route)
+  }
+
+  // Elements become one just when they differ by one of these, which gives the narrowed size.
+  unseen = @stabiliser(points)
+  prove every listing: Listing {
+    if is_listing_from(wanted, listing.elements) {
+      listing.elements.size * unseen.products_from(0).size <= @products_from(0).size
+    }
+  } by {
+    parts_fit(self, unseen, points, listing.elements)
+  }
+
+  Chain.of_known_size(points.size, [], parts, longest_route, @size(), unseen.size())
+}
+
+fn part_of(whole: [Point], points: [Point], positions: [Point?]) -> Images {
+  proved require permutes(whole, positions.size), points.size <= max_degree
+  proved require points.all_distinct(point => point)
+  proved require every point, position in positions {
+    if position is some(at) { points.get(at) == point }
+  }
+
+  claim is_part(result, whole, points) and permutes(result, points.size)
+
+  points.map(point => positions[whole[point]] else panic("the points are whole orbits"))
 }
 
 // Returns an element that brings each of the strays home, if there is one.

@@ -233,6 +233,26 @@ test "nor does the stabiliser of a necklace's bead" (beads: Beads, seed: u32) {
   expect size_of(rebased) == 2 * beads and schreier_generators_tried(rebased) == 0
 }
 
+// Three beads can be no more than the levels, and are then built afresh.
+type ManyBeads = Int where 4 <= it <= 200
+
+test "nor does a necklace that's narrowed to its beads, however its clasp turns" (
+  beads: ManyBeads,
+  clasp: Side,
+  seed: u32,
+) {
+  var rng = random.new(seed)
+  sum = rng.below(beads)
+  flips = [sum, sum + 1].map(each => {
+    turns = rng.below(clasp)
+    mapping(beads, bead => (each - bead).floor_mod(beads))
+      + mapping(clasp, part => beads + (part + turns) % clasp)
+  })
+
+  narrowed = Chain.new(beads + clasp, flips, 8).narrowed(listing.unmoved(beads), 8)
+  expect size_of(narrowed) == 2 * beads and schreier_generators_tried(narrowed) == 0
+}
+
 test "a chain that never comes to the size that it's told is completed the slow way" (
   swaps: SmallGenerators,
 ) {

@@ -1,10 +1,13 @@
 // A group splits into factors that move different items and don't affect each other, as the blocks
 // of an experiment often do. Each has a chain of its own, so its cost doesn't depend on the others.
 
-part lemmas/factor, lemmas/product, lemmas/orbits
+part lemmas/factor, lemmas/narrowed_factor, lemmas/product, lemmas/orbits
 
 import graph { UnionFind }
-import ./chain { Chain, Stray, are_below, brings_home, is_below, numbers_tell_elements_apart }
+import ./chain {
+  Chain, Stray, are_below, brings_home, has_just_parts, is_below, is_part,
+  numbers_tell_elements_apart,
+}
 import ./generated { Generated }
 import ./images { Images, Point, as_point, max_degree, permutes, product, unmoved }
 import ./orbit { longest_route_for, single_step_budget }
@@ -30,6 +33,28 @@ pub fn factors_of<T: Ordered + Key + Copy + Owned>(
   factors = families.map(family => Factor.new(family, budget_per_item))
   proof families_make_factors(generators, families, factors)
   factors
+}
+
+// Returns the factors that have chosen items, each narrowed to those. They have to be whole orbits.
+pub fn narrowed_factors<T: Ordered + Key + Copy + Owned>(
+  factors: [Factor<T>],
+  chosen: Set<T>,
+) -> List<Factor<T>> {
+  claim if are_apart(factors) { are_narrowed_from(result, factors, chosen) }
+
+  item_count = factors.sum(factor => factor.items.count(item => chosen.has(item)))
+  budget_per_item = single_step_budget / max(item_count, 1)
+  var parts = List<Factor<T>>()
+  for at, factor in factors {
+    invariant if are_apart(factors) { are_narrowed_from(parts, factors[..at], chosen) }
+
+    // One with no items would slow down every call.
+    if factor.items.any(item => chosen.has(item)) {
+      parts.push(factor.narrowed(chosen, budget_per_item))
+    }
+  }
+
+  parts
 }
 
 // Two generators go in the same family if they move the same item, or are linked by others that do.
@@ -189,13 +214,32 @@ pub fn Factor.stabiliser(self, fixed: Set<T>) -> Factor<T> {
   Factor { items: @items, chain: @chain.stabiliser(@points_among(fixed)) }
 }
 
+fn Factor.narrowed(self, chosen: Set<T>, budget_per_item: Size) -> Factor<T> {
+  claim result.is_narrowed_from(self, chosen)
+
+  points = @points_among(chosen)
+  longest_route = longest_route_for(points.size, budget_per_item)
+  if longest_route == @chain.longest_route and @items.all(item => chosen.has(item)) {
+    proof matches_what_it_allows(self)
+    return self
+  }
+
+  chain = @chain.narrowed(points, longest_route)
+  part = Factor { items: points.map(point => @items[point]), chain }
+  proof narrows_as_its_chain(part, self, points)
+  part
+}
+
 // Returns the points of those of its items that are in the set, in order.
 pub fn Factor.points_among(self, chosen: Set<T>) -> List<Point> {
   claim every point in result { point < @items.size and chosen.has(@items[point]) }
   claim every point, item in @items { not chosen.has(item) or result.has(as_point(point)) }
+  claim is_rising(result)
 
   var points = List<Point>()
   for point, item in @items {
+    invariant is_rising(points) and every earlier in points { earlier < point }
+
     if chosen.has(item) { points.push(Point(point)) }
   }
 

@@ -271,8 +271,7 @@ fn Permutation.rotated(self, cycle: [T], count: Int) -> List<T> {
   List.filled_by(cycle.size, at => cycle[(at + count.floor_mod(cycle.size)) % cycle.size])
 }
 
-// Its time doesn't depend on how many items are chosen, so many generators can share one set.
-pub fn narrowed<T: Ordered + Key + Copy + Owned>(
+fn narrowed<T: Ordered + Key + Copy + Owned>(
   permutation: Permutation<T>,
   chosen: Set<T>,
 ) -> Permutation<T> {

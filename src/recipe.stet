@@ -1,8 +1,6 @@
 // What it means for generators to make a permutation of items. The claims about groups are stated
 // in these terms, and none of this is compiled.
 
-part lemmas/narrowing
-
 import ./permutation { Permutation }
 
 // Permutations to apply one after another.
