@@ -97,14 +97,7 @@ internal fn Chain.narrowed(self, points: [Point], longest_route: u8) -> Chain {
   claim has_just_parts(result.group(), @group(), points)
 
   var positions = List<Point?>.filled(@degree, none)
-  for at, point in points {
-    invariant positions.size == @degree
-    invariant every other, position in positions {
-      if position is some(known) { points.get(known) == other }
-    }
-
-    positions[point] = Point(at)
-  }
+  for at, point in points { positions[point] = Point(at) }
 
   parts = @generators().map(whole => part_of(whole, points, positions))
   spec wanted = Generated { degree: points.size, generators: parts }

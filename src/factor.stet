@@ -238,8 +238,6 @@ pub fn Factor.points_among(self, chosen: Set<T>) -> List<Point> {
 
   var points = List<Point>()
   for point, item in @items {
-    invariant is_rising(points) and every earlier in points { earlier < point }
-
     if chosen.has(item) { points.push(Point(point)) }
   }
 

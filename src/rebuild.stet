@@ -72,8 +72,6 @@ fn Chain.grow_to(edit self, generators: [Images], size: Natural, share: Natural)
     if idle_blends == most_idle_blends { return false }
     idle_blends += 1
     for element in products {
-      invariant @keeps_bases(old self) and @group().is_within(wanted)
-
       if @absorb(element) { idle_blends = 0 }
     }
 
@@ -116,11 +114,7 @@ fn Chain.descend(edit self, start: Size) {
   claim @keeps_bases(old self) and @group() == (old self).group()
 
   var depth = start
-  while @enlarge_by_some(depth + 1, @levels[depth].stabiliser_blend()) {
-    invariant depth < @levels.size and @keeps_bases(old self) and @group() == (old self).group()
-
-    depth += 1
-  }
+  while @enlarge_by_some(depth + 1, @levels[depth].stabiliser_blend()) { depth += 1 }
 }
 
 // A complete chain has this many elements.

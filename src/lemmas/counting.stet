@@ -64,8 +64,6 @@ proof fn pairings_differ(firsts: [Images], seconds: [Images], degree: Int) {
     }
 
     added = seconds.map(second => product(last, second))
-    prove added.all_distinct(element => element)
-    prove every element in added { not pairings(start, seconds).has(element) }
     joined_lists_differ(pairings(start, seconds), added)
   }
 }
@@ -93,10 +91,7 @@ proof fn products_are_a_listing(chain: Chain, depth: Int) {
   decreases chain.levels.size - depth
   claim is_listing_from(chain.group_at(depth), chain.products_from(depth))
 
-  if depth == chain.levels.size {
-    generated.has_unmoved(chain.group_at(depth))
-    return
-  }
+  if depth == chain.levels.size { return }
 
   level = chain.levels[depth]
   ways = ways_home_of(level)
@@ -123,26 +118,6 @@ proof fn ways_are_told_apart(level: Level, rests: [Images]) {
   }
 
   claim are_told_apart(ways_home_of(level), rests)
-
-  ways = ways_home_of(level)
-  prove every i, a in ways {
-    every j, b in ways {
-      every c in rests {
-        every d in rests {
-          if product(a, c) == product(b, d) { i == j }
-        }
-      }
-    }
-  } by {
-    prove product(a, c)[level.orbit.points[i]] == level.orbit.base
-    prove product(b, d)[level.orbit.points[j]] == level.orbit.base
-    images.images_differ(
-      product(a, c),
-      level.orbit.degree(),
-      level.orbit.points[i],
-      level.orbit.points[j],
-    )
-  }
 }
 
 proof fn counts_its_products(chain: Chain, depth: Int) {
@@ -169,8 +144,6 @@ proof fn complete_chain_lists(chain: Chain, depth: Int, element: [Point]) {
     splits_at_its_way_home(level, element)
     complete_chain_lists(chain, depth + 1, rest)
     prove product(ways_home_of(level)[number], rest) == element
-  } else {
-    generated.none_make_only_unmoved(chain.group_at(depth))
   }
 }
 
@@ -239,7 +212,6 @@ proof fn needs_no_way_home(chain: Chain, depth: Int, element: [Point]) {
   } by {
     generated.element_fixes(chain.group_at(depth + 1), rest, level.orbit.base)
     images.images_differ(element, chain.degree, level.orbit.points[at], level.orbit.base)
-    images.unmoved_changes_nothing(rest, chain.degree)
   }
 }
 

@@ -205,8 +205,6 @@ proof fn made_images_commute<T: Ordered + Key + Copy + Owned>(
   } by {
     prove every at, item in items { second[first[at]] == first[second[at]] } by {
       steps_commute(one.steps, other.steps, item)
-      prove items[second[first[at]]] == image_after(other.steps, image_after(one.steps, item))
-      prove items[first[second[at]]] == image_after(one.steps, image_after(other.steps, item))
     }
   }
 }

@@ -59,6 +59,4 @@ pub proof fn cancel_first(first: [Point], a: [Point], b: [Point], degree: Int) {
   inverse_undoes(first, degree)
   regroup(inverse_of(first), first, a, degree)
   regroup(inverse_of(first), first, b, degree)
-  unmoved_changes_nothing(a, degree)
-  unmoved_changes_nothing(b, degree)
 }

@@ -46,7 +46,6 @@ proof fn parts_multiply(
 
   generated.has_one_more(parts, part, parts.generators[at])
   generated.has_one_more(wholes, whole, wholes.generators[at])
-  prove is_part(next_part, next_whole, points)
 }
 
 // Each of the one's generators is the part of the other's at that position.
@@ -67,7 +66,6 @@ proof fn parts_make_parts(parts: Generated, wholes: Generated, points: [Point]) 
 
   generated.has_unmoved(parts)
   generated.has_unmoved(wholes)
-  prove is_part(unmoved(parts.degree), unmoved(wholes.degree), points)
   prove every part: Images {
     every whole: Images {
       every at in 0..parts.generators.size {
@@ -115,12 +113,6 @@ proof fn finds_a_whole(chain: Chain, part: [Point], points: [Point]) {
   }
 }
 
-// What fixes the points makes no difference to a part.
-proof fn has_the_same_part(part: [Point], whole: [Point], unseen: [Point], points: [Point]) {
-  require is_part(part, whole, points), fixes_all(unseen, points), unseen.size == whole.size
-  claim is_part(part, product(whole, unseen), points)
-}
-
 proof fn has_one_part(a: [Point], b: [Point], whole: [Point], points: [Point]) {
   require is_part(a, whole, points), is_part(b, whole, points), points.all_distinct(point => point)
   claim a == b
@@ -136,7 +128,6 @@ proof fn parts_fit(chain: Chain, unseen: Chain, points: [Point], parts: [Images]
   wholes = parts.map(part => chain.whole_of(part, points))
   rests = unseen.products_from(0)
   products_are_a_listing(unseen, 0)
-  prove every rest in rests { chain.group().has(rest) and fixes_all(rest, points) }
   prove every at, whole in wholes {
     chain.group().has(whole) and is_part(parts[at], whole, points)
   } by {
@@ -149,7 +140,6 @@ proof fn parts_fit(chain: Chain, unseen: Chain, points: [Point], parts: [Images]
     }
   } by {
     generated.has_product(chain.group(), whole, rest)
-    has_the_same_part(parts[at], whole, rest, points)
   }
 
   prove every i, a in wholes {
@@ -166,7 +156,4 @@ proof fn parts_fit(chain: Chain, unseen: Chain, points: [Point], parts: [Images]
 
   pairings_differ(wholes, rests, chain.degree)
   fits_in_its_size(chain)
-  listing = Listing { elements: pairings(wholes, rests) }
-  prove is_listing_from(chain.group(), listing.elements)
-  prove listing.elements.size <= chain.products_from(0).size
 }

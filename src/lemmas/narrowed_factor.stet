@@ -78,7 +78,6 @@ proof fn narrows_as_its_chain<T: Ordered + Key + Copy + Owned>(
     } by {
       element = rearrangement(whole.items, items_at(whole.items, images))
       prove is_just(element, whole.items, images)
-      prove whole.owns(element)
       prove every at, item in part.items { element.apply(item) == candidate.apply(item) }
     }
   }
@@ -98,7 +97,6 @@ pub proof fn parts_have_narrowed_elements<T: Ordered + Key + Copy + Owned>(
 
   if product_has(parts, candidate) {
     identity = Permutation<T>.identity()
-    has_identity(factors, identity)
     finishes_element(parts, factors, chosen, others, candidate, 0, identity)
   }
 
@@ -108,7 +106,6 @@ pub proof fn parts_have_narrowed_elements<T: Ordered + Key + Copy + Owned>(
     }
   } by {
     prove every part in parts { part.allows(candidate) } by {
-      prove part.allows(element)
       prove acts_as(candidate, part.items, images_of(part.items, element))
     }
   }
@@ -181,10 +178,6 @@ proof fn finishes_element<T: Ordered + Key + Copy + Owned>(
   require matches_first_parts(so_far, parts, count, chosen, candidate)
   decreases parts.size - count
   claim has_whole_of(factors, chosen, candidate)
-
-  prove every part in parts {
-    every item in part.items { chosen.has(item) }
-  }
 
   part = parts.get(count) else {
     prove is_part_of(candidate, so_far, chosen)
