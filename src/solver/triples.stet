@@ -2,7 +2,6 @@
 // places, play it, and undo the setup. That disturbs no other item, so it's as short at a plan's
 // last stage as at its first.
 
-import arrays
 import ../images { Point, identity }
 import ./kit { best_of }
 import ./macro { Macro }
@@ -27,7 +26,8 @@ pub fn Triples.new(degree: Size, moves: [Macro], macros: [Frozen<Macro>]) -> Tri
   var seen = Set.of([all[0].points]), at = 0
   while at < all.size and all.size * turns.size < most_tries {
     for number, turn in turns {
-      var points = arrays.map(all[at].points, point => turn.images[point])
+      var points = all[at].points
+      for edit point in points { point = turn.images[point] }
       points.sort()
       if seen.has(points) { continue }
       seen.add(points)
