@@ -63,6 +63,7 @@ None.
   2,000 on 30 items with a cut and a swap, and 5,000 on a 10 x 10 board whose rows and columns shift.
 - Each of those puzzles, and a gear with a cycle of each prime length below 100, is prepared within
   10 seconds. A position of Rubik's cube is then solved within 20 ms, or 100 ms for chosen items.
-- Two rings of 60 beads that cross twice, 5 or 7 beads apart, take at most 50,000 turns for sampled
-  positions. Rings of 80 that cross 5 apart, and of 100 that cross 9 apart, take at most 100,000. Each
-  pair is prepared within 30 seconds. Other puzzles may be too long, even close to home.
+- Two rings of 60 beads that cross twice, 5 beads apart on one and 5 or 7 on the other, take at most
+  50,000 turns for sampled positions. Rings of 80 that cross 5 apart, and of 100 that cross 9 apart,
+  take at most 100,000. Each pair is prepared within 30 seconds. Other puzzles may be too long, even
+  close to home.

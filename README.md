@@ -197,16 +197,17 @@ generators with one orbit, such as rotations. Any other large group can take min
 ### Stabilisers and narrowing
 These work from the size that the group is known to have, so they need no shortcut. For a necklace of
 100,000 beads with two faces, fixing a bead takes 0.04 s and narrowing to the beads 0.08 s. Narrowing
-to whole blocks just copies them. A call can still be far slower than making the original was:
+to whole blocks usually just copies them. A call can still be far slower than making the original was:
 
 - **If it fixes or chooses many items from many linked orbits.** It rebuilds the chain for each batch
-  of them, as many times as there are orbits at worst. A third of the items of Lights Out take about
-  twice as long to fix as the board took to build.
+  of them. A third of the items of Lights Out take about twice as long to fix as the board took to
+  build, and more colours make more batches.
 - **If it narrows a group of many linked parts to short orbits,** with no more items each than the
   chain has levels. Those are built afresh, as `new` would build them if they were linked, even when
   the original came quickly from another stabiliser or narrowing.
 - **If it's very unlucky.** It adds products of the generators, picked by a fixed seed, until the
-  size is reached. If 20 rounds in a row add nothing, it builds afresh too. No drawn group has done that.
+  size is reached. If 20 rounds in a row add nothing, it builds afresh too. No group that the tests
+  draw has done that.
 
 ## What's proved
 The proofs are checked for items that are Ints, and cover the calls that return. They don't show
@@ -263,12 +264,12 @@ src/recipe.stet defines what generators can make. The lemmas are in src/lemmas/.
 - **That a size is an orbit's length times its stabiliser's size.** It follows from what's proved of
   each, but no claim states it.
 - **Other types of item.** Groups of Texts, tuples, lists and records are compared with a listing.
-- **Speed and memory.** The polynomial bound on building is argued in src/chain.stet. Tests count
-  the generators that a chain keeps and tries, and the memory that blocks take, at drawn sizes. They
-  check that unlinked generators get separate chains. test/large.sh holds some large groups to loose
-  limits, and narrowing half of 10,000 blocks to 10 seconds. test/many_generators.sh holds all the
-  swaps of 700 items to 30 seconds, and test/necklaces.sh holds a necklace's stabilisers and
-  narrowings to the limits in NOTES.md.
+- **Speed and memory.** The polynomial bound on building is argued in src/chain.stet and
+  src/rebuild.stet. Tests count the generators that a chain keeps and tries, and the memory that
+  blocks take, at drawn sizes. They check that unlinked generators get separate chains. test/large.sh
+  holds some large groups to loose limits, and narrowing half of 10,000 blocks to 10 seconds.
+  test/many_generators.sh and necklaces.sh hold all the swaps of 700 items, and a necklace's
+  stabilisers and narrowings, to the limits in NOTES.md.
 - **That samples repeat,** within a run and from one run to the next, and that a narrowed group's
   don't depend on the order of the chosen items. The compiler also checks that `new`, `stabiliser`,
   a group's `narrowed_to` and `sample` use no clock or outside source of random numbers.
