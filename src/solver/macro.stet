@@ -28,7 +28,7 @@ pub fn Macro.moved_points(self) -> List<Point> {
 
 // Goes on to apply `next` a number of times. The images are squared, so a long cycle is cheap.
 pub fn Macro.follow_with(edit self, next: Macro, times: Size = 1) {
-  @commutes = next.commutes
+  @commutes = @commutes or next.commutes
   for _ in 0..times {
     @word.append(next.word)
 
