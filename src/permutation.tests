@@ -114,3 +114,9 @@ fn two_narrowed() -> Text {
 test "one function can narrow permutations of two types of item" {
   expect two_narrowed() == "(1 2) (c d)"
 }
+
+test "permutations sort by their least moved item, then by its image, and so on" {
+  all: List<List<List<Int>>> = [[[2, 3]], [[1, 3]], [], [[1, 2, 3]], [[1, 2]], [[1, 2], [3, 4]]]
+  sorted = all.map(cycles => Permutation<Int>.from_cycles(cycles)).sorted()
+  expect sorted.map(each => "{each}").join(", ") == "(), (1 2), (1 2)(3 4), (1 2 3), (1 3), (2 3)"
+}

@@ -1,5 +1,5 @@
 // Puzzles whose moves all commute. The ticket's largest boards are in bench/puzzles.stet.
-import permgroups { Move, Permutation, Puzzle, Solution, Step }
+import permgroups { Move, Natural, Permutation, Puzzle, Solution, Step }
 import random
 import ./answers { Referee, steps_of, turns_of }
 import ./famous { from_cycles, numbers }
@@ -42,6 +42,26 @@ test "the ordinary Lights Out takes at most a press for each square" {
     Referee.new(moves).expect_answer(solution, position, numbers(1, 50))
     expect_no_move_twice(solution)
     expect turns_of(solution) <= 25
+  }
+}
+
+test "no square is pressed twice, even beside moves that don't commute" {
+  moves = lights_out(5) + [
+    Move { name: "turn", permutation: from_cycles([[101, 102, 103, 104]]) },
+    Move { name: "flip", permutation: from_cycles([[102, 104]]) },
+  ]
+
+  puzzle = Puzzle<Int>.new(moves)
+  expect puzzle.group().size() == Natural.of(67_108_864)
+
+  referee = Referee.new(moves)
+  var rng = random.new(1)
+  for _ in 0..100 {
+    position = puzzle.group().sample(limit => rng.below(limit))
+    solution = puzzle.solve(position)
+    referee.expect_answer(solution, position, numbers(1, 50) + numbers(101, 104))
+    presses = steps_of(solution).filter(step => step.name != "turn" and step.name != "flip")
+    expect_no_move_twice(:steps(presses))
   }
 }
 

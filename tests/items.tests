@@ -1,8 +1,9 @@
 // Compares groups with a listing, for the other types of item that README.md offers. Each list of
 // items is out of order, and has some that only differ in their last part.
-import permgroups { Group }
+import permgroups { Group, Natural, Permutation }
 import ../src/listing { SmallGenerators, SmallPoint, all_permutations, from_swaps, small_degree }
 import ./compare { expect_same_as_listing, permutation_of }
+import ./famous { from_cycles }
 
 data Seat { row: Text, number: Int }
 
@@ -48,4 +49,17 @@ test "groups of the most extreme Ints agree with a listing" (
 ) {
   items = [Int.max_value(), 0, Int.min_value(), 1 << 32, -1, Int.max_value() - 1]
   expect_group_and_its_parts(items, swaps, fixed)
+}
+
+test "permutations can be items themselves" {
+  first = from_cycles([[1, 2]])
+  still = from_cycles([])
+  last = from_cycles([[2, 3]])
+  turn = Permutation<Permutation<Int>>.from_cycles([[first, still, last]])
+  expect "{turn}" == "(() (2 3) (1 2))"
+
+  group = Group<Permutation<Int>>.new([turn])
+  expect group.size() == Natural.of(3)
+  expect group.orbit(first) == [still, first, last]
+  expect group.orbit(from_cycles([[1, 3]])) == [from_cycles([[1, 3]])]
 }

@@ -4,6 +4,7 @@ import ../src/listing {
   Listed, SmallGenerators, SmallPoint, all_permutations, from_swaps, small_degree,
 }
 import ./compare
+import ./famous { from_cycles }
 
 // These aren't in order, so that an item's place in the order isn't its point in the model.
 const names: List<Text> = ["oak", "ash", "yew", "elm", "fir", "box"]
@@ -131,6 +132,17 @@ test "a random number that's out of range is refused" {
   expect group.sample(_ => 3) fails BadDraw { limit: 3, number: 3 }
   expect group.sample(_ => -1) fails BadDraw { limit: 3, number: -1 }
   expect "{BadDraw { limit: 3, number: 7 }}" == "asked for a random number from 0 to 2, but got 7"
+}
+
+test "a source isn't asked again after a number that's out of range" {
+  group = Group<Int>.new([from_cycles([[1, 2, 3, 4]]), from_cycles([[1, 2]])])
+  var limits = List<Int>()
+  expect group.sample(limit => {
+    limits.push(limit)
+    3
+  }) fails BadDraw { limit: 3, number: 3 }
+
+  expect limits == [4, 3]
 }
 
 data RanDry {}

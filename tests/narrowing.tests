@@ -81,3 +81,25 @@ test "narrowing to part of an orbit is refused, at the first item that can leave
   chain = Group<Int>.new([from_cycles([[1, 2]]), from_cycles([[2, 3]])])
   expect chain.narrowed_to([1, 2]) fails NotClosed { position: 0 }
 }
+
+test "blocks that trade places can be fixed, narrowed and fixed again" {
+  blocks = Group<Int>.new([
+    from_cycles([[1, 2, 3]]),
+    from_cycles([[1, 2]]),
+    from_cycles([[1, 4, 7], [2, 5, 8], [3, 6, 9]]),
+    from_cycles([[1, 4], [2, 5], [3, 6]]),
+  ])
+
+  expect blocks.size() == Natural.of(1296)
+
+  fixed = blocks.stabiliser([1])
+  expect fixed.size() == Natural.of(144) and fixed.orbits() == [numbers(2, 3), numbers(4, 9)]
+  expect fixed.narrowed_to([2, 3, 4, 5, 6]) fails NotClosed { position: 2 }
+
+  pair = fixed.narrowed_to(numbers(4, 9))
+  expect pair.size() == Natural.of(72)
+  expect pair.has(from_cycles([[4, 7], [5, 8], [6, 9]])) and not pair.has(from_cycles([[2, 3]]))
+
+  rest = pair.stabiliser([4])
+  expect rest.size() == Natural.of(12) and rest.orbits() == [numbers(5, 6), numbers(7, 9)]
+}

@@ -16,6 +16,11 @@ test "two moves with one name are refused" {
   expect "{RepeatedName { name: "turn" }}" == "two moves are named turn"
 }
 
+test "of several repeated names, the first that repeats an earlier one is refused" {
+  moves = ["a", "b", "b", "a"].map(name => Move { name, permutation: letters("ab") })
+  expect Puzzle<Text>.new(moves) fails RepeatedName { name: "b" }
+}
+
 test "steps are played first to last" {
   puzzle = square()
   expect puzzle.play([]) == letters("")

@@ -107,3 +107,20 @@ test "moves that do nothing, or that equal another, are allowed" {
   expect puzzle.play(steps([("A", 7), ("B", 1), ("C", -1)])) == from_cycles([])
   expect [answer([("B", -1)]), answer([("C", -1)])].has(puzzle.solve(from_cycles([[1, 2, 3]])))
 }
+
+test "a puzzle is solved when only one of its two parts commutes" {
+  puzzle = Puzzle<Int>.new([
+    Move { name: "turn", permutation: from_cycles([[1, 2, 3, 4]]) },
+    Move { name: "flip", permutation: from_cycles([[2, 4]]) },
+    Move { name: "dial", permutation: from_cycles([[5, 6, 7, 8, 9]]) },
+  ])
+
+  flipped = from_cycles([[2, 4], [5, 7, 9, 6, 8]])
+  expect puzzle.solve(flipped) == answer([("flip", 1), ("dial", -2)])
+  expect puzzle.solve_items(flipped, [5]) == answer([("dial", -2)])
+  expect puzzle.solve_items(flipped, [1, 3]) == answer([])
+
+  swapped = from_cycles([[1, 2], [5, 7, 9, 6, 8]])
+  expect puzzle.solve(swapped) == :unsolvable
+  expect puzzle.solve_items(swapped, [1, 5]) == answer([("turn", -1), ("dial", -2)])
+}
