@@ -10,7 +10,9 @@ pub type Ceiling {
   pub readonly is_moved: List<Bool>,
   moved_count: Size = 0,
   has_odd_element: Bool = false,
-  is_abelian: Bool = true,
+  // Whether the generators all commute. The first level's ceiling is where a chain, its factor and
+  // a puzzle all find that out.
+  pub readonly is_abelian: Bool = true,
 }
 
 pub fn Ceiling.new(degree: Size) -> Ceiling {
@@ -23,7 +25,7 @@ pub fn Ceiling.new(degree: Size) -> Ceiling {
 internal fn Ceiling.raise(edit self, generator: [Point], commutes: Bool) {
   proved require permutes(generator, @is_moved.size)
   claim every group: Generated {
-    if (old self).describes(group) and (not commutes or group.commutes_with(generator)) {
+    if (old self).describes(group) and commutes == group.commutes_with(generator) {
       @describes(group.joined_by([generator]))
     }
   }
@@ -95,7 +97,10 @@ internal fn Ceiling.covers(self, images: [Point]) -> Bool {
 pub spec fn Ceiling.describes(self, group: Generated) -> Bool {
   opaque
 
-  claim if result { @is_moved.size == group.degree }
+  claim if result {
+    @is_moved.size == group.degree and @is_abelian == group.is_abelian()
+  }
+
   claim if result {
     every point, is_moved in @is_moved { is_moved != group.fixes(point) }
   }
@@ -104,7 +109,7 @@ pub spec fn Ceiling.describes(self, group: Generated) -> Bool {
     and (every point, is_moved in @is_moved { is_moved != group.fixes(point) })
     and @moved_count == @is_moved.count(is_moved => is_moved)
     and @has_odd_element != has_only_even_generators(group)
-    and (not @is_abelian or group.is_abelian())
+    and @is_abelian == group.is_abelian()
 }
 
 // The proofs about chains show that a level with these orbits has nothing left to find.

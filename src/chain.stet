@@ -11,8 +11,8 @@ import random
 import ./ceiling { factor_left, has_every_order, has_only_even_generators, is_at_ceiling }
 import ./generated { Generated, fixes_all }
 import ./images {
-  Images, Point, blend, commute, first_moved, identity, inverse_of, max_degree, permutes, product,
-  regroup, unmoved, unmoved_changes_nothing,
+  Images, Point, blend, first_moved, identity, inverse_of, max_degree, permutes, product, regroup,
+  unmoved, unmoved_changes_nothing,
 }
 import ./level { Level, goes_home }
 import ./natural { Natural, multiplied, product_of }
@@ -53,8 +53,7 @@ pub fn Chain.generators(self) -> List<Images> {
 pub fn Chain.is_abelian(self) -> Bool {
   claim result == @group().is_abelian()
 
-  generators = @generators()
-  generators.all(first => generators.all(second => commute(first, second)))
+  if @levels.first() is some(top) { top.ceiling.is_abelian } else { true }
 }
 
 // Returns a chain for the subgroup that fixes each of these points.

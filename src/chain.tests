@@ -18,9 +18,13 @@ fn numbered_element(chain: Chain, number: Size) -> Listed {
 
 fn expect_same_as_listing(degree: Size, generators: [Listed]) {
   elements = listing.elements(degree, generators)
+  all_commute = generators.all(first => generators.all(second => {
+    first.map(image => second[image]) == second.map(image => first[image])
+  }))
+
   for longest_route in 1..=3 {
     chain = Chain.new(degree, generators, u8(longest_route))
-    expect size_of(chain) == elements.size
+    expect size_of(chain) == elements.size and chain.is_abelian() == all_commute
     expect Set.of(all_permutations(degree).filter(images => chain.has(images))) == elements
     expect Set.of(List.filled_by(elements.size, number => numbered_element(chain, number)))
       == elements
