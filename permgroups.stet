@@ -18,6 +18,7 @@ import ./src/natural { multiplied }
 import ./src/permutation { has_no_repeats, repeated }
 import ./src/recipe { can_make, commute_with_each }
 import ./src/solver/macro { Macro }
+import ./src/solver/moves { MoveSet }
 import ./src/solver/solver { Solver }
 import ./src/solver/word { Word, max_turns, turns_of }
 
@@ -87,6 +88,13 @@ pub fn Group.generators(self) -> List<Permutation<T>> {
 
   proof product_is_generated(@factors, generators)
   generators
+}
+
+// Whether any two elements do the same in either order.
+fn Group.is_abelian(self) -> Bool {
+  claim result == @has_commuting_elements()
+
+  @factors.all(factor => factor.is_abelian())
 }
 
 // Returns the items that some element sends this one to, in order. The item itself is among them.
@@ -340,6 +348,10 @@ fn draw<E>(limit: Size, below: fn(Int) -> Int fails E) -> Size fails BadDraw | E
 // What `has` tests, for claims to use.
 pub spec fn Group.has_element(self, candidate: Permutation<T>) -> Bool {
   product_has(@factors, candidate)
+}
+
+spec fn Group.has_commuting_elements(self) -> Bool {
+  every factor in @factors { factor.has_commuting_elements() }
 }
 
 // Some element brings these items home from the position.

@@ -28,11 +28,10 @@ pub type Puzzle<T: Ordered + Key + Copy + Owned> {
   group: Group<T>,
   // There's one for each of the group's factors.
   solvers: List<Solver>,
-  moves_commute: Bool,
 }
   claim has_no_repeats(@names)
   claim every _, move in @moves { @group.has_element(move) }
-  claim @moves_commute or not all_commute(@moves)
+  claim @group.has_commuting_elements() or not all_commute(@moves)
 
 // This does the slow work, so keep the puzzle.
 pub fn Puzzle.new(moves: [Move<T>]) -> Puzzle<T> fails RepeatedName uses nothing {
@@ -77,19 +76,16 @@ pub fn Puzzle.new(moves: [Move<T>]) -> Puzzle<T> fails RepeatedName uses nothing
     inherits_commuting(factor, generators)
   }
 
-  are_abelian = group.factors.map(factor => factor.is_abelian())
   Puzzle {
     moves: by_name,
     names: moves.map(move => move.name),
-    solvers: solvers_for(group.factors, are_abelian, generators),
-    moves_commute: not are_abelian.has(false),
+    solvers: solvers_for(group.factors, generators),
     group,
   }
 }
 
 fn solvers_for<T: Ordered + Key + Copy + Owned>(
   factors: [Factor<T>],
-  are_abelian: [Bool],
   moves: [Permutation<T>],
 ) -> List<Solver> {
   var factor_with = Map<T, Size>()
@@ -102,11 +98,13 @@ fn solvers_for<T: Ordered + Key + Copy + Owned>(
     moved = move.moved_items()
     item = moved.first() else continue
     at = factor_with.get(item) else panic("each item that moves is in a factor")
-    macros[at].push(Macro.of_move(number, factors[at].images_for(move), are_abelian[at]))
+    macros[at].push(Macro.of_move(number, factors[at].images_for(move)))
   }
 
   List.filled_by(factors.size, at => {
-    Solver.new(factors[at].items.size, macros[at], natural.product_of(factors[at].orbit_lengths()))
+    factor = factors[at]
+    own_moves = MoveSet.new(factor.items.size, macros[at], factor.is_abelian())
+    Solver.new(own_moves, natural.product_of(factor.orbit_lengths()))
   })
 }
 
@@ -220,7 +218,7 @@ fn Puzzle.steps_for(
   homes_in: fn(Factor<T>) -> List<Point>,
 ) -> List<Step>? {
   claim if result is some(steps) { is_tidy(steps) }
-  claim if result is some(steps) and @moves_commute { names_no_move_twice(steps) }
+  claim if result is some(steps) and @has_commuting_moves() { names_no_move_twice(steps) }
 
   var word = Word.empty()
   for at, factor in @group.factors {
@@ -228,8 +226,9 @@ fn Puzzle.steps_for(
     if word.turns > max_turns { return none }
   }
 
-  // A plan's words are gathered already, but one for a goal that's near needn't be.
-  if @moves_commute { word = word.gathered() }
+  // This is what keeps an answer from naming a move twice. A MoveSet gathers words too, but only to
+  // keep its plan short, and the word for a goal that's near doesn't come from a plan.
+  if @group.is_abelian() { word = word.gathered() }
   prove word.turns == turns_of(word.runs) and word.turns <= max_turns
   word.runs.map(run => Step { name: @names[run.move], count: run.count })
 }

@@ -7,6 +7,7 @@
 
 import ../images { Images, Point, inverse }
 import ./macro { Macro }
+import ./moves { MoveSet }
 import ./stage { Stage }
 
 // These only affect how short the words are, and how long they take to find.
@@ -16,15 +17,16 @@ const work_per_stage = 4_000_000
 // Returns stages for those of these points that the macros move. A kit has about `effort` macros
 // that move each point.
 pub fn draft_stages(
-  degree: Size,
+  moves: MoveSet,
   macros: [Frozen<Macro>],
   points: [Point],
   effort: Size,
 ) -> List<Stage> {
+  degree = moves.degree
   var stages = List<Stage>(), kit = best_of(degree, macros, effort)
   while least_needed(degree, kit, points) is some(base) {
     stage = Stage.new(degree, base, kit)
-    found = short_schreier_generators(stage, kit, trials_per_effort * effort)
+    found = short_schreier_generators(moves, stage, kit, trials_per_effort * effort)
     kit.retain(macro => macro.images[base] == base)
     kit.append(found)
     kit = best_of(degree, kit, effort)
@@ -78,6 +80,7 @@ fn is_sooner(a: Trial, b: Trial) -> Bool {
 
 // Returns at most `count` of them, and fewer if they're large. The stage is made from the kit.
 fn short_schreier_generators(
+  moves: MoveSet,
   stage: Stage,
   kit: [Frozen<Macro>],
   count: Size,
@@ -95,8 +98,8 @@ fn short_schreier_generators(
 
   var waiting = Heap.of(trials, is_sooner), found = List<Frozen<Macro>>(), work = 0
   while found.size < count and work < work_per_stage and waiting.pop(is_sooner) is some(trial) {
-    var macro = stage.way_out(trial.point, kit[trial.macro])
-    stage.bring_home(edit macro)
+    var macro = stage.way_out(moves, trial.point, kit[trial.macro])
+    stage.bring_home(moves, edit macro)
     work += macro.images.size + macro.word.runs.size
     found.push(Frozen.of(macro))
   }

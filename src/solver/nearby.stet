@@ -3,6 +3,7 @@
 
 import ../images { Point }
 import ./macro { Macro }
+import ./moves { MoveSet }
 import ./word { Word }
 
 // The work grows with the square of the moves. With more than this, each end only looks one turn.
@@ -12,12 +13,13 @@ const most_moves_for_four_turns = 20
 type Path = List<Size>
 
 // Returns a word with the fewest turns that brings these points home, if it's within reach.
-pub fn shortest_word(moves: [Macro], position: [Point], homes: [Point]) -> Word? {
+pub fn shortest_word(moves: MoveSet, position: [Point], homes: [Point]) -> Word? {
   starts = homes.map(home => position[home])
   if starts == homes { return Word.empty() }
 
-  turns = moves + moves.map(move => move.inverse())
-  paths = paths_up_to(if moves.size <= most_moves_for_four_turns { 2 } else { 1 }, turns.size)
+  turns = moves.turns()
+  reach = if moves.macros.size <= most_moves_for_four_turns { 2 } else { 1 }
+  paths = paths_up_to(reach, turns.size)
 
   // Keeping the places themselves would take over a thousand copies of the points.
   from_home = paths.group_by(path => fingerprint(places_after(path, turns, homes)))

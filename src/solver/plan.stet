@@ -8,6 +8,7 @@ import ../images { Point, first_moved, identity, inverse }
 import ../natural { Natural, product_of }
 import ./kit { draft_stages }
 import ./macro { Macro }
+import ./moves { MoveSet }
 import ./powers { small_powers }
 import ./stage { Stage }
 import ./triples { Triples }
@@ -24,30 +25,28 @@ const long_answer = 200_000.0
 pub type Plan { stages: List<Stage> = [] }
 
 // Returns a plan for every position that the moves can make. `size` is how many there are.
-pub fn Plan.new(degree: Size, moves: [Macro], size: Natural) -> Plan {
-  macros = (moves + small_powers(degree, moves)).map(macro => Frozen.of(macro))
-  var plan = Plan {
-    stages: draft_stages(degree, macros, identity(degree), min(degree, max_effort)),
-  }
-
-  if plan.needs_mending(size) { plan.mend(degree, moves) }
+pub fn Plan.new(moves: MoveSet, size: Natural) -> Plan {
+  macros = (moves.macros + small_powers(moves)).map(macro => Frozen.of(macro))
+  effort = min(moves.degree, max_effort)
+  var plan = Plan { stages: draft_stages(moves, macros, identity(moves.degree), effort) }
+  if plan.needs_mending(size) { plan.mend(moves) }
   plan.complete(moves, size)
   plan
 }
 
 // Returns a plan for just these points, which is usually much shorter but may get stuck. It's made
 // while a player waits, so it has a small kit, and starts with what this plan has found.
-pub fn Plan.draft_for(self, degree: Size, moves: [Macro], points: [Point]) -> Plan {
-  macros = moves.map(move => Frozen.of(move)) + @stages.flat_map(stage => stage.macros())
-  Plan { stages: draft_stages(degree, macros, points, min(degree, max_effort_while_solving)) }
+pub fn Plan.draft_for(self, moves: MoveSet, points: [Point]) -> Plan {
+  macros = moves.macros.map(move => Frozen.of(move)) + @stages.flat_map(stage => stage.macros())
+  Plan { stages: draft_stages(moves, macros, points, min(moves.degree, max_effort_while_solving)) }
 }
 
 // Follows a macro with a way home from each stage. It stops at a stage that doesn't have one, and
 // returns how many it got through.
-pub fn Plan.follow(self, edit macro: Macro) -> Size {
+pub fn Plan.follow(self, moves: MoveSet, edit macro: Macro) -> Size {
   for depth, stage in @stages {
     if not stage.has(macro.images[stage.base]) { return depth }
-    stage.bring_home(edit macro)
+    stage.bring_home(moves, edit macro)
   }
 
   @stages.size
@@ -62,8 +61,9 @@ fn Plan.needs_mending(self, size: Natural) -> Bool {
 
 // Gives each stage a cycle of three for any point that has no way home as short. `complete` would
 // fill the gaps too, but with words that are made from each other, and soon grow too long.
-fn Plan.mend(edit self, degree: Size, moves: [Macro]) {
-  triples = Triples.new(degree, moves, @stages.flat_map(stage => stage.macros())) else return
+fn Plan.mend(edit self, moves: MoveSet) {
+  degree = moves.degree
+  triples = Triples.new(moves, @stages.flat_map(stage => stage.macros())) else return
 
   // The points that the draft never got to come last.
   drafted = Set.of(@stages.map(stage => stage.base))
@@ -84,7 +84,7 @@ fn Plan.mend(edit self, degree: Size, moves: [Macro]) {
 
     if is_needless { continue }
     mended.extend([(depth, a), (depth, b), (depth, c)])
-    found[depth].push(Frozen.of(triples.macro_for(triple)))
+    found[depth].push(Frozen.of(triples.macro_for(moves, triple)))
   }
 
   for depth, macros in found {
@@ -102,19 +102,19 @@ fn Plan.mend(edit self, degree: Size, moves: [Macro]) {
 // By Schreier's lemma, a plan solves everything once it solves the moves, and each stage's ways out
 // followed by the macros from there on. So each pass adds a point to some stage, and there are
 // fewer passes than the square of the degree.
-fn Plan.complete(edit self, moves: [Macro], size: Natural) {
+fn Plan.complete(edit self, moves: MoveSet, size: Natural) {
   while @size() != size {
     // A stage that grows may drop a macro, so each pass has to try the moves again.
     var has_grown = false
-    for move in moves {
-      if @learn(move) { has_grown = true }
+    for move in moves.macros {
+      if @learn(moves, move) { has_grown = true }
     }
 
     if @size() == size { return }
     for depth in 0..@stages.size {
       for macro in @stages[depth..].flat_map(stage => stage.macros()) {
         for point in copy @stages[depth].points {
-          if not @learn(@stages[depth].way_out(point, macro)) { continue }
+          if not @learn(moves, @stages[depth].way_out(moves, point, macro)) { continue }
           if @size() == size { return }
           has_grown = true
         }
@@ -127,16 +127,15 @@ fn Plan.complete(edit self, moves: [Macro], size: Natural) {
 
 // If the plan gets stuck on this macro's position, the stage where it does gains what's left of the
 // macro. Returns whether it did.
-fn Plan.learn(edit self, take macro: Macro) -> Bool {
+fn Plan.learn(edit self, moves: MoveSet, take macro: Macro) -> Bool {
   // Most are solved already, and that's quicker to find out without writing a word.
   var trial = Macro { images: macro.images, word: Word.too_long() }
-  _ = @follow(edit trial)
+  _ = @follow(moves, edit trial)
   moved = first_moved(trial.images) else return false
 
-  depth = @follow(edit macro)
-  degree = macro.images.size
+  depth = @follow(moves, edit macro)
   if depth == @stages.size {
-    @stages.push(Stage.new(degree, moved, [Frozen.of(macro)]))
+    @stages.push(Stage.new(moves.degree, moved, [Frozen.of(macro)]))
   } else {
     @stages[depth].widen([Frozen.of(macro)])
   }

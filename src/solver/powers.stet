@@ -4,6 +4,7 @@
 
 import ../images { identity }
 import ./macro { Macro }
+import ./moves { MoveSet }
 import ./word { cycle_lengths }
 
 // These only affect how short the words are, and how long they take to find.
@@ -12,23 +13,24 @@ const points_to_visit = 4_000_000
 const most_points_moved = 3
 
 // Returns powers of short words that move only a few points.
-pub fn small_powers(degree: Size, moves: [Macro]) -> List<Macro> {
+pub fn small_powers(moves: MoveSet) -> List<Macro> {
+  degree = moves.degree
   count = min(words_per_point * degree, points_to_visit / max(degree, 1))
-  short_words(degree, moves, count).filter_map(word => {
+  short_words(moves, count).filter_map(word => {
     var power = Macro.starting_at(identity(degree))
-    power.follow_with(word, try isolating_power(cycle_lengths(word.images)))
+    moves.follow_with(edit power, word, try isolating_power(cycle_lengths(word.images)))
     power
   })
 }
 
-fn short_words(degree: Size, moves: [Macro], count: Size) -> List<Macro> {
-  turns = moves + moves.map(move => move.inverse())
-  var words: List<Macro> = [Macro.starting_at(identity(degree))], seen = Set.of([identity(degree)])
-  var at = 0
+fn short_words(moves: MoveSet, count: Size) -> List<Macro> {
+  turns = moves.turns()
+  var words: List<Macro> = [Macro.starting_at(identity(moves.degree))]
+  var seen = Set.of([identity(moves.degree)]), at = 0
   while at < words.size and words.size < count {
     for turn in turns {
       var longer = words[at]
-      longer.follow_with(turn)
+      moves.follow_with(edit longer, turn)
       if seen.has(longer.images) { continue }
       seen.add(longer.images)
       words.push(longer)

@@ -1,3 +1,5 @@
+import ./helpers { move_set }
+
 test isolating_power {
   [7, 3, 1]    => 7
   [2, 9, 3]    => 9
@@ -7,8 +9,7 @@ test isolating_power {
 }
 
 test "a move with a long cycle and a swap gives the swap alone" {
-  move = Macro.of_move(0, [1, 2, 3, 4, 0, 6, 5])
-  powers = small_powers(7, [move])
+  powers = small_powers(move_set([[1, 2, 3, 4, 0, 6, 5]], 7))
   expect powers.all(power => power.images == [0, 1, 2, 3, 4, 6, 5])
   expect powers.first()?.word.turns == 5
 }

@@ -3,6 +3,7 @@
 
 import ../images { Point, identity, inverse }
 import ./macro { Macro }
+import ./moves { MoveSet }
 
 // One use of a macro, by its position among those that the stage was made from.
 data Hop { macro: Size, is_backward: Bool }
@@ -77,18 +78,20 @@ pub fn Stage.goes_by(self, macro: Size, point: Point, image: Point) -> Bool {
 pub fn Stage.macros(self) -> List<Frozen<Macro>> { @hops.values() }
 
 // Follows a macro with the way home from where it sends the base, which the stage has to have.
-pub fn Stage.bring_home(self, edit macro: Macro) { @follow_way(macro.images[@base], edit macro) }
+pub fn Stage.bring_home(self, moves: MoveSet, edit macro: Macro) {
+  @follow_way(moves, macro.images[@base], edit macro)
+}
 
 // Returns a macro that sends the base out to one of the stage's points, and then applies `next`.
-pub fn Stage.way_out(self, point: Point, next: Macro) -> Macro {
+pub fn Stage.way_out(self, moves: MoveSet, point: Point, next: Macro) -> Macro {
   var way_home = Macro.starting_at(identity(@links.size))
-  @follow_way(point, edit way_home)
+  @follow_way(moves, point, edit way_home)
   var macro = way_home.inverse()
-  macro.follow_with(next)
+  moves.follow_with(edit macro, next)
   macro
 }
 
-fn Stage.follow_way(self, start: Point, edit macro: Macro) {
+fn Stage.follow_way(self, moves: MoveSet, start: Point, edit macro: Macro) {
   var point = start
   while @link_from(point).first_hop is some(hop) {
     next = @hops.get(hop) else panic("a stage keeps the macros that it uses")
@@ -98,7 +101,7 @@ fn Stage.follow_way(self, start: Point, edit macro: Macro) {
       times += 1
     }
 
-    macro.follow_with(next, times)
+    moves.follow_with(edit macro, next, times)
   }
 }
 

@@ -5,6 +5,7 @@
 import ../images { Point, identity }
 import ./kit { best_of }
 import ./macro { Macro }
+import ./moves { MoveSet }
 
 // These only affect how short the words are, and how long they take to find. The tries are enough
 // for every three of 300 items, with two moves.
@@ -18,9 +19,9 @@ pub type Triple { pub readonly points: [Point; 3], setup_size: u32, turn: u32, e
 pub type Triples { pub readonly all: List<Triple>, cycle: Macro, turns: List<Macro> }
 
 // Returns none if these macros don't lead to a cycle of three.
-pub fn Triples.new(degree: Size, moves: [Macro], macros: [Frozen<Macro>]) -> Triples? {
-  cycle = try cycle_of_three(best_of(degree, macros, macros_per_point))
-  turns = moves + moves.map(move => move.inverse())
+pub fn Triples.new(moves: MoveSet, macros: [Frozen<Macro>]) -> Triples? {
+  cycle = try cycle_of_three(moves, best_of(moves.degree, macros, macros_per_point))
+  turns = moves.turns()
   [a, b, c] = cycle.moved_points() else panic("a cycle of three moves three points")
   var all: List<Triple> = [Triple { points: [a, b, c], setup_size: 0, turn: 0, earlier: 0 }]
   var seen = Set.of([all[0].points]), at = 0
@@ -47,21 +48,21 @@ pub fn Triples.turns_for(self, triple: Triple) -> F64 {
 }
 
 // Returns a macro that cycles the triple, one way or the other.
-pub fn Triples.macro_for(self, triple: Triple) -> Macro {
-  var setup = Macro.starting_at(identity(@cycle.images.size)), rest = triple
+pub fn Triples.macro_for(self, moves: MoveSet, triple: Triple) -> Macro {
+  var setup = Macro.starting_at(identity(moves.degree)), rest = triple
   while rest.setup_size > 0 {
-    setup.follow_with(@turns[rest.turn].inverse())
+    moves.follow_with(edit setup, @turns[rest.turn].inverse())
     rest = @all[rest.earlier]
   }
 
   var macro = copy setup
-  macro.follow_with(@cycle)
-  macro.follow_with(setup.inverse())
+  moves.follow_with(edit macro, @cycle)
+  moves.follow_with(edit macro, setup.inverse())
   macro
 }
 
 // If none of them is one already, two that share just one point make one.
-fn cycle_of_three(macros: [Frozen<Macro>]) -> Macro? {
+fn cycle_of_three(moves: MoveSet, macros: [Frozen<Macro>]) -> Macro? {
   moved = macros.map(macro => macro.moved_points())
   var best: Macro? = none
   for at, first in macros {
@@ -69,7 +70,7 @@ fn cycle_of_three(macros: [Frozen<Macro>]) -> Macro? {
     for second in macros[..at] {
       if is_shorter(2 * (first.word.turns + second.word.turns), best)
           and moved[at].count(point => second.images[point] != point) == 1 {
-        best = commutator(first, second)
+        best = commutator(moves, first, second)
       }
     }
   }
@@ -82,10 +83,10 @@ fn is_shorter(turns: Int, best: Macro?) -> Bool {
 }
 
 // Does both, and then undoes both.
-fn commutator(first: Macro, second: Macro) -> Macro {
+fn commutator(moves: MoveSet, first: Macro, second: Macro) -> Macro {
   var macro = copy first
-  macro.follow_with(second)
-  macro.follow_with(first.inverse())
-  macro.follow_with(second.inverse())
+  moves.follow_with(edit macro, second)
+  moves.follow_with(edit macro, first.inverse())
+  moves.follow_with(edit macro, second.inverse())
   macro
 }

@@ -1,19 +1,9 @@
 import ../listing { Listed, SmallGenerators, elements, from_swaps, small_degree, unmoved }
+import ./helpers { move_set, played }
 
-fn played(moves: [Listed], macro: Macro) -> Listed {
-  var images = unmoved(small_degree)
-  for run in macro.word.runs {
-    for _ in 0..run.count.floor_mod(run.order) {
-      images = images.map(image => moves[run.move][image])
-    }
-  }
-
-  images
-}
-
-fn triples_of(moves: [Listed]) -> Triples? {
-  macros = List.filled_by(moves.size, move => Macro.of_move(move, moves[move]))
-  Triples.new(small_degree, macros, macros.map(macro => Frozen.of(macro)))
+fn triples_of(listed: [Listed]) -> Triples? {
+  moves = move_set(listed)
+  Triples.new(moves, moves.macros.map(macro => Frozen.of(macro)))
 }
 
 test "each triple's word cycles just its points, in no more turns than it says" (
@@ -22,8 +12,9 @@ test "each triple's word cycles just its points, in no more turns than it says" 
   moves = swaps.map(from_swaps) + [from_swaps([(0, 1), (1, 2)])]
   triples = triples_of(moves) else panic("the last move is a cycle of three")
   for triple in triples.all {
-    macro = triples.macro_for(triple)
-    expect macro.moved_points() == triple.points[..] and played(moves, macro) == macro.images
+    macro = triples.macro_for(move_set(moves), triple)
+    expect macro.moved_points() == triple.points[..]
+    expect played(unmoved(small_degree), moves, macro.word) == macro.images
     expect F64(macro.word.turns) <= triples.turns_for(triple)
   }
 
