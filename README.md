@@ -264,8 +264,8 @@ src/recipe.stet defines what generators can make. The lemmas are in src/lemmas/.
 - **That a size is an orbit's length times its stabiliser's size.** It follows from what's proved of
   each, but no claim states it.
 - **Other types of item.** Groups of Texts, tuples, lists and records are compared with a listing.
-- **Speed and memory.** The polynomial bound on building is argued in src/chain.stet and
-  src/rebuild.stet. Tests count the generators that a chain keeps and tries, and the memory that
+- **Speed and memory.** The polynomial bound on building is argued in src/chain/build.stet and
+  known_size.stet. Tests count the generators that a chain keeps and tries, and the memory that
   blocks take, at drawn sizes. They check that unlinked generators get separate chains. test/large.sh
   holds some large groups to loose limits, and narrowing half of 10,000 blocks to 10 seconds.
   test/many_generators.sh and necklaces.sh hold all the swaps of 700 items, and a necklace's

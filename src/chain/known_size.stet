@@ -116,11 +116,3 @@ fn Chain.descend(edit self, start: Size) {
   var depth = start
   while @enlarge_by_some(depth + 1, @levels[depth].stabiliser_blend()) { depth += 1 }
 }
-
-// A complete chain has this many elements.
-fn Chain.size(self) -> Natural {
-  claim result.value() == @products_from(0).size and result.value() >= 1
-
-  proof counts_its_products(self, 0)
-  product_of(@orbit_lengths())
-}
