@@ -74,6 +74,11 @@ test "groups that keep blocks together agree with a listing" (seed: u32, is_wide
 
   point = u32(rng.below(8))
   expect size_of(chain.stabiliser([point])) == elements.count(element => element[point] == point)
+
+  points = rng.sample(listing.unmoved(8), rng.below(9))
+  placings = Set.of(elements.map(element => points.map(each => element[each])))
+  var subgroup = copy chain
+  expect product_of(subgroup.fix(points)) == Natural.of(placings.size)
 }
 
 // The tests from here on count a chain's work. No answer depends on the shortcuts that keep it low,
@@ -263,6 +268,6 @@ test "a chain that never comes to the size that it's told is completed the slow 
   generators = swaps.map(from_swaps)
   elements = listing.elements(small_degree, generators)
   too_large = Natural.of(elements.size + 1)
-  chain = Chain.of_known_size(small_degree, [3], generators, 1, too_large, Natural.of(1))
+  chain = Chain.of_known_size(small_degree, [3], generators, 1, too_large)
   expect Set.of(all_permutations(small_degree).filter(images => chain.has(images))) == elements
 }

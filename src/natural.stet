@@ -157,6 +157,19 @@ pub proof fn multiplied_from_the_front(factors: [Size]) {
   if factors.size > 1 { multiplied_from_the_front(factors[..factors.size - 1]) }
 }
 
+// Moving some factors from one product to another leaves the product of the two as it was.
+pub proof fn multiplied_across(first: [Size], second: [Size], count: Int) {
+  require 0 <= count <= second.size
+  decreases count
+  claim multiplied(first + second[..count]) * multiplied(second[count..])
+    == multiplied(first) * multiplied(second)
+
+  if count > 0 {
+    multiplied_across(first, second, count - 1)
+    multiplied_from_the_front(second[count - 1..])
+  }
+}
+
 spec fn value_of(limbs: [Limb]) -> Int {
   claim result >= 0
 

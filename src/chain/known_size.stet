@@ -1,4 +1,5 @@
-// Builds a chain for a group whose size is known already, as it is for a change of bases.
+// Builds a chain for a group whose size is known already, as it is for a change of bases or a
+// narrowing.
 //
 // Nearly all of Schreier-Sims goes on showing that a chain lacks nothing. With the size in hand,
 // that's a matter of counting, so it's enough to add elements that look random until the orbits
@@ -9,27 +10,26 @@ part of chain
 // A chain that lacks something seldom has all of a blend, let alone this many in a row.
 const most_idle_blends = 20
 
-// `size` is at least the group's size times `share`. This is quick when it's exactly that.
+// `size` is how many elements the generators make. One that's too large only makes this slow.
 fn Chain.of_known_size(
   degree: Size,
   bases: [Point],
   generators: [Images],
   longest_route: u8,
   size: Natural,
-  share: Natural,
 ) -> Chain {
   spec wanted = Generated { degree, generators }
   proved require longest_route >= 1, degree <= max_degree
   proved require every generator in generators { permutes(generator, degree) }
-  proved require fits_in(wanted, size.value(), share.value())
+  proved require fits_in(wanted, size.value())
   claim result.degree == degree and result.is_complete() and result.group().is_same_as(wanted)
   claim bases.size <= result.levels.size
   claim every at, base in bases { result.levels[at].orbit.base == base }
 
   var chain = Chain.on_bases(degree, bases, longest_route)
   proof generated.is_subgroup(chain.group(), wanted)
-  if chain.grow_to(generators, size, share) {
-    proof size_is_enough(chain, wanted, size.value(), share.value())
+  if chain.grow_to(generators, size) {
+    proof size_is_enough(chain, wanted, size.value())
     return chain
   }
 
@@ -50,22 +50,22 @@ fn Chain.on_bases(degree: Size, bases: [Point], longest_route: u8) -> Chain {
   Chain { degree, longest_route, levels: bases.map(base => Level.new(degree, base, longest_route)) }
 }
 
-// Adds products of the generators, and returns whether its size times `share` came to `size`. Each
-// that's absorbed lengthens an orbit, so this ends.
-fn Chain.grow_to(edit self, generators: [Images], size: Natural, share: Natural) -> Bool {
+// Adds products of the generators, and returns whether it came to this size. Each that's absorbed
+// lengthens an orbit, so this ends.
+fn Chain.grow_to(edit self, generators: [Images], size: Natural) -> Bool {
   spec wanted = Generated { degree: old @degree, generators }
   proved require every generator in generators { permutes(generator, @degree) }
   proved require @group().is_within(wanted)
   claim @keeps_bases(old self) and @group().is_within(wanted)
-  claim if result { @products_from(0).size * share.value() == size.value() }
+  claim if result { @products_from(0).size == size.value() }
 
   prove every generator in generators { wanted.has(generator) } by {
     generated.has_generator(wanted, generator)
   }
 
   var products = blend(@degree, generators), rng = random.new(0), idle_blends = 0
-  if @enlarge_by_some(0, products + generators) and @size().times(share) != size { @descend(0) }
-  while @size().times(share) != size {
+  if @enlarge_by_some(0, products + generators) and @size() != size { @descend(0) }
+  while @size() != size {
     invariant @keeps_bases(old self) and @group().is_within(wanted)
     invariant every element in products { wanted.has(element) }
 

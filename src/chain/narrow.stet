@@ -24,17 +24,12 @@ internal fn Chain.narrowed(self, points: [Point], longest_route: u8) -> Chain {
     return Chain.new(points.size, parts, longest_route)
   }
 
-  // Elements become one just when they differ by one of these, which gives the narrowed size.
-  unseen = @stabiliser(points)
-  prove every listing: Listing {
-    if is_listing_from(wanted, listing.elements) {
-      listing.elements.size * unseen.products_from(0).size <= @products_from(0).size
-    }
-  } by {
-    parts_fit(self, unseen, points, listing.elements)
-  }
-
-  Chain.of_known_size(points.size, [], parts, longest_route, @size(), unseen.size())
+  // Elements become one just when they differ by one that fixes all of the points. So the narrowed
+  // size is how many times smaller the group of those is than the whole.
+  var unseen = self
+  size = product_of(unseen.fix(points))
+  proof parts_fit_in(self, unseen, points, wanted, size.value())
+  Chain.of_known_size(points.size, [], parts, longest_route, size)
 }
 
 fn part_of(whole: [Point], points: [Point], positions: [Point?]) -> Images {

@@ -34,7 +34,9 @@ internal fn Chain.way_home(self, strays: [Stray]) -> Images? {
     rebased = subgroup.rebased(batch.map(stray => stray.home))
     if not rebased.bring_to_bases(batch, edit element) { return none }
     proof below_bases_is_stabiliser(rebased, batch.map(stray => stray.home))
+    spec larger = subgroup.group()
     subgroup = rebased.below(batch.size)
+    prove subgroup.group().is_within(larger)
     left.retain(stray => subgroup.moves(stray.home))
   }
 

@@ -10,10 +10,10 @@ spec fn is_listing_from(group: Generated, elements: [Images]) -> Bool {
   elements.all_distinct(element => element) and every element in elements { group.has(element) }
 }
 
-// The number of the group's elements, times `share`, is at most `size`.
-spec fn fits_in(group: Generated, size: Int, share: Int) -> Bool {
-  share >= 1 and every listing: Listing {
-    if is_listing_from(group, listing.elements) { listing.elements.size * share <= size }
+// The group has at most this many elements.
+spec fn fits_in(group: Generated, size: Int) -> Bool {
+  every listing: Listing {
+    if is_listing_from(group, listing.elements) { listing.elements.size <= size }
   }
 }
 
@@ -149,7 +149,7 @@ proof fn complete_chain_lists(chain: Chain, depth: Int, element: [Point]) {
 
 proof fn fits_in_its_size(chain: Chain) {
   require chain.is_complete()
-  claim fits_in(chain.group(), chain.products_from(0).size, 1)
+  claim fits_in(chain.group(), chain.products_from(0).size)
 
   prove every element: Images {
     if chain.group().has(element) { chain.products_from(0).has(element) }
@@ -164,6 +164,27 @@ proof fn fits_in_its_size(chain: Chain) {
   } by {
     pigeonhole(listing.elements, element => element, chain.products_from(0))
   }
+}
+
+// Two complete chains for one group have the same size, whatever their bases.
+proof fn has_one_size(first: Chain, second: Chain) {
+  require first.is_complete(), second.is_complete(), first.group().is_same_as(second.group())
+  claim multiplied(first.limits()) == multiplied(second.limits())
+
+  is_no_larger(first, second)
+  is_no_larger(second, first)
+}
+
+proof fn is_no_larger(part: Chain, whole: Chain) {
+  require whole.is_complete(), part.group().is_within(whole.group())
+  claim multiplied(part.limits()) <= multiplied(whole.limits())
+
+  counts_its_products(part, 0)
+  counts_its_products(whole, 0)
+  products_are_a_listing(part, 0)
+  fits_in_its_size(whole)
+  listing = Listing { elements: part.products_from(0) }
+  prove is_listing_from(whole.group(), listing.elements)
 }
 
 spec fn Chain.lists_all_from(self, depth: Int) -> Bool {
@@ -215,9 +236,9 @@ proof fn needs_no_way_home(chain: Chain, depth: Int, element: [Point]) {
   }
 }
 
-proof fn size_is_enough(chain: Chain, wanted: Generated, size: Int, share: Int) {
-  require chain.group().is_within(wanted), fits_in(wanted, size, share)
-  require chain.products_from(0).size * share == size
+proof fn size_is_enough(chain: Chain, wanted: Generated, size: Int) {
+  require chain.group().is_within(wanted), fits_in(wanted, size)
+  require chain.products_from(0).size == size
   claim chain.is_complete() and wanted.is_within(chain.group())
 
   products = chain.products_from(0)
@@ -229,7 +250,7 @@ proof fn size_is_enough(chain: Chain, wanted: Generated, size: Int, share: Int) 
       joined_lists_differ(products, [element])
       longer = Listing { elements: products + [element] }
       prove is_listing_from(wanted, longer.elements)
-      prove longer.elements.size * share <= size
+      prove longer.elements.size <= size
     }
   }
 

@@ -157,3 +157,18 @@ proof fn parts_fit(chain: Chain, unseen: Chain, points: [Point], parts: [Images]
   pairings_differ(wholes, rests, chain.degree)
   fits_in_its_size(chain)
 }
+
+proof fn parts_fit_in(chain: Chain, unseen: Chain, points: [Point], parts: Generated, size: Int) {
+  require chain.is_complete(), unseen.group().is_stabiliser(chain.group(), points)
+  require points.all_distinct(point => point), has_just_parts(parts, chain.group(), points)
+  require size * multiplied(unseen.limits()) == multiplied(chain.limits())
+  claim fits_in(parts, size)
+
+  counts_its_products(chain, 0)
+  counts_its_products(unseen, 0)
+  prove every listing: Listing {
+    if is_listing_from(parts, listing.elements) { listing.elements.size <= size }
+  } by {
+    parts_fit(chain, unseen, points, listing.elements)
+  }
+}
