@@ -1,16 +1,15 @@
 // No answer depends on how a group is split, but the cost does.
+import ../fixtures/permutations { cut_and_swap, cycle, span }
 
 type Item = Int where 0 <= it < 12
 type Pairs = List<(Item, Item)> where it.size <= 8
-
-fn cycle(items: [Int]) -> Permutation<Int> { Permutation<Int>.from_cycles([items]) }
 
 fn items_by_factor(generators: [Permutation<Int>]) -> List<List<Int>> {
   factors_of(generators).map(factor => factor.items).sorted()
 }
 
 test "each fixed block gets a factor of its own, however the generators are ordered" {
-  blocks = List.filled_by(10, block => List.filled_by(4, at => 4 * block + at))
+  blocks = List.filled_by(10, block => span(4 * block, 4))
   cuts = blocks.map(block => cycle(block))
   swaps = blocks.reversed().map(block => cycle(block[..2]))
   expect items_by_factor(cuts + swaps) == blocks
@@ -43,10 +42,7 @@ test "however many blocks a group has, it keeps at most one budget more than rou
 ) {
   set_time_limit(120s)
   var generators = List<Permutation<Int>>()
-  for block, width in widths {
-    items = List.filled_by(width, at => 100 * block + at)
-    generators.extend([cycle(items), cycle(items[..2])])
-  }
+  for block, width in widths { generators.append(cut_and_swap(span(100 * block, width))) }
 
   // Any one of the blocks could have single steps.
   budget = (widths.max() else 0).pow(3) / 2
@@ -54,7 +50,6 @@ test "however many blocks a group has, it keeps at most one budget more than rou
 }
 
 test "a factor that's alone has single steps if they fit in the budget" {
-  items = List.filled_by(40, at => at)
-  generators = [cycle(items), cycle(items[..2])]
+  generators = cut_and_swap(span(0, 40))
   expect factors_of(generators, 40.pow(3) / 2).sum(images_kept) == 40 * (39 * 40 / 2)
 }

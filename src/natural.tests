@@ -1,13 +1,8 @@
 // Stet's own big integers are the reference here.
 import big
+import ../fixtures/permutations { plain_product }
 
 type Factor = Int where it >= 0
-
-fn product(factors: [Factor]) -> Natural {
-  var total = Natural.of(1)
-  for factor in factors { total = total.times(Natural.of(factor)) }
-  total
-}
 
 fn reference_product(factors: [Factor]) -> big.Nat {
   var total = big.Nat.from_u64(1)
@@ -22,21 +17,22 @@ test "a number prints as its Int does, and converts back" {
 }
 
 test "a number just too large for an Int doesn't convert" {
-  expect product([1 << 62, 2]).to_int() is none
-  expect product([1 << 62, 1 << 62]).to_int() is none
+  expect plain_product([1 << 62, 2]).to_int() is none
+  expect plain_product([1 << 62, 1 << 62]).to_int() is none
 }
 
 test "a product can be far larger than an Int" {
-  expect "{product(List.filled_by(30, at => at + 1))}" == "265252859812191058636308480000000"
-  expect product([1 << 62, 1 << 62, 0]) == Natural.of(0)
+  expect "{plain_product(List.filled_by(30, at => at + 1))}" == "265252859812191058636308480000000"
+  expect plain_product([1 << 62, 1 << 62, 0]) == Natural.of(0)
 }
 
 test "products and comparisons agree with the reference" (left: List<Factor>, right: List<Factor>) {
-  expect "{product(left).times(product(right))}" == reference_product(left + right).decimal()
+  expect "{plain_product(left).times(plain_product(right))}"
+    == reference_product(left + right).decimal()
 
   order = reference_product(left).compare(reference_product(right))
-  expect product(left).is_less_than(product(right)) == (order < 0)
-  expect (product(left) == product(right)) == (order == 0)
+  expect plain_product(left).is_less_than(plain_product(right)) == (order < 0)
+  expect (plain_product(left) == plain_product(right)) == (order == 0)
 }
 
 type Length = Int where 1 <= it <= max_factor

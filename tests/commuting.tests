@@ -1,8 +1,8 @@
 // Puzzles whose moves all commute. The ticket's largest boards are in bench/puzzles.stet.
 import permgroups { Move, Natural, Permutation, Puzzle, Solution, Step }
 import random
+import ../fixtures/permutations { from_cycles, numbers }
 import ./answers { Referee, steps_of, turns_of }
-import ./famous { from_cycles, numbers }
 import ./puzzles { lettered }
 
 // Each switch turns the cycles of the lights that it's wired to.

@@ -1,55 +1,9 @@
 // Groups that are too large to list, and whose sizes are known from the literature.
 import permgroups { Group, Natural, Permutation }
+import ../fixtures/permutations { from_cycles, numbers }
+import ./puzzles { cube_turns }
 
-pub fn from_cycles(cycles: [List<Int>]) -> Permutation<Int> { Permutation<Int>.from_cycles(cycles) }
-
-pub fn numbers(first: Int, last: Int) -> List<Int> {
-  List.filled_by(last - first + 1, at => first + at)
-}
-
-// The six face turns, on the 48 stickers that aren't centres.
-pub fn cube_turns() -> List<Permutation<Int>> {
-  [
-    from_cycles([[1, 3, 8, 6], [2, 5, 7, 4], [9, 33, 25, 17], [10, 34, 26, 18], [11, 35, 27, 19]]),
-    from_cycles([
-      [9, 11, 16, 14],
-      [10, 13, 15, 12],
-      [1, 17, 41, 40],
-      [4, 20, 44, 37],
-      [6, 22, 46, 35],
-    ]),
-    from_cycles([
-      [17, 19, 24, 22],
-      [18, 21, 23, 20],
-      [6, 25, 43, 16],
-      [7, 28, 42, 13],
-      [8, 30, 41, 11],
-    ]),
-    from_cycles([
-      [25, 27, 32, 30],
-      [26, 29, 31, 28],
-      [3, 38, 43, 19],
-      [5, 36, 45, 21],
-      [8, 33, 48, 24],
-    ]),
-    from_cycles([
-      [33, 35, 40, 38],
-      [34, 37, 39, 36],
-      [3, 9, 46, 32],
-      [2, 12, 47, 29],
-      [1, 14, 48, 27],
-    ]),
-    from_cycles([
-      [41, 43, 48, 46],
-      [42, 45, 47, 44],
-      [14, 22, 30, 38],
-      [15, 23, 31, 39],
-      [16, 24, 32, 40],
-    ]),
-  ]
-}
-
-pub fn mathieu_24() -> Group<Int> {
+fn mathieu_24() -> Group<Int> {
   Group<Int>.new([
     from_cycles([numbers(1, 23)]),
     from_cycles([[3, 17, 10, 7, 9], [4, 13, 14, 19, 5], [8, 18, 11, 12, 23], [15, 20, 22, 21, 16]]),

@@ -1,9 +1,9 @@
 // Compares groups with a listing, for the other types of item that README.md offers. Each list of
 // items is out of order, and has some that only differ in their last part.
 import permgroups { Group, Natural, Permutation }
+import ../fixtures/permutations { from_cycles }
 import ../src/listing { SmallGenerators, SmallPoint, all_permutations, from_swaps, small_degree }
 import ./compare { expect_same_as_listing, permutation_of }
-import ./famous { from_cycles }
 
 data Seat { row: Text, number: Int }
 

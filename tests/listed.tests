@@ -1,10 +1,10 @@
 // Compares groups with a listing of their elements.
 import permgroups { BadDraw, Group, Natural, NotClosed, Permutation }
+import ../fixtures/permutations { from_cycles }
 import ../src/listing {
   Listed, SmallGenerators, SmallPoint, all_permutations, from_swaps, small_degree,
 }
 import ./compare
-import ./famous { from_cycles }
 
 // These aren't in order, so that an item's place in the order isn't its point in the model.
 const names: List<Text> = ["oak", "ash", "yew", "elm", "fir", "box"]

@@ -1,10 +1,10 @@
 // Compares small puzzles with a listing of how far each position is from the goal.
 import permgroups { Move, Permutation, Puzzle }
 import random
+import ../fixtures/permutations { numbers }
 import ../src/listing { Listed, SmallGenerators, all_permutations, from_swaps, small_degree }
 import ./answers { Referee, turns_of }
 import ./compare { permutation_of }
-import ./famous { numbers }
 import ./puzzles { lettered }
 
 fn permutation(images: Listed) -> Permutation<Int> {

@@ -1,6 +1,7 @@
 // Compares groups on over 500 items with a listing. Routes have several steps there.
 import permgroups { Group, Permutation }
 import random
+import ../fixtures/permutations { span }
 import ../src/listing { Listed }
 import ./compare { expect_same_as_listing, permutation_of }
 
@@ -9,8 +10,6 @@ const word_count = 625
 
 type Word = Int where 0 <= it < word_count
 type Words = List<Word> where it.size <= 2
-
-fn numbers(count: Size) -> List<Int> { List.filled_by(count, at => at) }
 
 fn shuffled_letters(edit rng: random.Rng) -> Listed {
   var letters = listing.unmoved(letter_count)
@@ -36,7 +35,7 @@ test "a group that respells 625 words agrees with a listing, as do its stabilise
 ) {
   set_time_limit(120s)
   var rng = random.new(seed)
-  words = numbers(word_count)
+  words = span(0, word_count)
   respellings = List.filled_by(1 + rng.below(3), _ => shuffled_letters(edit rng))
   var group = Group<Int>.new(respellings.map(letters => permutation_of(words, on_words(letters))))
   var elements = listing.elements(letter_count, respellings).keys().map(on_words)
@@ -60,25 +59,25 @@ fn affine(scale: Int, shift: Int) -> Listed {
 }
 
 fn on_residues(generators: [Listed]) -> Group<Int> {
-  Group<Int>.new(generators.map(images => permutation_of(numbers(prime), images)))
+  Group<Int>.new(generators.map(images => permutation_of(span(0, prime), images)))
 }
 
 test "each rotation and reflection of 503 items is sampled once" {
   set_time_limit(120s)
-  elements = numbers(prime).flat_map(shift => [affine(1, shift), affine(prime - 1, shift)])
+  elements = span(0, prime).flat_map(shift => [affine(1, shift), affine(prime - 1, shift)])
   group = on_residues([affine(1, 1), affine(prime - 1, 0)])
-  expect_same_as_listing(group, numbers(prime), elements, elements + [affine(2, 0), affine(5, 7)])
+  expect_same_as_listing(group, span(0, prime), elements, elements + [affine(2, 0), affine(5, 7)])
 
   kept = [affine(1, 0), affine(prime - 1, 14)]
-  expect_same_as_listing(group.stabiliser([7]), numbers(prime), kept, elements)
+  expect_same_as_listing(group.stabiliser([7]), span(0, prime), kept, elements)
 }
 
 // Five is a primitive root, so the group has every scale. It's too large to list.
 test "a stabiliser of 502 affine maps has just those that fix its item, each sampled once" {
   set_time_limit(120s)
   group = on_residues([affine(1, 1), affine(5, 0)])
-  kept = numbers(prime)[1..].map(scale => affine(scale, 7 * (prime + 1 - scale)))
-  candidates = kept + numbers(prime).map(shift => affine(3, shift))
-  expect_same_as_listing(group.stabiliser([7]), numbers(prime), kept, candidates)
-  expect_same_as_listing(group.stabiliser([7, 400]), numbers(prime), [affine(1, 0)], candidates)
+  kept = span(0, prime)[1..].map(scale => affine(scale, 7 * (prime + 1 - scale)))
+  candidates = kept + span(0, prime).map(shift => affine(3, shift))
+  expect_same_as_listing(group.stabiliser([7]), span(0, prime), kept, candidates)
+  expect_same_as_listing(group.stabiliser([7, 400]), span(0, prime), [affine(1, 0)], candidates)
 }

@@ -1,15 +1,11 @@
 // Narrows groups whose answers are known.
-import permgroups { Group, Natural, NotClosed, Permutation }
+import permgroups { Group, Natural, NotClosed }
+import ../fixtures/permutations { cut_and_swap, from_cycles, numbers }
 import ./compare { all_samples }
-import ./famous { cube_turns, from_cycles, numbers }
-import ./puzzles { letters }
-
-fn every_order(items: [Int]) -> List<Permutation<Int>> {
-  [from_cycles([items]), from_cycles([items[..2]])]
-}
+import ./puzzles { cube_turns, letters }
 
 fn trial() -> Group<Int> {
-  Group<Int>.new([numbers(1, 4), numbers(5, 7), numbers(8, 9)].flat_map(every_order))
+  Group<Int>.new([numbers(1, 4), numbers(5, 7), numbers(8, 9)].flat_map(cut_and_swap))
 }
 
 test "a narrowed group has parts of elements, and the original is unchanged" {

@@ -2,8 +2,8 @@
 // ticket's full counts and times are in bench/puzzles.stet.
 import permgroups { Move, Permutation, Puzzle, Step }
 import random
+import ../fixtures/permutations { cut_and_swap, numbers }
 import ./answers { Referee, turns_of }
-import ./famous { from_cycles, numbers }
 import ./puzzles { board_moves, cube_moves, lettered }
 
 // Returns the same puzzle with its items, from 1 to `count`, and its moves in other orders.
@@ -41,7 +41,7 @@ test "Rubik's cube takes at most 250 turns and 150 on average, however it's numb
 
 test "a cut and a swap sort 30 items in 2,000 turns, however they're numbered" (seed: u64) {
   set_time_limit(120s)
-  moves = lettered([from_cycles([numbers(1, 30)]), from_cycles([[1, 2]])])
+  moves = lettered(cut_and_swap(numbers(1, 30)))
   expect sampled_turns(moves, 30, seed).all(count => count <= 2000)
 }
 

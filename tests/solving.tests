@@ -1,7 +1,7 @@
 // The ticket's small cases.
 import permgroups { Move, Permutation, Puzzle, Solution }
+import ../fixtures/permutations { from_cycles, numbers }
 import ./answers { Referee, turns_of }
-import ./famous { from_cycles, numbers }
 import ./puzzles { cube_moves, eight_puzzle, gear, gear_move, lettered, letters, square, steps }
 
 fn answer(pairs: [(Str, Int)]) -> Solution { :steps(steps(pairs)) }
