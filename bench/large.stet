@@ -4,6 +4,8 @@
 import permgroups { Group, Natural, Permutation }
 import random
 import tasks
+import ../fixtures/permutations { cut_and_swap, cycle, from_cycles, span }
+import ./checks { Failure, in_time }
 
 const time_to_build = 30s
 const time_for_ten_tests = 10s
@@ -11,105 +13,75 @@ const time_to_count = 20s
 const time_to_narrow = 10s
 const memory_for_blocks = 600 << 20
 
-data Failure { group: Text, problem: Text }
-
-fn cycle(start: Int, count: Size) -> Permutation<Int> {
-  Permutation<Int>.from_cycles([List.filled_by(count, at => start + at)])
-}
-
 // Moves each cell of a square grid down by one, or across by one, and wraps around at the edge.
 fn shifts(side: Size) -> List<Permutation<Int>> {
-  lines = List.filled_by(side, line => line)
+  lines = span(0, side)
   columns = lines.map(column => lines.map(row => row * side + column))
   rows = lines.map(row => lines.map(column => row * side + column))
-  [Permutation<Int>.from_cycles(columns), Permutation<Int>.from_cycles(rows)]
+  [from_cycles(columns), from_cycles(rows)]
 }
 
 fn check(name: Str, generators: [Permutation<Int>], outsider: Permutation<Int>) {
-  start = Clock.monotonic()
-  group = Group<Int>.new(generators)
-  if Clock.monotonic() - start > time_to_build {
-    fail Failure { group: name, problem: "slow to build" }
-  }
+  group = in_time("{name}, built", time_to_build, () => Group<Int>.new(generators))
 
   var rng = random.new(1)
   member = group.sample(limit => rng.below(limit))
   near_miss = member.then(outsider)
-  sampled = Clock.monotonic()
-  for _ in 0..5 {
-    if not group.has(member) or group.has(near_miss) {
-      fail Failure { group: name, problem: "wrong members" }
-    }
-  }
+  are_right = in_time("{name}, tested", time_for_ten_tests, () => {
+    span(0, 5).all(_ => group.has(member) and not group.has(near_miss))
+  })
 
-  if Clock.monotonic() - sampled > time_for_ten_tests {
-    fail Failure { group: name, problem: "slow to test" }
-  }
+  if not are_right { fail Failure { name, problem: "wrong members" } }
 
-  tested = Clock.monotonic()
-  stabiliser = group.stabiliser([1])
-  if Clock.monotonic() - tested > time_to_build {
-    fail Failure { group: name, problem: "slow to stabilise" }
-  }
-
+  stabiliser = in_time("{name}, stabilised", time_to_build, () => group.stabiliser([1]))
   if stabiliser.has(member) != (member.apply(1) == 1) {
-    fail Failure { group: name, problem: "wrong stabiliser" }
+    fail Failure { name, problem: "wrong stabiliser" }
   }
 }
 
 // Single steps would take 180 MB for each of these blocks.
 fn check_memory() {
   blocks = List.filled_by(12, block => 450 * block)
-  generators = blocks.flat_map(start => [cycle(start, 450), cycle(start, 2)])
+  generators = blocks.flat_map(start => cut_and_swap(span(start, 450)))
   limits = tasks.Limits { memory: memory_for_blocks }
   orbits = tasks.isolated(limits: limits, () => Group<Int>.new(generators).orbits())
   if orbits.size != blocks.size {
-    fail Failure { group: "wide blocks", problem: "wrong orbits" }
+    fail Failure { name: "wide blocks", problem: "wrong orbits" }
   }
 }
 
 // The size is 2 to the power of a million.
 fn check_size() {
-  pairs = Group<Int>.new(List.filled_by(1_000_000, pair => cycle(2 * pair, 2)))
-  start = Clock.monotonic()
-  digits = "{pairs.size()}"
-  if Clock.monotonic() - start > time_to_count {
-    fail Failure { group: "pairs", problem: "slow to count" }
-  }
-
+  pairs = Group<Int>.new(List.filled_by(1_000_000, pair => cycle(span(2 * pair, 2))))
+  digits = in_time("pairs, counted", time_to_count, () => "{pairs.size()}")
   if digits.size != 301_030
       or not digits.starts_with("9900656")
       or not digits.ends_with("7109376") {
-    fail Failure { group: "pairs", problem: "wrong size" }
+    fail Failure { name: "pairs", problem: "wrong size" }
   }
 }
 
 // Going through the chosen items once for each generator would take minutes.
 fn check_narrowing() {
   blocks = List.filled_by(10_000, block => 10 * block + 1)
-  group = Group<Int>.new(blocks.flat_map(start => [cycle(start, 10), cycle(start, 2)]))
-  start = Clock.monotonic()
-  half = group.narrowed_to(List.filled_by(50_000, at => at + 1))
-  if Clock.monotonic() - start > time_to_narrow {
-    fail Failure { group: "half of the blocks", problem: "slow to narrow" }
+  group = Group<Int>.new(blocks.flat_map(start => cut_and_swap(span(start, 10))))
+  half = in_time("half of the blocks", time_to_narrow, () => group.narrowed_to(span(1, 50_000)))
+  if not half.has(cycle([49_999, 50_000])) or half.has(cycle([50_001, 50_002])) {
+    fail Failure { name: "half of the blocks", problem: "wrong members" }
   }
 
-  if not half.has(cycle(49_999, 2)) or half.has(cycle(50_001, 2)) {
-    fail Failure { group: "half of the blocks", problem: "wrong members" }
-  }
-
-  if group.narrowed_to(List.filled_by(20, at => at + 1)).size() != Natural.of(13_168_189_440_000) {
-    fail Failure { group: "two of the blocks", problem: "wrong size" }
+  if group.narrowed_to(span(1, 20)).size() != Natural.of(13_168_189_440_000) {
+    fail Failure { name: "two of the blocks", problem: "wrong size" }
   }
 }
 
 fn main() {
   blocks = List.filled_by(10_000, block => 10 * block)
-  check("fixed blocks", blocks.flat_map(start => [cycle(start, 10), cycle(start, 2)]), cycle(9, 2))
-  check("even orders", [cycle(0, 301), cycle(0, 3)], cycle(0, 2))
-  check("rotations", [cycle(0, 200_000)], cycle(0, 3))
-  check("rotations with many subgroups", [cycle(0, 720_720)], cycle(0, 3))
-  check("shifts of a grid", shifts(500), cycle(0, 3))
+  check("fixed blocks", blocks.flat_map(start => cut_and_swap(span(start, 10))), cycle([9, 10]))
+  check("even orders", [cycle(span(0, 301)), cycle([0, 1, 2])], cycle([0, 1]))
+  check("rotations", [cycle(span(0, 200_000))], cycle([0, 1, 2]))
+  check("rotations with many subgroups", [cycle(span(0, 720_720))], cycle([0, 1, 2]))
+  check("shifts of a grid", shifts(500), cycle([0, 1, 2]))
   check_memory()
   check_size()
   check_narrowing()

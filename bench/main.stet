@@ -1,62 +1,47 @@
 // Times large groups of several shapes, and checks each one's size against a formula.
 import permgroups { Group, Natural, Permutation }
 import random
-
-data WrongAnswer { group: Text }
-
-fn span(start: Int, count: Size) -> List<Int> { List.filled_by(count, at => start + at) }
-
-fn cycle(items: [Int]) -> Permutation<Int> { Permutation<Int>.from_cycles([items]) }
-
-fn mapping(count: Size, image: fn(Int) -> Int) -> Permutation<Int> {
-  Permutation<Int>.from_images(span(0, count), span(0, count).map(image))
-}
-
-fn every_order(start: Int, count: Size) -> List<Permutation<Int>> {
-  [cycle(span(start, count)), cycle(span(start, 2))]
-}
-
-fn product(factors: [Int]) -> Natural {
-  var total = Natural.of(1)
-  for factor in factors { total = total.times(Natural.of(factor)) }
-  total
-}
+import ../fixtures/permutations { cut_and_swap, cycle, mapping, plain_product, span }
+import ./checks { Failure, timed }
 
 fn measure(name: Str, generators: [Permutation<Int>], size_factors: [Int]) {
-  start = Clock.monotonic()
-  group = Group<Int>.new(generators)
-  built = Clock.monotonic()
+  (group, building) = timed(() => Group<Int>.new(generators))
   var rng = random.new(1)
-  sample = group.sample(limit => rng.below(limit))
-  sampled = Clock.monotonic()
-  is_member = group.has(sample)
-  tested = Clock.monotonic()
-  stabiliser = group.stabiliser([1])
-  fixed = Clock.monotonic()
+  (sample, sampling) = timed(() => group.sample(limit => rng.below(limit)))
+  (is_member, testing) = timed(() => group.has(sample))
+  (stabiliser, fixing) = timed(() => group.stabiliser([1]))
 
-  size = product(size_factors)
+  size = plain_product(size_factors)
   counted = stabiliser.size().times(Natural.of(group.orbit(1).size))
-  if not is_member or group.size() != size or counted != size { fail WrongAnswer { group: name } }
+  if not is_member or group.size() != size or counted != size {
+    fail Failure { name, problem: "wrong answer" }
+  }
+
   Console.print("{name}:")
-  Console.print("  build {built - start}, stabiliser {fixed - tested}")
-  Console.print("  sample {sampled - built}, membership {tested - sampled}")
+  Console.print("  build {building}, stabiliser {fixing}")
+  Console.print("  sample {sampling}, membership {testing}")
 }
 
 fn measure_free_shuffles(count: Size) {
-  measure("{count} items, by a cut and a swap", every_order(0, count), span(1, count))
+  measure("{count} items, by a cut and a swap", cut_and_swap(span(0, count)), span(1, count))
   neighbours = span(0, count - 1).map(at => cycle([at, at + 1]))
   measure("{count} items, by swaps of neighbours", neighbours, span(1, count))
 }
 
 fn measure_fixed_blocks(blocks: Size, width: Size) {
-  generators = span(0, blocks).flat_map(block => every_order(block * width, width))
+  generators = span(0, blocks).flat_map(block => cut_and_swap(span(block * width, width)))
   measure("{blocks} fixed blocks of {width}", generators, span(1, width).repeat(blocks))
 }
 
 fn measure_movable_blocks(blocks: Size, width: Size) {
-  block_moves = [blocks * width, 2 * width].map(count => mapping(count, at => (at + width) % count))
+  block_moves =
+    [blocks * width, 2 * width].map(count => mapping(span(0, count), at => (at + width) % count))
   size_factors = span(1, width).repeat(blocks) + span(1, blocks)
-  measure("{blocks} movable blocks of {width}", every_order(0, width) + block_moves, size_factors)
+  measure(
+    "{blocks} movable blocks of {width}",
+    cut_and_swap(span(0, width)) + block_moves,
+    size_factors,
+  )
 }
 
 fn measure_rotations(count: Size) {
@@ -64,7 +49,7 @@ fn measure_rotations(count: Size) {
 }
 
 fn measure_reflections(count: Size) {
-  generators = [cycle(span(0, count)), mapping(count, at => count - 1 - at)]
+  generators = [cycle(span(0, count)), mapping(span(0, count), at => count - 1 - at)]
   measure("rotations and reflections of {count} items", generators, [2, count])
 }
 

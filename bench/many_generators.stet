@@ -1,26 +1,15 @@
 // Builds every order of some items from far more generators than that needs, and fails if an answer
 // is wrong or slow.
-import permgroups { Group, Natural, Permutation }
+import permgroups { Group, Permutation }
 import random
+import ../fixtures/permutations { cycle, plain_product, span }
+import ./checks { Failure, in_time }
 
 const time_to_build = 30s
 
-data Failure { group: Text, problem: Text }
-
-fn span(start: Int, count: Size) -> List<Int> { List.filled_by(count, at => start + at) }
-
-fn cycle(items: [Int]) -> Permutation<Int> { Permutation<Int>.from_cycles([items]) }
-
 fn built(name: Str, generators: [Permutation<Int>], size_factors: [Int]) -> Group<Int> {
-  start = Clock.monotonic()
-  group = Group<Int>.new(generators)
-  time = Clock.monotonic() - start
-  Console.print("{name}: built in {time}")
-  if time > time_to_build { fail Failure { group: name, problem: "slow to build" } }
-
-  var size = Natural.of(1)
-  for factor in size_factors { size = size.times(Natural.of(factor)) }
-  if group.size() != size { fail Failure { group: name, problem: "wrong size" } }
+  group = in_time("{name}, built", time_to_build, () => Group<Int>.new(generators))
+  if group.size() != plain_product(size_factors) { fail Failure { name, problem: "wrong size" } }
   group
 }
 
@@ -31,7 +20,7 @@ fn check_all_swaps() {
   if not built(name, swaps, items).has(cycle(items))
       or built("{name}, and a pair", swaps + [cycle([701, 702])], items + [2])
         .has(cycle([700, 701])) {
-    fail Failure { group: name, problem: "wrong members" }
+    fail Failure { name, problem: "wrong members" }
   }
 }
 

@@ -1,31 +1,22 @@
 // Fixes beads of large necklaces and narrows them, and fails if an answer is wrong or slow.
 import permgroups { Group, Natural, NotClosed, Permutation }
 import random
-
-data Failure { call: Text, problem: Text }
-
-fn span(start: Int, count: Size) -> List<Int> { List.filled_by(count, at => start + at) }
-
-fn cycle(items: [Int]) -> Permutation<Int> { Permutation<Int>.from_cycles([items]) }
+import ../fixtures/permutations { cycle, mapping, span }
+import ./checks { Failure, in_time }
 
 // Sends each of the beads, which are numbered from 1, to `sum` less its number, around the ring.
 fn mirror(beads: Size, sum: Int) -> Permutation<Int> {
-  items = span(1, beads)
-  Permutation<Int>.from_images(items, items.map(bead => (sum - bead - 1).floor_mod(beads) + 1))
+  mapping(span(1, beads), bead => (sum - bead - 1).floor_mod(beads) + 1)
 }
 
-fn timed(
+fn checked(
   name: Str,
   limit: Duration,
   size: Int,
   make: fn() -> Group<Int> fails NotClosed,
 ) -> Group<Int> {
-  start = Clock.monotonic()
-  group = make()
-  time = Clock.monotonic() - start
-  Console.print("{name}: {time}")
-  if time > limit { fail Failure { call: name, problem: "slow" } }
-  if group.size() != Natural.of(size) { fail Failure { call: name, problem: "wrong size" } }
+  group = in_time(name, limit, make)
+  if group.size() != Natural.of(size) { fail Failure { name, problem: "wrong size" } }
   group
 }
 
@@ -37,12 +28,16 @@ fn check_necklace(count: Size, limit: Duration) {
   necklace = Group<Int>.new(flips.map(flip => faces.then(flip)) + [cycle(beads)])
 
   name = "{count} beads"
-  fixed = timed("{name}, with one fixed", limit, 2, () => necklace.stabiliser([1]))
-  part = timed("{name}, narrowed to them", limit, 2 * count, () => necklace.narrowed_to(beads))
-  whole =
-    timed("{name}, narrowed to all", limit, 2 * count, () => necklace.narrowed_to([-2, -1] + beads))
+  fixed = checked("{name}, with one fixed", limit, 2, () => necklace.stabiliser([1]))
+  part = checked("{name}, narrowed to them", limit, 2 * count, () => necklace.narrowed_to(beads))
+  whole = checked(
+    "{name}, narrowed to all",
+    limit,
+    2 * count,
+    () => necklace.narrowed_to([-2, -1] + beads),
+  )
   if not fixed.has(faces.then(flips[1])) or not part.has(flips[0]) or whole.has(flips[0]) {
-    fail Failure { call: name, problem: "wrong members" }
+    fail Failure { name, problem: "wrong members" }
   }
 }
 
@@ -64,9 +59,9 @@ fn check_drawn_necklace(edit rng: random.Rng) {
   for kept in [clasp + faces, one_part, []] {
     size = if kept.has(-5) { 6 * count } else { 2 * count }
     name = "{count} beads and {kept}"
-    group = timed("{name}, narrowed to", 2s, size, () => group.narrowed_to(kept + beads))
+    group = checked("{name}, narrowed to", 2s, size, () => group.narrowed_to(kept + beads))
     bead = rng.between(1, count)
-    _ = timed("{name}, with {bead} fixed", 2s, size / count, () => group.stabiliser([bead]))
+    _ = checked("{name}, with {bead} fixed", 2s, size / count, () => group.stabiliser([bead]))
   }
 }
 

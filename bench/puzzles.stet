@@ -2,6 +2,8 @@
 // and fails if one is over its limit.
 import permgroups { Move, Permutation, Puzzle, Solution, Step }
 import random
+import ../fixtures/permutations { cut_and_swap, cycle, mapping, span }
+import ./checks { Failure, in_time, timed }
 
 const time_to_prepare = 10s
 const time_for_rings = 30s
@@ -14,14 +16,8 @@ data Limits {
   names_each_once: Bool = false,
 }
 
-data Failure { puzzle: Text, problem: Text }
-
 // The middle of a sticker, in half pieces from the middle of the cube.
 type Sticker = (Int, Int, Int)
-
-fn span(start: Int, count: Size) -> List<Int> { List.filled_by(count, at => start + at) }
-
-fn cycle(items: [Int]) -> Permutation<Int> { Permutation<Int>.from_cycles([items]) }
 
 // A quarter turn of each layer. An odd cube's middle layers stay still, as Rubik's cube's do.
 fn cube(side: Size) -> List<Permutation<Int>> {
@@ -42,10 +38,6 @@ fn cube(side: Size) -> List<Permutation<Int>> {
 fn tipped(sticker: Sticker, times: Int) -> Sticker {
   axes = [sticker.0, sticker.1, sticker.2]
   (axes[times % 3], axes[(times + 1) % 3], axes[(times + 2) % 3])
-}
-
-fn cut_and_swap(start: Int, count: Size) -> List<Permutation<Int>> {
-  [cycle(span(start, count)), cycle(span(start, 2))]
 }
 
 fn board(side: Size) -> List<Permutation<Int>> {
@@ -94,31 +86,24 @@ fn rings(first: Ring, second: Ring) -> List<Permutation<Int>> {
 
 fn prepare(name: Str, turns: [Permutation<Int>], limit: Duration = time_to_prepare) -> Puzzle<Int> {
   moves = List.filled_by(turns.size, at => Move { name: "move {at}", permutation: turns[at] })
-  start = Clock.monotonic()
-  puzzle = Puzzle<Int>.new(moves)
-  time = Clock.monotonic() - start
-  Console.print("{name}: prepared in {time}")
-  if time > limit { fail Failure { puzzle: name, problem: "slow to prepare" } }
-  puzzle
+  in_time("{name}, prepared", limit, () => Puzzle<Int>.new(moves))
 }
 
 // A busy machine can stall any one call, so one that seems slow is timed up to twice more.
-fn timed(limit: Duration, solve: fn() -> Solution) -> (Solution, Duration) {
+fn timed_patiently(limit: Duration, solve: fn() -> Solution) -> (Solution, Duration) {
   var tries = 0
   loop {
-    start = Clock.monotonic()
-    solution = solve()
-    time = Clock.monotonic() - start
+    (solution, time) = timed(solve)
     tries += 1
     if time <= limit or tries == 3 { return (solution, time) }
   }
 }
 
 fn checked_steps(name: Str, solution: Solution, limits: Limits) -> List<Step> {
-  :steps(steps) = solution else fail Failure { puzzle: name, problem: "{solution}" }
-  if turns_of(steps) > limits.most_turns { fail Failure { puzzle: name, problem: "long answer" } }
+  :steps(steps) = solution else fail Failure { name, problem: "{solution}" }
+  if turns_of(steps) > limits.most_turns { fail Failure { name, problem: "long answer" } }
   if limits.names_each_once and Set.of(steps.map(step => step.name)).size < steps.size {
-    fail Failure { puzzle: name, problem: "names a move twice" }
+    fail Failure { name, problem: "names a move twice" }
   }
 
   steps
@@ -132,16 +117,14 @@ fn measure(name: Str, puzzle: Puzzle<Int>, chosen: [Int], count: Size, limits: L
   var rng = random.new(1), lengths = List<Int>(), total_time = 0s
   for _ in 0..count {
     position = puzzle.group().sample(limit => rng.below(limit))
-    (solution, time) = timed(limits.time, () => {
+    (solution, time) = timed_patiently(limits.time, () => {
       if chosen.is_empty() { puzzle.solve(position) } else { puzzle.solve_items(position, chosen) }
     })
 
-    if time > limits.time { fail Failure { puzzle: name, problem: "slow to solve" } }
+    if time > limits.time { fail Failure { name, problem: "slow to solve" } }
     steps = checked_steps(name, solution, limits)
     end = position.then(puzzle.play(steps))
-    if items.any(item => end.apply(item) != item) {
-      fail Failure { puzzle: name, problem: "wrong answer" }
-    }
+    if items.any(item => end.apply(item) != item) { fail Failure { name, problem: "wrong answer" } }
 
     lengths.push(turns_of(steps))
     total_time += time
@@ -150,9 +133,7 @@ fn measure(name: Str, puzzle: Puzzle<Int>, chosen: [Int], count: Size, limits: L
   most = lengths.max() else 0
   mean = lengths.sum() / count
   Console.print("  {items.size} items in {total_time / count}: {mean} turns, and at most {most}")
-  if lengths.sum() > limits.mean_turns * count {
-    fail Failure { puzzle: name, problem: "long answers" }
-  }
+  if lengths.sum() > limits.mean_turns * count { fail Failure { name, problem: "long answers" } }
 }
 
 fn check(name: Str, turns: [Permutation<Int>], count: Size, limits: Limits = Limits {}) {
@@ -179,15 +160,14 @@ fn check_rubiks_cube() {
 fn check_long_words() {
   name = "two copies of 40 items, by two shuffles"
   items = span(0, 80)
-  puzzle = prepare(name, two_shuffles(40).map(shuffle => {
-    Permutation<Int>.from_images(items, items.map(at => at / 40 * 40 + shuffle.apply(at % 40)))
-  }))
+  puzzle = prepare(name, two_shuffles(40)
+    .map(shuffle => { mapping(items, at => at / 40 * 40 + shuffle.apply(at % 40)) }))
 
   var rng = random.new(1)
   position = puzzle.group().sample(limit => rng.below(limit))
   if puzzle.solve(position) is :unsolvable
       or puzzle.solve_items(position, [0, 1]) is not :steps(_) {
-    fail Failure { puzzle: name, problem: "wrong verdict" }
+    fail Failure { name, problem: "wrong verdict" }
   }
 }
 
@@ -256,7 +236,10 @@ fn main() {
 
   check_rubiks_cube()
   check("4 x 4 x 4 cube", cube(4), 100, Limits { most_turns: 1000 })
-  check("30 items, by a cut and a swap", cut_and_swap(1, 30), 100, Limits { most_turns: 2000 })
+  check("30 items, by a cut and a swap", cut_and_swap(span(1, 30)), 100, Limits {
+    most_turns: 2000,
+  })
+
   check("10 x 10 board", board(10), 100, Limits { most_turns: 5000 })
   check("50 items, by two shuffles", two_shuffles(50), 20, Limits { most_turns: 20_000 })
   _ = prepare("gear", gear())
