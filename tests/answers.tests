@@ -1,12 +1,6 @@
 // Checks what the ticket asks of every answer, a turn at a time, and without `Puzzle.play`.
-import permgroups { Move, Permutation, Solution, Step }
-
-pub fn steps_of(solution: Solution) -> List<Step> {
-  :steps(steps) = solution else panic("expected steps, but got {solution}")
-  steps
-}
-
-pub fn turns_of(solution: Solution) -> Int { steps_of(solution).sum(step => step.count.abs()) }
+import permgroups { Move, Permutation, Solution }
+import ../fixtures/solutions { steps_of }
 
 // A move, with its inverse and the number of turns after which it has changed nothing.
 data Turn { forward: Permutation<Int>, backward: Permutation<Int>, order: Int }

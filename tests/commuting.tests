@@ -1,24 +1,11 @@
-// Puzzles whose moves all commute. The ticket's largest boards are in bench/puzzles.stet.
+// Puzzles whose moves all commute. The largest boards are in bench/lights_out.stet.
 import permgroups { Move, Natural, Permutation, Puzzle, Solution, Step }
 import random
 import ../fixtures/permutations { from_cycles, numbers }
-import ./answers { Referee, steps_of, turns_of }
+import ../fixtures/puzzle_moves { lights_out, numbered, switches }
+import ../fixtures/solutions { steps_of, turns_of }
+import ./answers { Referee }
 import ./puzzles { lettered }
-
-// Each switch turns the cycles of the lights that it's wired to.
-fn switches(colours: Size, wiring: [List<Int>]) -> List<Move<Int>> {
-  List.filled_by(wiring.size, at => {
-    cycles = wiring[at].map(light => numbers(colours * light + 1, colours * light + colours))
-    Move { name: "{at}", permutation: from_cycles(cycles) }
-  })
-}
-
-fn lights_out(side: Size) -> List<Move<Int>> {
-  squares = numbers(0, side * side - 1)
-  switches(2, squares.map(square => squares.filter(other => {
-    (square / side - other / side).abs() + (square % side - other % side).abs() <= 1
-  })))
-}
 
 fn expect_no_move_twice(solution: Solution) {
   names = steps_of(solution).map(step => step.name)
@@ -33,7 +20,7 @@ fn expect_each_undone_once(moves: [Move<Int>]) {
 }
 
 test "the ordinary Lights Out takes at most a press for each square" {
-  moves = lights_out(5)
+  moves = numbered(lights_out(5, 2, 1))
   puzzle = Puzzle<Int>.new(moves)
   var rng = random.new(1)
   for _ in 0..100 {
@@ -46,7 +33,7 @@ test "the ordinary Lights Out takes at most a press for each square" {
 }
 
 test "no square is pressed twice, even beside moves that don't commute" {
-  moves = lights_out(5) + [
+  moves = numbered(lights_out(5, 2, 1)) + [
     Move { name: "turn", permutation: from_cycles([[101, 102, 103, 104]]) },
     Move { name: "flip", permutation: from_cycles([[102, 104]]) },
   ]
@@ -67,12 +54,12 @@ test "no square is pressed twice, even beside moves that don't commute" {
 
 test "pressing each of 100 squares is undone by pressing each again" {
   set_time_limit(120s)
-  expect_each_undone_once(lights_out(10))
+  expect_each_undone_once(numbered(lights_out(10, 2, 1)))
 }
 
 test "half of a board is put out without pressing a square twice" {
   set_time_limit(120s)
-  puzzle = Puzzle<Int>.new(lights_out(10))
+  puzzle = Puzzle<Int>.new(numbered(lights_out(10, 2, 1)))
   var rng = random.new(1)
   for _ in 0..20 {
     position = puzzle.group().sample(limit => rng.below(limit))
@@ -83,7 +70,7 @@ test "half of a board is put out without pressing a square twice" {
 test "switches that each turn half of the lights are undone once each" {
   set_time_limit(120s)
   wiring = numbers(0, 100).map(switch => numbers(0, 50).map(k => (switch + k * k) % 101))
-  expect_each_undone_once(switches(2, wiring))
+  expect_each_undone_once(numbered(switches(2, wiring)))
 }
 
 type Dial = Int where 2 <= it <= 9

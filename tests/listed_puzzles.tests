@@ -2,8 +2,9 @@
 import permgroups { Move, Permutation, Puzzle }
 import random
 import ../fixtures/permutations { numbers }
+import ../fixtures/solutions { turns_of }
 import ../src/listing { Listed, SmallGenerators, all_permutations, from_swaps, small_degree }
-import ./answers { Referee, turns_of }
+import ./answers { Referee }
 import ./compare { permutation_of }
 import ./puzzles { lettered }
 

@@ -1,8 +1,9 @@
 // Preparing a puzzle, and playing steps on it.
 import permgroups { Move, Natural, Permutation, Puzzle, RepeatedName, Step, UnknownName }
+import ../fixtures/puzzle_moves { gear_move }
 import ../src/listing { Swaps, from_swaps, small_degree, unmoved }
 import ./compare { permutation_of }
-import ./puzzles { gear, gear_move, letters, square, steps }
+import ./puzzles { gear, letters, square, steps }
 
 test "a puzzle gives the group that its moves generate" {
   expect square().group().size() == Natural.of(8)

@@ -1,6 +1,7 @@
 // The puzzles that the other tests use.
 import permgroups { Move, Permutation, Puzzle, Step }
-import ../fixtures/permutations { from_cycles, numbers }
+import ../fixtures/permutations { from_cycles }
+import ../fixtures/puzzle_moves { gear_move }
 
 pub fn steps(pairs: [(Str, Int)]) -> List<Step> {
   pairs.map(((name, count)) => Step { name, count })
@@ -75,22 +76,6 @@ pub fn cube_turns() -> List<Permutation<Int>> {
 pub fn cube_moves() -> List<Move<Int>> {
   turns = cube_turns()
   List.filled_by(6, at => Move { name: ["U", "L", "F", "R", "B", "D"][at], permutation: turns[at] })
-}
-
-// Each move shifts one row or one column of a square board around by one place.
-pub fn board_moves(side: Size) -> List<Move<Int>> {
-  lines = numbers(0, side - 1)
-  rows = lines.map(row => from_cycles([lines.map(column => row * side + column)]))
-  columns = lines.map(column => from_cycles([lines.map(row => row * side + column)]))
-  lettered(rows + columns)
-}
-
-// A cycle of each prime length below 100, on the items from 1 to 1,060.
-pub fn gear_move() -> Permutation<Int> {
-  primes = numbers(2, 99).filter(number => numbers(2, number - 1).all(less => number % less != 0))
-  from_cycles(List.filled_by(primes.size, at => {
-    numbers(primes[..at].sum() + 1, primes[..at + 1].sum())
-  }))
 }
 
 pub fn gear() -> Puzzle<Int> {

@@ -1,20 +1,17 @@
 // Solves sampled positions of larger puzzles, with their items and moves in drawn orders. The
 // ticket's full counts and times are in bench/puzzles.stet.
-import permgroups { Move, Permutation, Puzzle, Step }
+import permgroups { Move, Puzzle, Step }
 import random
 import ../fixtures/permutations { cut_and_swap, numbers }
-import ./answers { Referee, turns_of }
-import ./puzzles { board_moves, cube_moves, lettered }
+import ../fixtures/puzzle_moves { board, relabelled }
+import ../fixtures/solutions { turns_of }
+import ./answers { Referee }
+import ./puzzles { cube_moves, lettered }
 
 // Returns the same puzzle with its items, from 1 to `count`, and its moves in other orders.
 fn shuffled(moves: [Move<Int>], count: Size, edit rng: random.Rng) -> List<Move<Int>> {
-  var labels = numbers(1, count)
-  rng.shuffle(edit labels)
-  relabel = Permutation<Int>.from_images(numbers(1, count), labels)
-  var renamed = moves.map(move => {
-    Move { ..move, permutation: relabel.inverse().then(move.permutation).then(relabel) }
-  })
-
+  turns = relabelled(moves.map(move => move.permutation), count, edit rng)
+  var renamed = List.filled_by(moves.size, at => Move { ..moves[at], permutation: turns[at] })
   rng.shuffle(edit renamed)
   renamed
 }
@@ -58,7 +55,7 @@ test "an answer doesn't depend on what was asked before" {
 
 test "with 20 moves, a slip of up to four turns takes no more to mend" {
   // These are a board's ten moves, and each of them twice over.
-  once = board_moves(5).map(move => move.permutation)
+  once = board(5)
   moves = lettered(once + once.map(shift => shift.then(shift)))
   puzzle = Puzzle<Int>.new(moves)
   var rng = random.new(1)

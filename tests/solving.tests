@@ -1,8 +1,10 @@
 // The ticket's small cases.
 import permgroups { Move, Permutation, Puzzle, Solution }
 import ../fixtures/permutations { from_cycles, numbers }
-import ./answers { Referee, turns_of }
-import ./puzzles { cube_moves, eight_puzzle, gear, gear_move, lettered, letters, square, steps }
+import ../fixtures/puzzle_moves { gear_move }
+import ../fixtures/solutions { turns_of }
+import ./answers { Referee }
+import ./puzzles { cube_moves, eight_puzzle, gear, lettered, letters, square, steps }
 
 fn answer(pairs: [(Str, Int)]) -> Solution { :steps(steps(pairs)) }
 
