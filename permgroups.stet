@@ -8,12 +8,12 @@ part src/puzzle
 
 import ./src/chain { is_below }
 import ./src/factor {
-  Factor, are_apart, counts_agree, factors_of, has_identity, has_one_then_the_other, has_turns,
-  inherits_commuting, is_made_by_more, is_the_picked_part, moves_only_items_of, narrowed_factors,
+  Factor, acts_as, are_apart, counts_agree, factors_of, has_identity, has_one_then_the_other,
+  has_turns, inherits_commuting, is_made_by_more, moves_only_items_of, narrowed_factors,
   numbers_tell_parts_apart, orbits_are_the_products, parts_have_narrowed_elements, product_has,
   product_is_generated, stranger_is_alone,
 }
-import ./src/images { Point, identity }
+import ./src/images { Images, Point, identity }
 import ./src/natural { multiplied }
 import ./src/permutation { has_no_repeats, repeated }
 import ./src/recipe { can_make, commute_with_each }
@@ -238,40 +238,7 @@ fn Group.element(self, numbers: [List<Size>]) -> Permutation<T> {
   proved require @is_draw(numbers)
   claim @has_element(result) and @numbers_for(result) == numbers
 
-  var items = List<T>(), images = List<T>()
-  spec var starts: [Int] = []
-  for at, factor in @factors {
-    invariant items.size == images.size and starts.size == at
-    invariant every item in items {
-      any done in @factors[..at] { done.items.has(item) }
-    }
-
-    invariant every done, start in starts {
-      0 <= start <= items.size - @factors[done].items.size
-        and items[start..start + @factors[done].items.size] == @factors[done].items
-        and @factors[done].is_picked(
-          numbers[done],
-          images[start..start + @factors[done].items.size],
-        )
-    }
-
-    spec starts = starts + [items.size]
-    items.extend(factor.items)
-    images.append(factor.element_images(numbers[at]))
-  }
-
-  element = Permutation<T>.from_images(items, images) catch _ {
-    panic("factors have no items in common")
-  }
-
-  prove every at, factor in @factors {
-    factor.allows(element) and factor.numbers_for(element) == numbers[at]
-  } by {
-    part = images[starts[at]..starts[at] + factor.items.size]
-    is_the_picked_part(factor, numbers[at], part, element)
-  }
-
-  element
+  @joined(at => @factors[at].element(numbers[at]))
 }
 
 // Returns an element that brings these items home from the position, if there is one.
@@ -283,7 +250,7 @@ fn Group.way_home(self, position: Permutation<T>, items: [T]) -> Permutation<T>?
   claim (result is none) == not @can_send_home(position, items)
 
   chosen = Set.of(items)
-  var parts = List<List<T>>()
+  var parts = List<Images>()
   for at, factor in @factors {
     invariant parts.size == at
     invariant every done, part in parts { @factors[done].is_solved_by(part, position, chosen) }
@@ -291,7 +258,7 @@ fn Group.way_home(self, position: Permutation<T>, items: [T]) -> Permutation<T>?
     parts.push(try factor.way_home(position, chosen))
   }
 
-  element = @joined(parts)
+  element = @joined(at => parts[at])
   prove every factor in @factors { factor.solves(element, position, chosen) }
   prove every other: Permutation<T> {
     if @has_element(other) and sends_home(other, position, items) {
@@ -305,15 +272,11 @@ fn Group.way_home(self, position: Permutation<T>, items: [T]) -> Permutation<T>?
   if items.all(item => element.apply(position.apply(item)) == item) { element } else { none }
 }
 
-// Returns the permutation that sends each factor's items to those in its part. `element` has a loop
-// of its own, since a list of parts would slow down every sample.
-fn Group.joined(self, parts: [List<T>]) -> Permutation<T> {
-  proved require parts.size == @factors.size
-  proved require every at, factor in @factors { parts[at].size == factor.items.size }
+// Returns the permutation that does to each factor's items what its part does to their points. It
+// asks for the parts one at a time, since a list of them slows a small group's samples by about 5%.
+fn Group.joined(self, part_for: pure fn(Size) -> Images) -> Permutation<T> {
   claim moves_only_items_of(@factors, result)
-  claim every at, factor in @factors {
-    every point, item in factor.items { result.apply(item) == parts[at][point] }
-  }
+  claim every at, factor in @factors { acts_as(result, factor.items, part_for(at)) }
 
   var items = List<T>(), images = List<T>()
   spec var starts: [Int] = []
@@ -324,14 +287,17 @@ fn Group.joined(self, parts: [List<T>]) -> Permutation<T> {
     }
 
     invariant every done, start in starts {
-      0 <= start <= items.size - parts[done].size
-        and items[start..start + parts[done].size] == @factors[done].items
-        and images[start..start + parts[done].size] == parts[done]
+      0 <= start <= items.size - @factors[done].items.size
+        and items[start..start + @factors[done].items.size] == @factors[done].items
+        and @factors[done].sends_items_to(
+          part_for(done),
+          images[start..start + @factors[done].items.size],
+        )
     }
 
     spec starts = starts + [items.size]
     items.extend(factor.items)
-    images.extend(parts[at])
+    images.append(factor.destinations(part_for(at)))
   }
 
   Permutation<T>.from_images(items, images) catch _ { panic("factors have no items in common") }

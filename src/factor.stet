@@ -244,10 +244,9 @@ pub fn Factor.points_among(self, chosen: Set<T>) -> List<Point> {
   points
 }
 
-// Returns where each item is sent by an element that brings the chosen ones home from the position,
-// if there is one.
-pub fn Factor.way_home(self, position: Permutation<T>, chosen: Set<T>) -> List<T>? {
-  claim if result is some(destinations) { @is_solved_by(destinations, position, chosen) }
+// Returns an element that brings the chosen items home from the position, if there is one.
+pub fn Factor.way_home(self, position: Permutation<T>, chosen: Set<T>) -> Images? {
+  claim if result is some(images) { @is_solved_by(images, position, chosen) }
   claim if result is none {
     every candidate: Permutation<T> { not @solves(candidate, position, chosen) }
   }
@@ -277,29 +276,30 @@ pub fn Factor.way_home(self, position: Permutation<T>, chosen: Set<T>) -> List<T
     }
   }
 
-  images = try @chain.way_home(strays)
-  prove every candidate: Permutation<T> {
-    if (every point, item in @items { candidate.apply(item) == @items[images[point]] }) {
-      acts_as(candidate, @items, images)
-    }
-  }
-
-  images.map(image => @items[image])
+  @chain.way_home(strays)
 }
 
-// Returns where each item is sent by the element that these numbers pick. See `Chain.element`.
-pub fn Factor.element_images(self, numbers: [Size]) -> List<T> {
+// Returns the element that these numbers pick. See `Chain.element`.
+pub fn Factor.element(self, numbers: [Size]) -> Images {
   require @chain.accepts(numbers)
   claim @is_picked(numbers, result)
 
-  @chain.element(numbers).map(image => @items[image])
+  @chain.element(numbers)
+}
+
+// Returns where these images send each of its items.
+pub fn Factor.destinations(self, images: [Point]) -> List<T> {
+  require images.size == @items.size
+  claim @sends_items_to(images, result)
+
+  images.map(image => @items[image])
 }
 
 fn Factor.permutation_of(self, images: [Point]) -> Permutation<T> {
   proved require permutes(images, @items.size)
   claim is_just(result, @items, images)
 
-  Permutation<T>.from_images(@items, images.map(image => @items[image])) catch _ {
+  Permutation<T>.from_images(@items, @destinations(images)) catch _ {
     panic("a chain holds only permutations of its points")
   }
 }
@@ -352,17 +352,15 @@ pub spec fn Factor.solves(
   }
 }
 
-// Whatever sends the factor's items to these solves it.
+// Whatever acts as these images do solves it.
 pub spec fn Factor.is_solved_by(
   self,
-  destinations: [T],
+  images: [Point],
   position: Permutation<T>,
   chosen: Set<T>,
 ) -> Bool {
-  destinations.size == @items.size and every candidate: Permutation<T> {
-    if (every point, item in @items { candidate.apply(item) == destinations[point] }) {
-      @solves(candidate, position, chosen)
-    }
+  permutes(images, @items.size) and every candidate: Permutation<T> {
+    if acts_as(candidate, @items, images) { @solves(candidate, position, chosen) }
   }
 }
 
@@ -437,13 +435,16 @@ pub spec fn Factor.numbers_for(self, element: Permutation<T>) -> [Size] {
   @chain.numbers_for(images_of(@items, element))
 }
 
-// The element that these numbers pick sends the factor's items to these.
-pub spec fn Factor.is_picked(self, numbers: [Size], destinations: [T]) -> Bool {
-  destinations.size == @items.size and any images: Images {
-    @chain.group().has(images)
-      and @chain.numbers_for(images) == numbers
-      and every at, image in images { destinations[at] == @items[image] }
-  }
+// These images are the element that the numbers pick.
+pub spec fn Factor.is_picked(self, numbers: [Size], images: [Point]) -> Bool {
+  @chain.group().has(images) and @chain.numbers_for(images) == numbers
+}
+
+// These images send the factor's items to these destinations.
+pub spec fn Factor.sends_items_to(self, images: [Point], destinations: [T]) -> Bool {
+  images.size == @items.size
+    and destinations.size == @items.size
+    and every at, image in images { @items.get(image) == destinations[at] }
 }
 
 // The permutation does to the items what the images do to their positions.

@@ -127,17 +127,6 @@ proof fn is_generated<T: Ordered + Key + Copy + Owned>(
   }
 }
 
-pub proof fn is_the_picked_part<T: Ordered + Key + Copy + Owned>(
-  factor: Factor<T>,
-  numbers: [Size],
-  destinations: [T],
-  element: Permutation<T>,
-) {
-  require factor.is_picked(numbers, destinations)
-  require every at, item in factor.items { element.apply(item) == destinations[at] }
-  claim factor.allows(element) and factor.numbers_for(element) == numbers
-}
-
 pub proof fn numbers_tell_parts_apart<T: Ordered + Key + Copy + Owned>(
   factor: Factor<T>,
   a: Permutation<T>,
