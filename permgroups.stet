@@ -177,7 +177,7 @@ pub fn Group.narrowed_to(self, items: [T]) -> Group<T> fails NotClosed uses noth
       @has_element(element) and candidate.is_narrowed_from(element, items)
     }
   } by {
-    parts_have_narrowed_elements(factors, @factors, chosen, exposed, candidate)
+    parts_have_narrowed_elements(factors, @factors, items, chosen, exposed, candidate)
   }
 
   Group { factors }
@@ -242,7 +242,7 @@ fn Group.element(self, numbers: [List<Size>]) -> Permutation<T> {
 }
 
 // Returns an element that brings these items home from the position, if there is one.
-fn Group.way_home(self, position: Permutation<T>, items: [T]) -> Permutation<T>? {
+fn Group.solving_element(self, position: Permutation<T>, items: [T]) -> Permutation<T>? {
   claim if result is some(element) {
     @has_element(element) and sends_home(element, position, items)
   }
@@ -255,7 +255,7 @@ fn Group.way_home(self, position: Permutation<T>, items: [T]) -> Permutation<T>?
     invariant parts.size == at
     invariant every done, part in parts { @factors[done].is_solved_by(part, position, chosen) }
 
-    parts.push(try factor.way_home(position, chosen))
+    parts.push(try factor.solving_element(position, chosen))
   }
 
   element = @joined(at => parts[at])

@@ -245,7 +245,7 @@ pub fn Factor.points_among(self, chosen: Set<T>) -> List<Point> {
 }
 
 // Returns an element that brings the chosen items home from the position, if there is one.
-pub fn Factor.way_home(self, position: Permutation<T>, chosen: Set<T>) -> Images? {
+pub fn Factor.solving_element(self, position: Permutation<T>, chosen: Set<T>) -> Images? {
   claim if result is some(images) { @is_solved_by(images, position, chosen) }
   claim if result is none {
     every candidate: Permutation<T> { not @solves(candidate, position, chosen) }
@@ -276,7 +276,7 @@ pub fn Factor.way_home(self, position: Permutation<T>, chosen: Set<T>) -> Images
     }
   }
 
-  @chain.way_home(strays)
+  @chain.solving_element(strays)
 }
 
 // Returns the element that these numbers pick. See `Chain.element`.

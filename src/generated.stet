@@ -9,14 +9,14 @@ import ./images { Images, Point, inverse_of, max_degree, permutes, product, unmo
 pub spec data Generated { degree: Int, generators: List<Images> }
 
 // Generators in any order, each as often as it's wanted.
-pub spec data Word { letters: List<Images> }
+pub spec data Spelling { letters: List<Images> }
 
 pub spec fn Generated.has(self, images: [Point]) -> Bool {
   opaque
 
   claim if result { permutes(images, @degree) }
 
-  any word: Word { @spells(word.letters, images) }
+  any spelling: Spelling { @spells(spelling.letters, images) }
 }
 
 pub spec fn Generated.spells(self, letters: [Images], images: [Point]) -> Bool {
@@ -26,16 +26,16 @@ pub spec fn Generated.spells(self, letters: [Images], images: [Point]) -> Bool {
 
   0 <= @degree <= max_degree
     and (every letter in letters { @generators.has(letter) and permutes(letter, @degree) })
-    and product_of(letters, @degree) == images
+    and spelled_by(letters, @degree) == images
 }
 
-pub spec fn product_of(letters: [Images], degree: Int) -> [Point] {
+pub spec fn spelled_by(letters: [Images], degree: Int) -> [Point] {
   claim if 0 <= degree <= max_degree and (every letter in letters { permutes(letter, degree) }) {
     permutes(result, degree)
   }
 
   last = letters.last() else return unmoved(degree)
-  product(product_of(letters[..letters.size - 1], degree), last)
+  product(spelled_by(letters[..letters.size - 1], degree), last)
 }
 
 // Whether this is a subgroup of the other.

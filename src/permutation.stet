@@ -5,14 +5,15 @@ part lemmas/permutation
 
 const word_bytes = ascii_set_where(byte => byte is 'a'..='z' | 'A'..='Z' | '0'..='9' | '-' | '_')
 
-type Move<T: Ordered + Key + Copy + Owned> { item: T, image: T }
+// An item, and where it's sent.
+type Arrow<T: Ordered + Key + Copy + Owned> { item: T, image: T }
 
-Move is Ordered
+Arrow is Ordered
 
-// The moves are in order of their items, so each permutation has only one form.
-pub type Permutation<T: Ordered + Key + Copy + Owned> { moves: List<Move<T>> }
-  claim is_in_order(@moves) and is_bijection(@moves)
-  claim every move in @moves { move.item != move.image }
+// The arrows are in order of their items, so each permutation has only one form.
+pub type Permutation<T: Ordered + Key + Copy + Owned> { arrows: List<Arrow<T>> }
+  claim is_in_order(@arrows) and is_bijection(@arrows)
+  claim every arrow in @arrows { arrow.item != arrow.image }
 
 Permutation is Ordered
 
@@ -49,7 +50,7 @@ pub NotClosed is Shown {
 // Prints in cycle notation, such as "(1 2 3)(4 5)". The identity is "()".
 pub Permutation<T: Ordered + Key + Copy + Owned + Shown> is Shown {
   fn text(self) -> Text {
-    if @moves.is_empty() { return "()" }
+    if @arrows.is_empty() { return "()" }
     @cycles().map(cycle => "({cycle.map(item => printed(item)).join(" ")})").join("")
   }
 }
@@ -68,7 +69,7 @@ fn printed<T: Copy + Shown>(item: T) -> Text {
 pub fn Permutation.identity() -> Permutation<T> {
   claim every item: T { result.apply(item) == item }
 
-  Permutation { moves: [] }
+  Permutation { arrows: [] }
 }
 
 // Returns the permutation that sends each item to the image at the same position.
@@ -92,8 +93,8 @@ pub fn Permutation.from_images(items: [T], images: [T]) -> Permutation<T> fails 
   known = Set.of(items)
   if images.find_where(image => not known.has(image)) is some(at) { fail :unknown_image(at) }
 
-  moves = List.filled_by(items.size, at => Move { item: items[at], image: images[at] })
-  from_moves(moves)
+  arrows = List.filled_by(items.size, at => Arrow { item: items[at], image: images[at] })
+  from_arrows(arrows)
 }
 
 // Returns the permutation that sends each item of a cycle to the next, and the last to the first.
@@ -131,23 +132,23 @@ pub fn Permutation.from_cycles(cycles: [List<T>]) -> Permutation<T> fails NotAPe
 
 // Returns the item that this one is sent to.
 pub fn Permutation.apply(self, item: T) -> T {
-  claim every move in @moves {
-    if move.item == item { result == move.image }
+  claim every arrow in @arrows {
+    if arrow.item == item { result == arrow.image }
   }
 
-  claim result == item or any move in @moves { move.item == item and move.image == result }
+  claim result == item or any arrow in @arrows { arrow.item == item and arrow.image == result }
 
-  at = @moves.partition_point(move => move.item < item)
-  if @moves.get(at) is some(move) and move.item == item { move.image } else { item }
+  at = @arrows.partition_point(arrow => arrow.item < item)
+  if @arrows.get(at) is some(arrow) and arrow.item == item { arrow.image } else { item }
 }
 
 // Returns the permutation that applies this one first, and `next` second.
 pub fn Permutation.then(self, next: Permutation<T>) -> Permutation<T> {
   claim every item: T { result.apply(item) == next.apply(@apply(item)) }
 
-  var moves = @moves.map(move => Move { item: move.item, image: next.apply(move.image) })
-  moves.append(next.moves.filter(move => @apply(move.item) == move.item))
-  from_moves(moves)
+  var arrows = @arrows.map(arrow => Arrow { item: arrow.item, image: next.apply(arrow.image) })
+  arrows.append(next.arrows.filter(arrow => @apply(arrow.item) == arrow.item))
+  from_arrows(arrows)
 }
 
 pub fn Permutation.inverse(self) -> Permutation<T> {
@@ -155,8 +156,8 @@ pub fn Permutation.inverse(self) -> Permutation<T> {
     result.apply(@apply(item)) == item and @apply(result.apply(item)) == item
   }
 
-  proof every_item_is_an_image(@moves)
-  from_moves(@moves.map(move => Move { item: move.image, image: move.item }))
+  proof every_item_is_an_image(@arrows)
+  from_arrows(@arrows.map(arrow => Arrow { item: arrow.image, image: arrow.item }))
 }
 
 // Returns the permutation that sends each of these items where this one does, and leaves the rest
@@ -181,7 +182,7 @@ pub fn Permutation.moved_items(self) -> List<T> {
   claim every item: T { result.has(item) == (@apply(item) != item) }
   claim has_no_repeats(result)
 
-  @moves.map(move => move.item)
+  @arrows.map(arrow => arrow.item)
 }
 
 // Returns the cycles of the items that move. Each starts with its least item, and they're in order.
@@ -191,7 +192,7 @@ pub fn Permutation.cycles(self) -> List<List<T>> {
   claim every item: T { items_of(result).has(item) == (@apply(item) != item) }
 
   var cycles = List<List<T>>(), seen = Set<T>()
-  for at, move in @moves {
+  for at, arrow in @arrows {
     invariant has_no_repeats(items_of(cycles))
     invariant every item: T { seen.has(item) == items_of(cycles).has(item) }
     invariant every item: T { seen.has(item) == seen.has(@apply(item)) }
@@ -199,10 +200,10 @@ pub fn Permutation.cycles(self) -> List<List<T>> {
       if seen.has(item) { @apply(item) != item }
     }
 
-    invariant every done in @moves[..at] { seen.has(done.item) }
+    invariant every done in @arrows[..at] { seen.has(done.item) }
 
-    if seen.has(move.item) { continue }
-    cycle = @cycle_from(move.item)
+    if seen.has(arrow.item) { continue }
+    cycle = @cycle_from(arrow.item)
     proof cycle_is_all_or_nothing(self, cycle, seen)
     proof cycle_is_closed(self, cycle)
     prove items_of(cycles + [cycle]) == items_of(cycles) + cycle
@@ -225,12 +226,12 @@ fn Permutation.cycle_from(self, start: T) -> List<T> {
     invariant every at in 1..cycle.size { cycle[at] == @apply(cycle[at - 1]) }
     invariant next == @apply(cycle[cycle.size - 1])
     invariant every item in cycle[1..] {
-      any move in @moves { move.item == item }
+      any arrow in @arrows { arrow.item == item }
     }
 
-    decreases @moves.size + 1 - cycle.size
+    decreases @arrows.size + 1 - cycle.size
 
-    proof pigeonhole(cycle[1..] + [next], item => item, @moves.map(move => move.item))
+    proof pigeonhole(cycle[1..] + [next], item => item, @arrows.map(arrow => arrow.item))
     cycle.push(next)
     next = @apply(next)
   }
@@ -275,12 +276,12 @@ fn narrowed<T: Ordered + Key + Copy + Owned>(
   permutation: Permutation<T>,
   chosen: Set<T>,
 ) -> Permutation<T> {
-  require permutation.moves.all(move => not chosen.has(move.item) or chosen.has(move.image))
+  require permutation.arrows.all(arrow => not chosen.has(arrow.item) or chosen.has(arrow.image))
   claim every item: T {
     result.apply(item) == if chosen.has(item) { permutation.apply(item) } else { item }
   }
 
-  Permutation { moves: permutation.moves.filter(move => chosen.has(move.item)) }
+  Permutation { arrows: permutation.arrows.filter(arrow => chosen.has(arrow.item)) }
 }
 
 // Returns the position of the first item that equals an earlier one.
@@ -298,17 +299,17 @@ fn find_repeat<T: Key + Copy + Owned>(items: [T]) -> Int? {
   none
 }
 
-fn from_moves<T: Ordered + Key + Copy + Owned>(moves: [Move<T>]) -> Permutation<T> {
-  proved require is_bijection(moves)
-  claim every move in moves { result.apply(move.item) == move.image }
+fn from_arrows<T: Ordered + Key + Copy + Owned>(arrows: [Arrow<T>]) -> Permutation<T> {
+  proved require is_bijection(arrows)
+  claim every arrow in arrows { result.apply(arrow.item) == arrow.image }
   claim every item: T {
-    result.apply(item) == item or any move in moves { move.item == item }
+    result.apply(item) == item or any arrow in arrows { arrow.item == item }
   }
 
-  proof every_item_is_an_image(moves)
-  var kept = moves.filter(move => move.item != move.image)
-  kept.sort_by(move => move.item)
-  Permutation { moves: kept }
+  proof every_item_is_an_image(arrows)
+  var kept = arrows.filter(arrow => arrow.item != arrow.image)
+  kept.sort_by(arrow => arrow.item)
+  Permutation { arrows: kept }
 }
 
 // Each of these items is sent to the next, and the last to the first.
@@ -345,23 +346,23 @@ pub spec fn Permutation.turned(self, count: Int, item: T) -> T {
 pub spec fn Permutation.source_of(self, item: T) -> T {
   opaque
 
-  claim @apply(result) == item by { every_item_is_an_image(@moves) }
+  claim @apply(result) == item by { every_item_is_an_image(@arrows) }
 
-  if @moves.find_where(move => move.image == item) is some(at) { @moves[at].item } else { item }
+  if @arrows.find_where(arrow => arrow.image == item) is some(at) { @arrows[at].item } else { item }
 }
 
-spec fn is_in_order<T: Ordered + Key + Copy + Owned>(moves: [Move<T>]) -> Bool {
-  every j in 0..moves.size {
-    every i in 0..j { moves[i].item < moves[j].item }
+spec fn is_in_order<T: Ordered + Key + Copy + Owned>(arrows: [Arrow<T>]) -> Bool {
+  every j in 0..arrows.size {
+    every i in 0..j { arrows[i].item < arrows[j].item }
   }
 }
 
-// The moves start from different items, and end on different ones among those same items.
-spec fn is_bijection<T: Ordered + Key + Copy + Owned>(moves: [Move<T>]) -> Bool {
-  moves.all_distinct(move => move.item)
-    and moves.all_distinct(move => move.image)
-    and (every move in moves {
-      any other in moves { other.item == move.image }
+// The arrows start from different items, and end on different ones among those same items.
+spec fn is_bijection<T: Ordered + Key + Copy + Owned>(arrows: [Arrow<T>]) -> Bool {
+  arrows.all_distinct(arrow => arrow.item)
+    and arrows.all_distinct(arrow => arrow.image)
+    and (every arrow in arrows {
+      any other in arrows { other.item == arrow.image }
     })
 }
 
@@ -376,8 +377,8 @@ pub proof fn equality_compares_images<T: Ordered + Key + Copy + Owned>(
   claim (a == b) == every item: T { a.apply(item) == b.apply(item) }
 
   if every item: T { a.apply(item) == b.apply(item) } {
-    prove every move in a.moves { b.apply(move.item) == move.image and b.moves.has(move) }
-    prove every move in b.moves { a.apply(move.item) == move.image and a.moves.has(move) }
-    same_members_sorted(a.moves, b.moves, (first, second) => first.item < second.item)
+    prove every arrow in a.arrows { b.apply(arrow.item) == arrow.image and b.arrows.has(arrow) }
+    prove every arrow in b.arrows { a.apply(arrow.item) == arrow.image and a.arrows.has(arrow) }
+    same_members_sorted(a.arrows, b.arrows, (first, second) => first.item < second.item)
   }
 }

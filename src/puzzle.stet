@@ -199,11 +199,11 @@ pub fn Puzzle.solve_items(self, position: Permutation<T>, items: [T]) -> Solutio
 
   claim if result is :steps(steps) and @has_commuting_moves() { names_no_move_twice(steps) }
 
-  way_home = @group.way_home(position, items) else return :unsolvable
+  element = @group.solving_element(position, items) else return :unsolvable
 
   // The moves may not be able to make the position, but they make this, which has the chosen items
   // in the same places.
-  lookalike = way_home.inverse()
+  lookalike = element.inverse()
   chosen = Set.of(items)
   steps = @steps_for(lookalike, factor => factor.points_among(chosen)) else return :too_long
   end = position.then(@replay(steps))

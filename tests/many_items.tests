@@ -8,8 +8,8 @@ import ./compare { expect_same_as_listing, permutation_of }
 const letter_count = 5
 const word_count = 625
 
-type Word = Int where 0 <= it < word_count
-type Words = List<Word> where it.size <= 2
+type WordNumber = Int where 0 <= it < word_count
+type WordNumbers = List<WordNumber> where it.size <= 2
 
 fn shuffled_letters(edit rng: random.Rng) -> Listed {
   var letters = listing.unmoved(letter_count)
@@ -31,7 +31,7 @@ fn with_a_swap(take images: Listed, edit rng: random.Rng) -> Listed {
 
 test "a group that respells 625 words agrees with a listing, as do its stabilisers" (
   seed: u32,
-  fixed: Words,
+  fixed: WordNumbers,
 ) {
   set_time_limit(120s)
   var rng = random.new(seed)

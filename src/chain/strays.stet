@@ -6,7 +6,7 @@ part of chain
 pub data Stray { place: Point, home: Point }
 
 // Returns an element that brings each of the strays home, if there is one.
-internal fn Chain.way_home(self, strays: [Stray]) -> Images? {
+internal fn Chain.solving_element(self, strays: [Stray]) -> Images? {
   proved require @is_complete(), are_below(strays, @degree)
   claim if result is some(element) { @group().has(element) and brings_home(element, strays) }
   claim if result is none {

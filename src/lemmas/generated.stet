@@ -2,8 +2,8 @@
 
 part of generated
 
-pub proof fn has_what_it_spells(group: Generated, word: Word, element: [Point]) {
-  require group.spells(word.letters, element)
+pub proof fn has_what_it_spells(group: Generated, spelling: Spelling, element: [Point]) {
+  require group.spells(spelling.letters, element)
   claim group.has(element)
 }
 
@@ -17,7 +17,7 @@ pub proof fn has_generator(group: Generated, generator: [Point]) {
   claim group.has(generator)
 
   images.unmoved_changes_nothing(generator, group.degree)
-  has_what_it_spells(group, Word { letters: [generator] }, generator)
+  has_what_it_spells(group, Spelling { letters: [generator] }, generator)
 }
 
 // Induction: what's true of the identity, and stays true after each generator, is true of them all.
@@ -33,15 +33,15 @@ pub proof fn holds_throughout(group: Generated, element: [Point], holds: fn([Poi
 
   claim holds(element)
 
-  prove every word: Word {
-    if group.spells(word.letters, element) { holds(element) }
+  prove every spelling: Spelling {
+    if group.spells(spelling.letters, element) { holds(element) }
   } by {
-    holds_of_word(group, word.letters, holds)
+    holds_of_spelling(group, spelling.letters, holds)
   }
 }
 
-proof fn holds_of_word(group: Generated, letters: [Images], holds: fn([Point]) -> Bool) {
-  require group.spells(letters, product_of(letters, group.degree)), holds(unmoved(group.degree))
+proof fn holds_of_spelling(group: Generated, letters: [Images], holds: fn([Point]) -> Bool) {
+  require group.spells(letters, spelled_by(letters, group.degree)), holds(unmoved(group.degree))
   require every so_far: Images {
     every generator in group.generators {
       if group.has(so_far) and holds(so_far) and permutes(generator, group.degree) {
@@ -50,12 +50,12 @@ proof fn holds_of_word(group: Generated, letters: [Images], holds: fn([Point]) -
     }
   }
 
-  claim holds(product_of(letters, group.degree))
+  claim holds(spelled_by(letters, group.degree))
 
   if letters.size > 0 {
     start = letters[..letters.size - 1]
-    has_what_it_spells(group, Word { letters: start }, product_of(start, group.degree))
-    holds_of_word(group, start, holds)
+    has_what_it_spells(group, Spelling { letters: start }, spelled_by(start, group.degree))
+    holds_of_spelling(group, start, holds)
   }
 }
 
@@ -63,12 +63,12 @@ pub proof fn has_one_more(group: Generated, element: [Point], generator: [Point]
   require group.has(element), group.generators.has(generator), permutes(generator, group.degree)
   claim group.has(product(element, generator))
 
-  prove every word: Word {
-    if group.spells(word.letters, element) { group.has(product(element, generator)) }
+  prove every spelling: Spelling {
+    if group.spells(spelling.letters, element) { group.has(product(element, generator)) }
   } by {
     has_what_it_spells(
       group,
-      Word { letters: word.letters + [generator] },
+      Spelling { letters: spelling.letters + [generator] },
       product(element, generator),
     )
   }
@@ -208,7 +208,7 @@ pub proof fn element_fixes(group: Generated, element: [Point], point: Int) {
   holds_throughout(group, element, other => other.get(point) == point)
 }
 
-// A word has no inverses, but needs none, since some power of each element undoes it.
+// A spelling has no inverses, but needs none, since some power of each element undoes it.
 pub proof fn has_inverse(group: Generated, element: [Point]) {
   require group.has(element)
   claim group.has(inverse_of(element))

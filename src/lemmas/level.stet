@@ -32,7 +32,8 @@ pub proof fn goes_home(level: Level, element: [Point]) {
   generated.has_product(level.group(), element, level.orbit.ways_home[point])
 }
 
-// An element that's sent home is a product of Schreier generators, one for each letter of its word.
+// An element that's sent home is a product of Schreier generators, one for each letter that spells
+// it.
 proof fn schreiers_lemma(level: Level, below: Generated) {
   require level.has_tried_only(below), level.has_tried_all(), below.degree == level.orbit.degree()
   claim level.is_completed_by(below)

@@ -87,21 +87,23 @@ proof fn narrows_as_its_chain<T: Ordered + Key + Copy + Owned>(
 pub proof fn parts_have_narrowed_elements<T: Ordered + Key + Copy + Owned>(
   parts: [Factor<T>],
   factors: [Factor<T>],
+  items: [T],
   chosen: Set<T>,
   others: Set<T>,
   candidate: Permutation<T>,
 ) {
+  require every item: T { chosen.has(item) == items.has(item) }
   require are_apart(factors), are_narrowed_from(parts, factors, chosen)
   require all_move_only(factors, chosen, others)
-  claim product_has(parts, candidate) == has_whole_of(factors, chosen, candidate)
+  claim product_has(parts, candidate) == has_whole_of(factors, items, candidate)
 
   if product_has(parts, candidate) {
     identity = Permutation<T>.identity()
-    finishes_element(parts, factors, chosen, others, candidate, 0, identity)
+    finishes_element(parts, factors, items, chosen, others, candidate, 0, identity)
   }
 
   prove every element: Permutation<T> {
-    if product_has(factors, element) and is_part_of(candidate, element, chosen) {
+    if product_has(factors, element) and candidate.is_narrowed_from(element, items) {
       product_has(parts, candidate)
     }
   } by {
@@ -111,23 +113,13 @@ pub proof fn parts_have_narrowed_elements<T: Ordered + Key + Copy + Owned>(
   }
 }
 
-pub spec fn is_part_of<T: Ordered + Key + Copy + Owned>(
-  candidate: Permutation<T>,
-  element: Permutation<T>,
-  chosen: Set<T>,
-) -> Bool {
-  every item: T {
-    candidate.apply(item) == if chosen.has(item) { element.apply(item) } else { item }
-  }
-}
-
 spec fn has_whole_of<T: Ordered + Key + Copy + Owned>(
   factors: [Factor<T>],
-  chosen: Set<T>,
+  items: [T],
   candidate: Permutation<T>,
 ) -> Bool {
   any element: Permutation<T> {
-    product_has(factors, element) and is_part_of(candidate, element, chosen)
+    product_has(factors, element) and candidate.is_narrowed_from(element, items)
   }
 }
 
@@ -166,21 +158,23 @@ spec fn matches_first_parts<T: Ordered + Key + Copy + Owned>(
 proof fn finishes_element<T: Ordered + Key + Copy + Owned>(
   parts: [Factor<T>],
   factors: [Factor<T>],
+  items: [T],
   chosen: Set<T>,
   others: Set<T>,
   candidate: Permutation<T>,
   count: Int,
   so_far: Permutation<T>,
 ) {
+  require every item: T { chosen.has(item) == items.has(item) }
   require are_apart(factors), are_narrowed_from(parts, factors, chosen)
   require all_move_only(factors, chosen, others), product_has(parts, candidate)
   require 0 <= count <= parts.size, product_has(factors, so_far)
   require matches_first_parts(so_far, parts, count, chosen, candidate)
   decreases parts.size - count
-  claim has_whole_of(factors, chosen, candidate)
+  claim has_whole_of(factors, items, candidate)
 
   part = parts.get(count) else {
-    prove is_part_of(candidate, so_far, chosen)
+    prove candidate.is_narrowed_from(so_far, items)
     return
   }
 
@@ -189,18 +183,18 @@ proof fn finishes_element<T: Ordered + Key + Copy + Owned>(
       if part.is_narrowed_from(factor, chosen)
           and factor.owns(next)
           and (every item in part.items { next.apply(item) == candidate.apply(item) }) {
-        has_whole_of(factors, chosen, candidate)
+        has_whole_of(factors, items, candidate)
       }
     }
   } by {
     has_what_is_owned(factors, next)
     permutation.product_exists(so_far, next, chosen, others)
     prove every both: Permutation<T> {
-      if both.is_product_of(so_far, next) { has_whole_of(factors, chosen, candidate) }
+      if both.is_product_of(so_far, next) { has_whole_of(factors, items, candidate) }
     } by {
       has_one_then_the_other(factors, so_far, next, both)
       matches_one_more_part(so_far, next, both, parts, count, chosen, candidate)
-      finishes_element(parts, factors, chosen, others, candidate, count + 1, both)
+      finishes_element(parts, factors, items, chosen, others, candidate, count + 1, both)
     }
   }
 }

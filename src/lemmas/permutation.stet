@@ -2,13 +2,13 @@
 
 part of permutation
 
-proof fn every_item_is_an_image<T: Ordered + Key + Copy + Owned>(moves: [Move<T>]) {
-  require is_bijection(moves)
-  claim every move in moves {
-    any other in moves { other.image == move.item }
+proof fn every_item_is_an_image<T: Ordered + Key + Copy + Owned>(arrows: [Arrow<T>]) {
+  require is_bijection(arrows)
+  claim every arrow in arrows {
+    any other in arrows { other.image == arrow.item }
   }
 
-  pigeonhole(moves, move => move.image, moves.map(move => move.item))
+  pigeonhole(arrows, arrow => arrow.image, arrows.map(arrow => arrow.item))
 }
 
 pub proof fn joined_without_repeats<T: Exact + Equal>(a: [T], b: [T]) {
@@ -47,10 +47,10 @@ pub spec fn rearrangement<T: Ordered + Key + Copy + Owned>(
   claim every at, item in items { result.apply(item) == images[at] }
   claim every item: T { items.has(item) or result.apply(item) == item }
 
-  moves = range_list(0, items.size).map(at => Move { item: items[at], image: images[at] })
-  prove every at, item in items { moves[at] == Move { item, image: images[at] } }
-  prove is_in_order(moves) and is_bijection(moves)
-  Permutation { moves: moves.filter(move => move.item != move.image) }
+  arrows = range_list(0, items.size).map(at => Arrow { item: items[at], image: images[at] })
+  prove every at, item in items { arrows[at] == Arrow { item, image: images[at] } }
+  prove is_in_order(arrows) and is_bijection(arrows)
+  Permutation { arrows: arrows.filter(arrow => arrow.item != arrow.image) }
 }
 
 pub proof fn is_one_to_one<T: Ordered + Key + Copy + Owned>(permutation: Permutation<T>) {
@@ -102,19 +102,19 @@ pub proof fn product_exists<T: Ordered + Key + Copy + Owned>(
   claim any both: Permutation<T> { both.is_product_of(first, second) }
 
   all = some_items.keys() + other_items.keys()
-  has_few_moves(first, all)
-  has_few_moves(second, all)
-  prove first.moves.size <= 1 << 33 and second.moves.size <= 1 << 33
+  has_few_arrows(first, all)
+  has_few_arrows(second, all)
+  prove first.arrows.size <= 1 << 33 and second.arrows.size <= 1 << 33
   prove first.then(second) returns _
   both = first.then(second)
   prove both.is_product_of(first, second)
 }
 
-proof fn has_few_moves<T: Ordered + Key + Copy + Owned>(permutation: Permutation<T>, items: [T]) {
+proof fn has_few_arrows<T: Ordered + Key + Copy + Owned>(permutation: Permutation<T>, items: [T]) {
   require every item: T { permutation.apply(item) == item or items.has(item) }
-  claim permutation.moves.size <= items.size
+  claim permutation.arrows.size <= items.size
 
-  pigeonhole(permutation.moves, move => move.item, items)
+  pigeonhole(permutation.arrows, arrow => arrow.item, items)
 }
 
 pub spec fn Permutation.is_product_of(self, first: Permutation<T>, second: Permutation<T>) -> Bool {

@@ -3,8 +3,8 @@ import ../listing { Listed }
 // These have the orders 1, 2, 3 and 4.
 const moves: List<Listed> = [[0, 1, 2, 3], [1, 0, 3, 2], [1, 2, 0, 3], [1, 2, 3, 0]]
 
-type Move = Int where 0 <= it < 4
-type Turns = List<(Move, Bool)>
+type MoveNumber = Int where 0 <= it < 4
+type Turns = List<(MoveNumber, Bool)>
 
 fn word_of(turns: Turns) -> Word {
   var word = Word.empty()
