@@ -138,8 +138,9 @@ pub fn Group.orbits(self) -> List<List<T>> {
   found.sorted()
 }
 
-// Returns the subgroup that leaves each of these items where it is. This can take about as long as
-// making the group did, so fix several items in one call. Many that move together take longer.
+// Returns the subgroup that leaves each of these items where it is. This works from the group's
+// known size, so it's usually far quicker than `new` was. It can be slower for many items from many
+// linked orbits.
 pub fn Group.stabiliser(self, items: [T]) -> Group<T> uses nothing {
   claim every candidate: Permutation<T> {
     result.has_element(candidate)
@@ -151,7 +152,7 @@ pub fn Group.stabiliser(self, items: [T]) -> Group<T> uses nothing {
 }
 
 // Returns the group of the elements narrowed to these items, which have to include all of an orbit
-// or none of it. This can take about as long as making the group did.
+// or none of it. It seldom takes longer than `new` did, and README.md says when it can.
 pub fn Group.narrowed_to(self, items: [T]) -> Group<T> fails NotClosed uses nothing {
   claim succeeds == every item in items { not @can_send_out(item, items) }
   claim if fails NotClosed { position } {

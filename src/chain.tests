@@ -164,7 +164,7 @@ test "no grid's shifts need Schreier generators, whatever its sides and however 
   chain = Chain.new(shifts[0].size, shifts, u8(1 + rng.below(3)))
   expect size_of(chain) == chain.degree and schreier_generators_tried(chain) == 0
 
-  // A stabiliser starts from these, and drops the level that would show its work.
+  // A chain returns other generators than it was given, and a user may build a group from those.
   expect schreier_generators_tried(Chain.new(chain.degree, chain.generators(), 1)) == 0
 }
 

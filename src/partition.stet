@@ -1,4 +1,5 @@
-// Splits all of the points into their orbits, for callers who ask. A chain only needs its bases'.
+// Splits all of the points into their orbits, where a chain's levels have only those of its bases.
+// A factor lists its orbits by this, and `Chain.narrowed` asks how long they are.
 
 import graph { UnionFind }
 import ./generated { Generated }

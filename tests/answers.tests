@@ -1,4 +1,5 @@
-// Checks what the ticket asks of every answer, a turn at a time, and without `Puzzle.play`.
+// Checks that an answer is in its simplest form and reaches its goal. It makes one turn at a time,
+// and doesn't use `Puzzle.play`.
 import permgroups { Move, Permutation, Solution }
 import ../fixtures/solutions { steps_of }
 

@@ -1,5 +1,5 @@
 // Solves sampled positions of larger puzzles, with their items and moves in drawn orders. The
-// ticket's full counts and times are in bench/puzzles.stet.
+// limits on time, and far more positions, are in bench/puzzles.stet.
 import permgroups { Move, Puzzle, Step }
 import random
 import ../fixtures/permutations { cut_and_swap, numbers }

@@ -1,4 +1,4 @@
-// The ticket's small cases.
+// Small puzzles, and goals whose answers are known.
 import permgroups { Move, Permutation, Puzzle, Solution }
 import ../fixtures/permutations { from_cycles, numbers }
 import ../fixtures/puzzle_moves { gear_move }

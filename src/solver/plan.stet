@@ -68,6 +68,9 @@ fn Plan.mend(edit self, moves: MoveSet) {
   // The points that the draft never got to come last.
   drafted = Set.of(@stages.map(stage => stage.base))
   bases = drafted.keys() + identity(degree).filter(point => not drafted.has(point))
+
+  // That has each point once, so it's a permutation that sends each depth to its base. Its inverse
+  // gives each point's depth.
   depths = inverse(bases)
 
   var found = List.filled(degree, List<Frozen<Macro>>()), mended = Set<(Point, Point)>()
