@@ -222,6 +222,8 @@ fn Puzzle.steps_for(
 
   var word = Word.empty()
   for at, factor in @group.factors {
+    invariant word.turns <= max_turns
+
     word.append(@solvers[at].solve(factor.images_for(element), homes_in(factor)))
     if word.turns > max_turns { return none }
   }
