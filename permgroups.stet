@@ -277,6 +277,8 @@ fn Group.solving_element(self, position: Permutation<T>, items: [T]) -> Permutat
 // asks for the parts one at a time, since a list of them slows a small group's samples by about 5%.
 fn Group.joined(self, part_for: pure fn(Size) -> Images) -> Permutation<T> {
   claim moves_only_items_of(@factors, result)
+
+  // The prover lists it as assumed that these calls return. They do, since the loop has made each.
   claim every at, factor in @factors { acts_as(result, factor.items, part_for(at)) }
 
   var items = List<T>(), images = List<T>()
