@@ -125,8 +125,6 @@ proof fn abelian_has_no_stabiliser(level: Level, element: [Point]) {
   // The generators commute with each other, and so with whatever they make.
   prove every generator in group.generators {
     product(generator, element) == product(element, generator)
-  } by {
-    generated.element_commutes(group, element, generator)
   }
 
   prove every point in level.orbit.points { element[point] == point } by {

@@ -113,6 +113,5 @@ proof fn starts_on_course(group: Generated, strays: [Stray]) {
     }
   } by {
     generated.has_inverse(group, element)
-    images.inverse_undoes(element, group.degree)
   }
 }

@@ -172,7 +172,7 @@ proof fn has_one_size(first: Chain, second: Chain) {
   claim multiplied(first.limits()) == multiplied(second.limits())
 
   is_no_larger(first, second)
-  is_no_larger(second, first)
+  is_no_larger(second, first)  // The argument is the same either way around.
 }
 
 proof fn is_no_larger(part: Chain, whole: Chain) {
@@ -183,8 +183,6 @@ proof fn is_no_larger(part: Chain, whole: Chain) {
   counts_its_products(whole, 0)
   products_are_a_listing(part, 0)
   fits_in_its_size(whole)
-  listing = Listing { elements: part.products_from(0) }
-  prove is_listing_from(whole.group(), listing.elements)
 }
 
 spec fn Chain.lists_all_from(self, depth: Int) -> Bool {

@@ -78,7 +78,6 @@ proof fn narrows_as_its_chain<T: Ordered + Key + Copy + Owned>(
     } by {
       element = rearrangement(whole.items, items_at(whole.items, images))
       prove is_just(element, whole.items, images)
-      prove every at, item in part.items { element.apply(item) == candidate.apply(item) }
     }
   }
 }

@@ -436,6 +436,5 @@ proof fn follows_turns<T: Ordered + Key + Copy + Owned>(
 
     // A backward turn is a product with the inverse, which the group has too.
     generated.has_inverse(group, numbered)
-    generated.has_product(group, images_turned(numbered, count + 1), images.inverse_of(numbered))
   }
 }
