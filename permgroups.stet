@@ -139,8 +139,8 @@ pub fn Group.orbits(self) -> List<List<T>> {
 }
 
 // Returns the subgroup that leaves each of these items where it is. This works from the group's
-// known size, so it's usually far quicker than `new` was. It can be slower for many items from many
-// linked orbits.
+// known size, so it seldom takes longer than `new` did. It can for many items from many linked
+// orbits.
 pub fn Group.stabiliser(self, items: [T]) -> Group<T> uses nothing {
   claim every candidate: Permutation<T> {
     result.has_element(candidate)
